@@ -1,0 +1,15 @@
+# Notes
+
+## Open questions
+- **What is a key?** SPEC.md only speaks of kerning pairs, so a key is a 64-bit number, which holds
+  two 32-bit glyph numbers. A caller with text keys has to hash them to 64 bits first, and two that
+  collide are then reported as a duplicate.
+
+## What must always hold
+1. Every key of mine gets a different slot, and no slot is left empty.
+2. The same keys and seed give me the same function, on any number of threads and in any order.
+3. A function that I save and load gives the same answers, and a damaged one is refused.
+4. If I give a key twice, I'm told which one. If I don't, I'm never told that I did.
+5. Any key that I look up, even an unknown one, lands inside my table, in constant time.
+6. The kerning table never gives me another pair's adjustment.
+7. Several million keys build in seconds, into a few bits each.

@@ -1,0 +1,3 @@
+// Builds minimal perfect hashes: functions that give each key of a fixed set its own slot.
+
+pub module
