@@ -1,0 +1,82 @@
+// The arithmetic that takes a key to its slot. Building and looking up both go through it.
+//
+//   key -> hash -> partition -> bucket -> the bucket's pilot -> slot in the partition
+//
+// A pilot is 16 bits. Its high byte picks a round, which scatters the bucket's keys afresh, and its
+// low byte is a shift, which moves them all along by that many slots. The search can then try all
+// the shifts of a round at once.
+//
+// Saved functions depend on every formula here, so changing one needs a new saved version.
+
+import splitmix
+
+must not panic
+
+pub const round_count = 256
+pub const shift_count = 256
+
+// A partition's hashes take at most 64 KB, so its search stays in the processor's cache.
+pub const max_partition_size = 8192
+
+pub type PartitionSize = u16 where 1 <= it <= max_partition_size
+
+// No two keys have the same hash, so only a duplicate can be impossible to tell apart.
+pub inline fn hash_of(key: u64, salt: u64) -> u64 { splitmix.mix(key ^ salt) }
+
+pub inline fn partition_of(hash: u64, partition_count: Size) -> Size {
+  require partition_count > 0
+  claim result < partition_count
+
+  scale(hash, partition_count)
+}
+
+// Returns the hash's bucket within its partition. The early buckets get many keys, which are easy
+// to place while the partition is nearly empty, and the late ones get few, to fill the last gaps.
+pub inline fn bucket_of(hash: u64, partition_count: Size, bucket_count: Size) -> Size {
+  require bucket_count > 0
+  claim result < bucket_count
+
+  // Choosing the partition left this fraction over, and the curve is (7x³ + x) / 8.
+  x = hash *% u64(partition_count)
+  cube = x.mul_high(x).mul_high(x)
+  scale(cube - (cube >> 3) + (x >> 3), bucket_count)
+}
+
+// Each retry of a stuck partition has rounds of its own.
+pub inline fn multiplier_of(retry: u8, round: u8) -> u64 {
+  splitmix.mix(u64(retry) * round_count + u64(round) + 1) | 1
+}
+
+// Returns the slot that a round gives the hash before any shift.
+pub inline fn home_of(hash: u64, multiplier: u64, size: PartitionSize) -> Size {
+  claim result < size
+
+  scale(hash *% multiplier, size)
+}
+
+// Moves a slot along by `shift`, around the end of the partition if need be.
+pub inline fn shifted(home: Size, shift: u8, size: PartitionSize) -> Size {
+  require home < size
+  claim result == (home + shift) % size
+
+  slot = home + shift
+  if slot < size { slot } else { slot % size }
+}
+
+pub inline fn pilot_of(round: u8, shift: u8) -> u16 { u16(round) * shift_count + u16(shift) }
+
+// Returns the slot, within its partition, that a pilot sends a hash to.
+pub inline fn slot_of(hash: u64, pilot: u16, retry: u8, size: PartitionSize) -> Size {
+  claim result < size
+
+  multiplier = multiplier_of(retry, u8(pilot / shift_count))
+  shifted(home_of(hash, multiplier, size), u8(pilot % shift_count), size)
+}
+
+// Takes a fraction of 2^64 to the same fraction of `count`, with no division.
+inline fn scale(fraction: u64, count: Size) -> Size {
+  require count > 0
+  claim result < count
+
+  Int(fraction.mul_high(u64(count)))
+}
