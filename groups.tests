@@ -1,0 +1,11 @@
+test "each group has its own items, in their first order" (items: List<u8>) {
+  groups = group(items.size, i => items[i], 5, item => item % 5)
+  expect groups.items == items.sorted_by(item => item % 5)
+  for g in 0..5 {
+    expected = items.filter(item => item % 5 == g)
+    expect groups.at(g) == expected
+    expect groups.size_at(g) == expected.size
+  }
+}
+
+test "no items need no groups" { expect group(0, i => i, 0, item => item).items.is_empty() }
