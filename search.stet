@@ -1,0 +1,76 @@
+// Searches for one partition's pilots.
+
+import ./groups { Groups, group }
+import ./hashing { PartitionSize, bucket_of, multiplier_of, pilot_of, round_count, slot_of }
+import ./occupancy { Occupancy }
+
+// A second try is already rare, so a partition that uses all of these has something wrong with it.
+const try_count = 32
+
+// Has a pilot for each bucket, and says which try found them.
+pub data Solution { size: PartitionSize, retry: u8, pilots: List<u16> }
+
+// Returns pilots that give each of a partition's hashes its own slot. Returns none if the partition
+// is empty or too large, or is stuck on every try, as it is if two hashes are equal.
+pub fn solve(hashes: [u64], partition_count: Size, bucket_count: Size) -> Solution? {
+  require partition_count > 0, bucket_count > 0
+  tested claim if result is some(solution) {
+    slots = hashes.map(hash => {
+      pilot = solution.pilots[bucket_of(hash, partition_count, bucket_count)]
+      slot_of(hash, pilot, solution.retry, solution.size)
+    })
+
+    slots.sorted() == range_list(0, hashes.size)
+  }
+
+  size = try PartitionSize.of(hashes.size)
+  buckets = group(hashes.size, i => hashes[i], bucket_count, hash => {
+    bucket_of(hash, partition_count, bucket_count)
+  })
+
+  order = largest_first(buckets, bucket_count)
+  for retry in 0..try_count {
+    if find_pilots(buckets, order, size, u8(retry)) is some(pilots) {
+      return Solution { size, retry: u8(retry), pilots }
+    }
+  }
+
+  none
+}
+
+// Ties go by the buckets' numbers, so that the order of the keys makes no difference.
+fn largest_first(buckets: Groups<u64>, bucket_count: Size) -> List<Int> {
+  var largest = 0
+  for bucket in 0..bucket_count { largest = max(largest, buckets.size_at(bucket)) }
+  group(
+    bucket_count,
+    bucket => bucket,
+    largest + 1,
+    bucket => largest - buckets.size_at(bucket),
+  ).items
+}
+
+// Gives each bucket in turn the smallest pilot that fits, or returns none if one has no such pilot.
+simd fn find_pilots(
+  buckets: Groups<u64>,
+  order: [Int],
+  size: PartitionSize,
+  retry: u8,
+) -> List<u16>? {
+  var occupancy = Occupancy.new(size), pilots = List.filled(order.size, u16(0))
+  for bucket in order {
+    pilots[bucket] = try place_bucket(edit occupancy, buckets.at(bucket), retry)
+  }
+
+  pilots
+}
+
+inline fn place_bucket(edit occupancy: Occupancy, hashes: [u64], retry: u8) -> u16? {
+  for round in 0..round_count {
+    if occupancy.place(hashes, multiplier_of(retry, u8(round))) is some(shift) {
+      return pilot_of(u8(round), shift)
+    }
+  }
+
+  none
+}
