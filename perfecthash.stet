@@ -1,3 +1,109 @@
 // Builds minimal perfect hashes: functions that give each key of a fixed set its own slot.
+//
+//     function = perfecthash.build([30, 10, 20])
+//     slot = function.slot(10)   // This is 0, 1 or 2, and no other of the three keys has it.
+//
+// The keys are split into partitions, and each partition into buckets. All that's kept of a bucket
+// is a 16-bit pilot, which sends its keys to slots that no other bucket uses.
 
 pub module
+
+import parallel
+import splitmix
+import ./hashing { PartitionSize, bucket_of, hash_of, partition_of, slot_of }
+import ./partitions { Partitions }
+import ./search { Solution }
+
+// This is half of the largest size, which leaves chance no real way to overfill a partition.
+const mean_partition_size = 4096
+
+// Ordinary keys almost never need a second salt.
+const salt_count = 16
+
+// Gives each of `size` keys a different slot in 0..size. It doesn't hold the keys themselves.
+pub type PerfectHash {
+  pub readonly size: Size,
+  salt: u64,
+  partitions: List<Partition>,
+  bucket_count: Size,  // in each partition
+  pilots: List<u16>,
+}
+  where bucket_count > 0
+    and pilots.size == partitions.size * bucket_count
+    and (size == 0 or partitions.size > 0)
+    and every partition in partitions { partition.first_slot + partition.size <= size }
+
+pub PerfectHash is Equal
+
+data Partition { first_slot: Size, size: PartitionSize, retry: u8 }
+
+// Being stuck takes keys that were chosen against the seed.
+pub type BuildError = stuck
+
+BuildError is Shown {
+  fn text(self) -> Text {
+    match self {
+      :stuck => "these keys can't be placed with this seed, so try another"
+    }
+  }
+}
+
+// Builds a function for the keys, on all cores. The result depends only on the set of keys and the
+// seed, and not on the keys' order or the number of threads.
+pub fn build(keys: [u64], seed: u64 = 0) -> PerfectHash fails BuildError {
+  claim if succeeds { result.size == keys.size }
+  tested claim if succeeds {
+    keys.map(key => result.slot(key)).sorted() == range_list(0, keys.size)
+  }
+
+  var state = seed
+  for _ in 0..salt_count {
+    if build_with_salt(keys, splitmix.next(edit state)) is some(function) { return function }
+  }
+
+  fail :stuck
+}
+
+// Returns the key's slot, in constant time. A key that the function wasn't built for gets an
+// arbitrary one, so keep the keys in their slots if you need to tell.
+pub inline fn PerfectHash.slot(self, key: u64) -> Size {
+  require @size > 0
+  claim result < @size
+  claim never panics
+
+  hash = hash_of(key, @salt)
+  number = partition_of(hash, @partitions.size)
+  partition = @partitions[number]
+  pilot = @pilots[number * @bucket_count + bucket_of(hash, @partitions.size, @bucket_count)]
+  partition.first_slot + slot_of(hash, pilot, partition.retry, partition.size)
+}
+
+// Returns none if a partition is stuck. Another salt would deal all the keys out afresh.
+fn build_with_salt(keys: [u64], salt: u64) -> PerfectHash? {
+  partition_count = keys.size.ceil_div(mean_partition_size)
+  bucket_count = buckets_for(keys.size / max(partition_count, 1))
+  solutions = solve_all(keys, salt, partition_count, bucket_count) catch _ { return none }
+
+  var partitions = List<Partition>(), pilots = List<u16>(), first_slot = 0
+  pilots.reserve_exact(partition_count * bucket_count)
+  for solution in solutions {
+    partitions.push(Partition { first_slot, size: solution.size, retry: solution.retry })
+    pilots.extend(solution.pilots)
+    first_slot += solution.size
+  }
+
+  PerfectHash { size: keys.size, salt, partitions, bucket_count, pilots }
+}
+
+// At 6.5 keys to a bucket, the pilots take 2.46 bits a key. Much fuller buckets run out of pilots.
+// The few spare buckets are for small sets, whose bucket sizes vary more.
+fn buckets_for(key_count: Size) -> Size { key_count * 2 / 13 + 3 }
+
+// It fails, and doesn't return none, so that the other threads stop early.
+fn solve_all(keys: [u64], salt: u64, partition_count: Size, bucket_count: Size) -> List<Solution> {
+  partitions = Partitions.new(keys, salt, partition_count)
+  parallel.filled_by(partition_count, number => {
+    search.solve(partitions.hashes_at(number), partition_count, bucket_count)
+      else fail BuildError.stuck
+  })
+}
