@@ -10,6 +10,7 @@ pub module
 
 import parallel
 import splitmix
+import sorted/numbers
 import ./hashing { PartitionSize, bucket_of, hash_of, partition_of, slot_of }
 import ./partitions { Partitions }
 import ./search { Solution }
@@ -37,12 +38,14 @@ pub PerfectHash is Equal
 
 data Partition { first_slot: Size, size: PartitionSize, retry: u8 }
 
-// Being stuck takes keys that were chosen against the seed.
-pub type BuildError = stuck
+pub type BuildError =
+  | duplicate(u64)  // This is the smallest key that was given more than once.
+  | stuck           // It takes keys that were chosen against the seed.
 
 BuildError is Shown {
   fn text(self) -> Text {
     match self {
+      :duplicate(key) => "the key {key} is given more than once"
       :stuck => "these keys can't be placed with this seed, so try another"
     }
   }
@@ -56,9 +59,14 @@ pub fn build(keys: [u64], seed: u64 = 0) -> PerfectHash fails BuildError {
     keys.map(key => result.slot(key)).sorted() == range_list(0, keys.size)
   }
 
+  claim if fails :duplicate(key) { keys.count(each => each == key) >= 2 }
+
   var state = seed
-  for _ in 0..salt_count {
+  for attempt in 0..salt_count {
     if build_with_salt(keys, splitmix.next(edit state)) is some(function) { return function }
+
+    // A duplicate always leaves its partition stuck, so a good set needn't pay to be searched.
+    if attempt == 0 and smallest_duplicate(keys) is some(key) { fail :duplicate(key) }
   }
 
   fail :stuck
@@ -76,6 +84,18 @@ pub inline fn PerfectHash.slot(self, key: u64) -> Size {
   partition = @partitions[number]
   pilot = @pilots[number * @bucket_count + bucket_of(hash, @partitions.size, @bucket_count)]
   partition.first_slot + slot_of(hash, pilot, partition.retry, partition.size)
+}
+
+fn smallest_duplicate(keys: [u64]) -> u64? {
+  claim if result is some(key) { keys.count(each => each == key) >= 2 }
+
+  var sorted = copy keys
+  numbers.sort_u64s(edit sorted)
+  for i in 1..sorted.size {
+    if sorted[i - 1] == sorted[i] { return sorted[i] }
+  }
+
+  none
 }
 
 // Returns none if a partition is stuck. Another salt would deal all the keys out afresh.

@@ -89,3 +89,25 @@ test "keys that defeat every salt are refused, and another seed takes them" {
   expect build(keys, 0) fails :stuck
   expect is_perfect(build(keys, 1), keys)
 }
+
+test "the smallest duplicate is reported, if there is one" (small_keys: List<u8>, seed: u64) {
+  keys = small_keys.map(key => u64(key))
+  repeated = keys.filter(key => keys.count(other => other == key) > 1)
+  if repeated.min() is some(key) {
+    expect build(keys, seed) fails :duplicate(key_found) and key_found == key
+  } else {
+    expect is_perfect(build(keys, seed), keys)
+  }
+}
+
+test "one duplicate is found among many keys" {
+  var keys = keys_by(9000, i => -i)
+  keys.push(u64.max_value())
+  expect build(keys) fails :duplicate(0xffff_ffff_ffff_ffff)
+}
+
+test "so is a key that overfills its partition" {
+  expect build(keys_by(9000, _ => 7)) fails :duplicate(7)
+}
+
+expect "{BuildError.duplicate(7)}" == "the key 7 is given more than once"
