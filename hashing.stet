@@ -59,8 +59,8 @@ pub inline fn shifted(home: Size, shift: u8, size: PartitionSize) -> Size {
   require home < size
   claim result == (home + shift) % size
 
-  slot = home + shift
-  if slot < size { slot } else { slot % size }
+  // A 32-bit division is no slower than a branch, which would have to wait for the pilot to load.
+  Int(u32(home + shift) % u32(size))
 }
 
 pub inline fn pilot_of(round: u8, shift: u8) -> u16 { u16(round) * shift_count + u16(shift) }

@@ -112,6 +112,7 @@ fn build_with_salt(keys: [u64], salt: u64) -> PerfectHash? {
     first_slot += solution.size
   }
 
+  // allow(slow-guard): it's one pass over the partitions in each build.
   PerfectHash { size: keys.size, salt, partitions, bucket_count, pilots }
 }
 

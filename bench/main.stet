@@ -1,0 +1,52 @@
+// Times building and looking up, and checks every slot. Its argument is the number of keys.
+
+import cores
+import perfecthash { PerfectHash }
+
+fn main() -> u8 {
+  count = key_count() else {
+    Log.line("usage: bench [KEYS], where KEYS is a number from 1 up")
+    return 2
+  }
+
+  // These are like kerning pairs, with a small number in each half.
+  keys = List.filled_by(count, i => (u64(i / 4000) << 32) | u64(i % 4000))
+  Console.print("{count.with_commas()} keys, {cores.count().with_noun("core", "cores")}")
+
+  var start = Clock.monotonic()
+  function = perfecthash.build(keys)
+  report("build", Clock.monotonic() - start, count)
+
+  start = Clock.monotonic()
+  var total: i128 = 0
+  for key in keys { total += function.slot(key) }
+  report("look up", Clock.monotonic() - start, count)
+
+  if total != i128(count) * (count - 1) / 2 or not is_perfect(function, keys) {
+    panic("two keys share a slot")
+  }
+
+  Console.print("every key has its own slot")
+  0
+}
+
+fn key_count() -> Size? {
+  match Env.args() {
+    [] => 10_000_000
+    [arg] if arg.to_int() is some(count) and count > 0 => Size.of(count)
+    else => none
+  }
+}
+
+fn report(job: Str, time: Duration, count: Size) {
+  seconds = time.float_seconds()
+  Console.print(
+    "{job}: {seconds.to_fixed(3)} s, {(seconds * 1e9 / F64(count)).to_fixed(1)} ns a key"
+  )
+}
+
+fn is_perfect(function: PerfectHash, keys: [u64]) -> Bool {
+  var is_used = List.filled(function.size, false)
+  for key in keys { is_used[function.slot(key)] = true }
+  function.size == keys.size and is_used.all(used => used)
+}
