@@ -21,6 +21,9 @@ const mean_partition_size = 4096
 // Ordinary keys almost never need a second salt.
 const salt_count = 16
 
+// `slots` asks for this many pilots before it reads the first.
+const lookup_batch_size = 64
+
 // Gives each of `size` keys a different slot in 0..size. It doesn't hold the keys themselves.
 pub type PerfectHash {
   pub readonly size: Size,
@@ -80,9 +83,44 @@ pub inline fn PerfectHash.slot(self, key: u64) -> Size {
   claim never panics
 
   hash = hash_of(key, @salt)
-  number = partition_of(hash, @partitions.size)
-  partition = @partitions[number]
-  pilot = @pilots[number * @bucket_count + bucket_of(hash, @partitions.size, @bucket_count)]
+  @slot_by_pilot(hash, @pilots[@pilot_index(hash)])
+}
+
+// Returns each key's slot. Once a function has outgrown the cache, this is two or more times as
+// fast as calling `slot` for each key, since it waits for a batch of pilots at once.
+pub fn PerfectHash.slots(self, keys: [u64]) -> List<Size> {
+  require @size > 0
+  claim result.size == keys.size and every i in 0..keys.size { result[i] == @slot(keys[i]) }
+
+  var slots = List<Size>.filled(keys.size, 0)
+  var hashes = [u64(0); lookup_batch_size], indexes = [0; lookup_batch_size]
+  for start in 0..keys.size by lookup_batch_size {
+    count = min(keys.size - start, lookup_batch_size)
+    for i in 0..count {
+      hashes[i] = hash_of(keys[start + i], @salt)
+      indexes[i] = @pilot_index(hashes[i])
+      @pilots.prefetch(indexes[i])
+    }
+
+    for i in 0..count {
+      slots[start + i] = @slot_by_pilot(hashes[i], @pilots[indexes[i]])
+    }
+  }
+
+  slots
+}
+
+inline fn PerfectHash.pilot_index(self, hash: u64) -> Size {
+  require @size > 0
+
+  first_bucket = partition_of(hash, @partitions.size) * @bucket_count
+  first_bucket + bucket_of(hash, @partitions.size, @bucket_count)
+}
+
+inline fn PerfectHash.slot_by_pilot(self, hash: u64, pilot: u16) -> Size {
+  require @size > 0
+
+  partition = @partitions[partition_of(hash, @partitions.size)]
   partition.first_slot + slot_of(hash, pilot, partition.retry, partition.size)
 }
 

@@ -22,7 +22,14 @@ fn main() -> u8 {
   for key in keys { total += function.slot(key) }
   report("look up", Clock.monotonic() - start, count)
 
-  if total != i128(count) * (count - 1) / 2 or not is_perfect(function, keys) {
+  start = Clock.monotonic()
+  for line in keys.chunks(1000) {
+    for slot in function.slots(line) { total += slot }
+  }
+
+  report("look up 1,000 at a time", Clock.monotonic() - start, count)
+
+  if total != i128(count) * (count - 1) or not is_perfect(function, keys) {
     panic("two keys share a slot")
   }
 
