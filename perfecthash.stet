@@ -8,6 +8,8 @@
 
 pub module
 
+import bytes { Bytes }
+import crc
 import parallel
 import splitmix
 import sorted/numbers
@@ -38,6 +40,7 @@ pub type PerfectHash {
     and every partition in partitions { partition.first_slot + partition.size <= size }
 
 pub PerfectHash is Equal
+PerfectHash is Bytes { is_saved = true }
 
 data Partition { first_slot: Size, size: PartitionSize, retry: u8 }
 
@@ -50,6 +53,19 @@ BuildError is Shown {
     match self {
       :duplicate(key) => "the key {key} is given more than once"
       :stuck => "these keys can't be placed with this seed, so try another"
+    }
+  }
+}
+
+pub type LoadError =
+  | damaged         // The bytes don't match their checksum.
+  | not_a_function  // They do, but they hold something else.
+
+LoadError is Shown {
+  fn text(self) -> Text {
+    match self {
+      :damaged => "the saved function is damaged or cut short"
+      :not_a_function => "the bytes aren't a function that this version can read"
     }
   }
 }
@@ -108,6 +124,24 @@ pub fn PerfectHash.slots(self, keys: [u64]) -> List<Size> {
   }
 
   slots
+}
+
+// Returns bytes for `load`, which are the same on every machine. They end with a checksum, since a
+// damaged pilot would still look like a pilot, and would silently give two keys one slot.
+pub fn PerfectHash.save(self) -> List<u8> {
+  var saved = bytes.encode(self)
+  saved.put_le32(crc.crc32c(0, saved))
+  saved
+}
+
+// Reads what `save` wrote.
+pub fn load(saved: [u8]) -> PerfectHash fails LoadError {
+  claim never panics
+
+  end = saved.size - 4
+  checksum = saved.le32(end) else fail :damaged
+  if crc.crc32c(0, saved[..end]) != checksum { fail :damaged }
+  bytes.try_decode<PerfectHash>(saved[..end]) else fail :not_a_function
 }
 
 inline fn PerfectHash.pilot_index(self, hash: u64) -> Size {

@@ -1,3 +1,4 @@
+import codec
 import random
 
 fn keys_by(count: Size, key_at: fn(Int) -> Int) -> List<u64> {
@@ -116,4 +117,79 @@ test "looking up many keys gives the same slots as looking up each" {
   function = build(keys_by(5000, i => i))
   keys = keys_by(each(0, 1, 63, 64, 65, 200), i => i * 50)
   expect function.slots(keys) == keys.map(key => function.slot(key))
+}
+
+fn with_checksum(take body: List<u8>) -> List<u8> {
+  body.put_le32(crc.crc32c(0, body))
+  body
+}
+
+test "a loaded function gives the same answers" {
+  keys = keys_by(each(0, 1, 50, 9000), i => i * 3)
+  function = build(keys, 5)
+  loaded = load(function.save())
+  expect loaded == function
+  expect keys.all(key => loaded.slot(key) == function.slot(key))
+}
+
+test "a function takes under three bits a key" {
+  expect build(keys_by(9000, i => i)).save().size * 8 < 3 * 9000
+}
+
+test "any flipped bit, missing end or extra byte is refused" {
+  saved = build(keys_by(50, i => i)).save()
+  for size in 0..saved.size { expect load(saved[..size]) fails :damaged }
+  expect load(saved + [0]) fails :damaged
+  for bit in 0..saved.size * 8 {
+    var flipped = copy saved
+    flipped[bit / 8] ^= u8(1) << (bit % 8)
+    expect load(flipped) fails :damaged
+  }
+}
+
+// This has PerfectHash's fields and none of its rules.
+data Forged is Bytes {
+  size: Int = 2,
+  salt: u64 = 0,
+  partitions: List<ForgedPartition> = [ForgedPartition {}],
+  bucket_count: Int = 2,
+  pilots: List<u16> = [0, 0xffff],
+}
+
+data ForgedPartition { first_slot: Int = 0, size: Int = 2, retry: u8 = 0 }
+
+fn load_forged(forged: Forged) -> PerfectHash { load(with_checksum(bytes.encode(forged))) }
+
+test "a good checksum doesn't let in a function that could point outside the table" {
+  expect load_forged(Forged {}).slot(9) < 2
+
+  forged = each(
+    Forged { pilots: [0] },
+    Forged { bucket_count: 0, pilots: [] },
+    Forged { partitions: [], pilots: [] },
+    Forged { partitions: [ForgedPartition { first_slot: 1 }] },
+    Forged { partitions: [ForgedPartition { first_slot: -1 }] },
+    Forged { partitions: [ForgedPartition { size: 0 }] },
+    Forged { partitions: List.filled(256, ForgedPartition {}), bucket_count: 1 << 56, pilots: [] },
+  )
+
+  expect load_forged(forged) fails :not_a_function
+}
+
+expect load(with_checksum([1, 2, 3])) fails :not_a_function
+
+// A round trip would still pass if a formula changed, but every function saved before then would
+// give wrong slots. So if one of these two fails, the change needs a new saved version.
+test "a function that the first version saved still gives its answers" {
+  saved = codec.from_hex(
+    "85cf0f57a28fb5a1dffcfae9060009020005000e0012080400061fc15c0289ec2d0a91a103c070c3cbfcfa0000141466bd4cf9"
+  ) else panic("that isn't hex")
+
+  slots = load(saved).slots(keys_by(20, i => i * 1000))
+  expect slots == [19, 4, 6, 5, 3, 1, 9, 12, 0, 2, 7, 18, 16, 17, 8, 13, 15, 10, 14, 11]
+}
+
+test "a function of several partitions has the first version's answers" {
+  expect build(keys_by(9000, i => i), 1).slots([0, 1, 2, 3, 4, 5])
+    == [7386, 5208, 2529, 7348, 1400, 72]
 }

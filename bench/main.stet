@@ -17,6 +17,9 @@ fn main() -> u8 {
   function = perfecthash.build(keys)
   report("build", Clock.monotonic() - start, count)
 
+  saved = function.save()
+  Console.print("size: {(F64(saved.size * 8) / F64(count)).to_fixed(2)} bits a key")
+
   start = Clock.monotonic()
   var total: i128 = 0
   for key in keys { total += function.slot(key) }
