@@ -1,0 +1,30 @@
+// With so few glyphs, generated pairs often repeat, or differ only in their order.
+const glyphs: [Glyph] = [0, 1, 256, 0xffff]
+
+test "the table agrees with a plain list" (drawn: List<(u8, u8, i16)>) {
+  kerns = drawn.map(((left, right, adjustment)) => Kern {
+    pair: Pair { left: glyphs[left % 4], right: glyphs[right % 4] },
+    adjustment,
+  })
+
+  if Set.of(kerns.map(kern => kern.pair)).size < kerns.size {
+    expect KerningTable.new(kerns) fails :duplicate(_)
+    return
+  }
+
+  kerning = KerningTable.new(kerns)
+  for left in glyphs {
+    for right in glyphs {
+      pair = Pair { left, right }
+      expect kerning.adjustment(pair) == kerns.first_where(kern => kern.pair == pair)?.adjustment
+    }
+  }
+}
+
+test "an unknown pair doesn't get the adjustment in its slot" {
+  kerning = KerningTable.new([Kern { pair: Pair { left: 1, right: 2 }, adjustment: -40 }])
+  expect kerning.adjustment(Pair { left: 1, right: 2 }) == -40
+  expect kerning.adjustment(Pair { left: 2, right: 1 }) is none
+}
+
+expect KerningTable.new([]).adjustment(Pair { left: 0, right: 0 }) is none

@@ -1,0 +1,9 @@
+import system { FakeStdout }
+
+test "a small script is built, checked and set" {
+  var stdout = FakeStdout.new()
+  with Console = edit stdout { show_script(40) }
+  printed = stdout.out.utf8_lossy()
+  expect printed.contains("Every pair of glyphs, kerned or not, gets the right answer.\n")
+  expect printed.contains("  glyph 7, then 31: -78 units\n  glyph 31, then 12: not kerned\n")
+}
