@@ -2,6 +2,7 @@
 
 import cores
 import perfecthash { PerfectHash }
+import xxh
 
 fn main() -> u8 {
   count = key_count() else {
@@ -19,6 +20,8 @@ fn main() -> u8 {
 
   saved = function.save()
   Console.print("size: {(F64(saved.size * 8) / F64(count)).to_fixed(2)} bits a key")
+  Console.print("fingerprint: {xxh.xxh64(saved).hex(16)}")
+  if perfecthash.load(saved) != function { panic("loading gave another function") }
 
   start = Clock.monotonic()
   var total: i128 = 0
@@ -37,6 +40,7 @@ fn main() -> u8 {
   }
 
   Console.print("every key has its own slot")
+  time_duplicates(keys)
   0
 }
 
@@ -59,4 +63,16 @@ fn is_perfect(function: PerfectHash, keys: [u64]) -> Bool {
   var is_used = List.filled(function.size, false)
   for key in keys { is_used[function.slot(key)] = true }
   function.size == keys.size and is_used.all(used => used)
+}
+
+// Giving every key twice leaves every partition stuck, which is the most work that a mistake makes.
+fn time_duplicates(keys: [u64]) {
+  doubled = keys + keys
+  start = Clock.monotonic()
+  _ = perfecthash.build(doubled) catch :duplicate(0) {
+    report("refuse them given twice", Clock.monotonic() - start, doubled.size)
+    return
+  }
+
+  panic("the duplicates weren't reported")
 }
