@@ -12,15 +12,15 @@ import bytes { Bytes }
 import crc
 import parallel
 import splitmix
-import sorted/numbers
+import ./duplicates { is_duplicate, is_smallest_duplicate, smallest_duplicate }
 import ./hashing { PartitionSize, bucket_of, hash_of, partition_of, slot_of }
 import ./partitions { Partitions }
-import ./search { Solution }
+import ./search
 
 // This is half of the largest size, which leaves chance no real way to overfill a partition.
 const mean_partition_size = 4096
 
-// Ordinary keys almost never need a second salt.
+// A salt fails by chance for at most about one set in a hundred, and those have under 300 keys.
 const salt_count = 16
 
 // `slots` asks for this many pilots before it reads the first.
@@ -78,7 +78,10 @@ pub fn build(keys: [u64], seed: u64 = 0) -> PerfectHash fails BuildError {
     keys.map(key => result.slot(key)).sorted() == range_list(0, keys.size)
   }
 
-  claim if fails :duplicate(key) { keys.count(each => each == key) >= 2 }
+  claim if fails :duplicate(key) { is_smallest_duplicate(keys, key) }
+  claim if fails :stuck {
+    every key in keys { not is_duplicate(keys, key) }
+  }
 
   var state = seed
   for attempt in 0..salt_count {
@@ -158,27 +161,19 @@ inline fn PerfectHash.slot_by_pilot(self, hash: u64, pilot: u16) -> Size {
   partition.first_slot + slot_of(hash, pilot, partition.retry, partition.size)
 }
 
-fn smallest_duplicate(keys: [u64]) -> u64? {
-  claim if result is some(key) { keys.count(each => each == key) >= 2 }
-
-  var sorted = copy keys
-  numbers.sort_u64s(edit sorted)
-  for i in 1..sorted.size {
-    if sorted[i - 1] == sorted[i] { return sorted[i] }
-  }
-
-  none
-}
-
 // Returns none if a partition is stuck. Another salt would deal all the keys out afresh.
 fn build_with_salt(keys: [u64], salt: u64) -> PerfectHash? {
   partition_count = keys.size.ceil_div(mean_partition_size)
   bucket_count = buckets_for(keys.size / max(partition_count, 1))
-  solutions = solve_all(keys, salt, partition_count, bucket_count) catch _ { return none }
+  split = Partitions.new(keys, salt, partition_count)
+  solutions = parallel.filled_by(partition_count, number => {
+    search.solve(split.hashes_at(number), partition_count, bucket_count)
+  })
 
   var partitions = List<Partition>(), pilots = List<u16>(), first_slot = 0
   pilots.reserve_exact(partition_count * bucket_count)
-  for solution in solutions {
+  for found in solutions {
+    solution = try found
     partitions.push(Partition { first_slot, size: solution.size, retry: solution.retry })
     pilots.extend(solution.pilots)
     first_slot += solution.size
@@ -191,12 +186,3 @@ fn build_with_salt(keys: [u64], salt: u64) -> PerfectHash? {
 // At 6.5 keys to a bucket, the pilots take 2.46 bits a key. Much fuller buckets run out of pilots.
 // The few spare buckets are for small sets, whose bucket sizes vary more.
 fn buckets_for(key_count: Size) -> Size { key_count * 2 / 13 + 3 }
-
-// It fails, and doesn't return none, so that the other threads stop early.
-fn solve_all(keys: [u64], salt: u64, partition_count: Size, bucket_count: Size) -> List<Solution> {
-  partitions = Partitions.new(keys, salt, partition_count)
-  parallel.filled_by(partition_count, number => {
-    search.solve(partitions.hashes_at(number), partition_count, bucket_count)
-      else fail BuildError.stuck
-  })
-}

@@ -1,17 +1,18 @@
 // Searches for one partition's pilots.
 
+import ./duplicates { smallest_duplicate }
 import ./groups { Groups, group }
 import ./hashing { PartitionSize, bucket_of, multiplier_of, pilot_of, round_count, slot_of }
 import ./occupancy { Occupancy }
 
-// A second try is already rare, so a partition that uses all of these has something wrong with it.
+// About one full-sized partition in 2,000 needs a second try, and a small one needs more.
 const try_count = 32
 
 // Has a pilot for each bucket, and says which try found them.
 pub data Solution { size: PartitionSize, retry: u8, pilots: List<u16> }
 
 // Returns pilots that give each of a partition's hashes its own slot. Returns none if the partition
-// is empty or too large, or is stuck on every try, as it is if two hashes are equal.
+// is empty or too large, has two equal hashes, or is stuck on every try.
 pub fn solve(hashes: [u64], partition_count: Size, bucket_count: Size) -> Solution? {
   require partition_count > 0, bucket_count > 0
   tested claim if result is some(solution) {
@@ -33,6 +34,9 @@ pub fn solve(hashes: [u64], partition_count: Size, bucket_count: Size) -> Soluti
     if find_pilots(buckets, order, size, u8(retry)) is some(pilots) {
       return Solution { size, retry: u8(retry), pilots }
     }
+
+    // Every other try would be stuck too, and a bad set can have a duplicate in each partition.
+    if retry == 0 and smallest_duplicate(hashes) is not none { return none }
   }
 
   none

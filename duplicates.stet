@@ -1,0 +1,45 @@
+// Finds a number that's in a list more than once.
+
+import sorted/numbers
+
+pub spec fn is_duplicate(values: [u64], value: u64) -> Bool {
+  values.count(each => each == value) >= 2
+}
+
+pub spec fn is_smallest_duplicate(values: [u64], value: u64) -> Bool {
+  is_duplicate(values, value) and every other in values {
+    if other < value { not is_duplicate(values, other) }
+  }
+}
+
+pub fn smallest_duplicate(values: [u64]) -> u64? {
+  claim if result is some(value) { is_smallest_duplicate(values, value) }
+  claim if result is none {
+    every value in values { not is_duplicate(values, value) }
+  }
+
+  var sorted = copy values
+  numbers.sort_u64s(edit sorted)
+  prove every value in values {
+    if is_duplicate(values, value) { is_next_to_itself(sorted, value) }
+  } by {
+    sorting_joins_duplicates(sorted, value)
+  }
+
+  for i in 1..sorted.size {
+    if sorted[i - 1] == sorted[i] { return sorted[i] }
+  }
+
+  none
+}
+
+spec fn is_next_to_itself(values: [u64], value: u64) -> Bool {
+  any i in 1..values.size { values[i - 1] == value and values[i] == value }
+}
+
+proof fn sorting_joins_duplicates(sorted: [u64], value: u64) {
+  require every i in 1..sorted.size { sorted[i - 1] <= sorted[i] }
+  claim if is_duplicate(sorted, value) { is_next_to_itself(sorted, value) }
+
+  if sorted.size > 0 { sorting_joins_duplicates(sorted[..sorted.size - 1], value) }
+}
