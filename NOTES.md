@@ -13,3 +13,9 @@
 5. Any key that I look up, even an unknown one, lands inside my table, in constant time.
 6. The kerning table never gives me another pair's adjustment.
 7. Several million keys build in seconds, into a few bits each.
+
+## Other rules
+- A function that an earlier version saved keeps its answers, so a change to the hashing needs a new
+  saved version.
+- The demo's glyph numbers and adjustments are 16 bits each, as in OpenType. A pair that's listed
+  twice is refused, even with the same adjustment.

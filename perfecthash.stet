@@ -20,7 +20,7 @@ import ./search
 // This is half of the largest size, which leaves chance no real way to overfill a partition.
 const mean_partition_size = 4096
 
-// A salt fails by chance for at most about one set in a hundred, and those have under 300 keys.
+// A salt fails by chance for about one small set in a hundred, and hardly ever for a large set.
 const salt_count = 16
 
 // `slots` asks for this many pilots before it reads the first.
