@@ -38,4 +38,15 @@ pub fn KerningTable.adjustment(self, pair: Pair) -> i16? {
   if kern.pair == pair { kern.adjustment } else { none }
 }
 
+// Returns the adjustment between each glyph of a line and the next.
+pub fn KerningTable.adjustments(self, line: [Glyph]) -> List<i16?> {
+  pairs = List.filled_by(max(line.size - 1, 0), i => Pair { left: line[i], right: line[i + 1] })
+  if @function.size == 0 { return List.filled(pairs.size, none) }
+  slots = @function.slots(pairs.map(pair => key_of(pair)))
+  List.filled_by(pairs.size, i => {
+    kern = @kerns[slots[i]]
+    if kern.pair == pairs[i] { kern.adjustment } else { none }
+  })
+}
+
 fn key_of(pair: Pair) -> u64 { (u64(pair.left) << 16) | u64(pair.right) }

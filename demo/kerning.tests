@@ -21,6 +21,18 @@ test "the table agrees with a plain list" (drawn: List<(u8, u8, i16)>) {
   }
 }
 
+test "a line gets the adjustments of its pairs" (drawn: List<u8>) {
+  kerning = KerningTable.new(List.filled_by(each(0, 1, 9), i => Kern {
+    pair: Pair { left: glyphs[i / 4], right: glyphs[i % 4] },
+    adjustment: i16(i) - 4,
+  }))
+
+  line = drawn.map(number => glyphs[number % 4])
+  expect kerning.adjustments(line) == List.filled_by(max(line.size - 1, 0), i => {
+    kerning.adjustment(Pair { left: line[i], right: line[i + 1] })
+  })
+}
+
 test "an unknown pair doesn't get the adjustment in its slot" {
   kerning = KerningTable.new([Kern { pair: Pair { left: 1, right: 2 }, adjustment: -40 }])
   expect kerning.adjustment(Pair { left: 1, right: 2 }) == -40
