@@ -1,5 +1,7 @@
+import bytes { Bytes }
 import codec
 import random
+import ./compact/hashing { hash_of, partition_of }
 
 fn keys_by(count: Size, key_at: fn(Int) -> Int) -> List<u64> {
   List.filled_by(count, i => u64.wrap(key_at(i)))
@@ -77,7 +79,7 @@ test "keys that crowd one bucket or leave a partition empty get another salt" {
   }
 
   function = build(keys)
-  expect function.salt == salts[1]
+  expect function.layout.salt == salts[1]
   expect is_perfect(function, keys)
 }
 
@@ -147,7 +149,7 @@ test "any flipped bit, missing end or extra byte is refused" {
   }
 }
 
-// This has PerfectHash's fields and none of its rules.
+// This has Compact's fields and none of its rules.
 data Forged is Bytes {
   size: Int = 2,
   salt: u64 = 0,

@@ -1,7 +1,7 @@
 // Searches for one partition's pilots.
 
-import ./duplicates { smallest_duplicate }
-import ./groups { Groups, group }
+import ../duplicates { smallest_duplicate }
+import ../groups { Groups, group }
 import ./hashing { PartitionSize, bucket_of, multiplier_of, pilot_of, round_count, slot_of }
 import ./occupancy { Occupancy }
 

@@ -1,7 +1,7 @@
 // Hashes the keys and splits them into partitions, on several threads.
 
 import parallel
-import ./groups { Groups, group }
+import ../groups { Groups, group }
 import ./hashing { hash_of, partition_of }
 
 // There are enough batches to keep many threads busy, but few enough that each holds a good run of
