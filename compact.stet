@@ -12,7 +12,7 @@ import ./compact/search
 // This is half of the largest size, which leaves chance no real way to overfill a partition.
 const mean_partition_size = 4096
 
-// `slots` asks for this many pilots before it reads the first.
+// `find_slots` asks for this many pilots before it reads the first.
 const lookup_batch_size = 64
 
 pub type Compact {
@@ -54,7 +54,7 @@ pub fn build(keys: [u64], salt: u64) -> Compact? {
   Compact { size: keys.size, salt, partitions, bucket_count, pilots }
 }
 
-pub inline fn Compact.slot(self, key: u64) -> Size {
+pub fn Compact.slot(self, key: u64) -> Size {
   require @size > 0
   claim result < @size
   claim never panics
@@ -63,11 +63,10 @@ pub inline fn Compact.slot(self, key: u64) -> Size {
   @slot_by_pilot(hash, @pilots[@pilot_index(hash)])
 }
 
-pub fn Compact.slots(self, keys: [u64]) -> List<Size> {
-  require @size > 0
-  claim result.size == keys.size and every i in 0..keys.size { result[i] == @slot(keys[i]) }
+pub fn Compact.find_slots(self, keys: [u64], edit slots: [Size]) {
+  require @size > 0, slots.size == keys.size
+  claim every i in 0..keys.size { slots[i] == @slot(keys[i]) }
 
-  var slots = List<Size>.filled(keys.size, 0)
   var hashes = [u64(0); lookup_batch_size], indexes = [0; lookup_batch_size]
   for start in 0..keys.size by lookup_batch_size {
     count = min(keys.size - start, lookup_batch_size)
@@ -81,19 +80,19 @@ pub fn Compact.slots(self, keys: [u64]) -> List<Size> {
       slots[start + i] = @slot_by_pilot(hashes[i], @pilots[indexes[i]])
     }
   }
-
-  slots
 }
 
-inline fn Compact.pilot_index(self, hash: u64) -> Size {
+fn Compact.pilot_index(self, hash: u64) -> Size {
   require @size > 0
+  claim result < @pilots.size
 
   first_bucket = partition_of(hash, @partitions.size) * @bucket_count
   first_bucket + bucket_of(hash, @partitions.size, @bucket_count)
 }
 
-inline fn Compact.slot_by_pilot(self, hash: u64, pilot: u16) -> Size {
+fn Compact.slot_by_pilot(self, hash: u64, pilot: u16) -> Size {
   require @size > 0
+  claim result < @size
 
   partition = @partitions[partition_of(hash, @partitions.size)]
   partition.first_slot + slot_of(hash, pilot, partition.retry, partition.size)

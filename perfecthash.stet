@@ -14,6 +14,9 @@ import ./duplicates { is_duplicate, is_smallest_duplicate, smallest_duplicate }
 // A salt fails by chance for about one small set in a hundred, and hardly ever for a large set.
 const salt_count = 16
 
+// `slots` gives a thread this many keys at a time. Fewer wouldn't be worth waking one.
+const lookup_part_size = 16_384
+
 // Gives each of `size` keys a different slot in 0..size. It doesn't hold the keys themselves.
 pub type PerfectHash { pub readonly size: Size, layout: Compact } where size == layout.size
 
@@ -82,12 +85,22 @@ pub inline fn PerfectHash.slot(self, key: u64) -> Size {
 }
 
 // Returns each key's slot. Once a function has outgrown the cache, this is two or more times as
-// fast as calling `slot` for each key, since it waits for a batch of pilots at once.
+// fast as calling `slot` for each key, since it waits for a batch of pilots at once. A long list is
+// shared among the cores.
 pub fn PerfectHash.slots(self, keys: [u64]) -> List<Size> {
   require @size > 0
   claim result.size == keys.size and every i in 0..keys.size { result[i] == @slot(keys[i]) }
 
-  @layout.slots(keys)
+  var slots = List<Size>.filled(keys.size, 0)
+  if keys.size <= lookup_part_size {
+    @layout.find_slots(keys, edit slots)
+  } else {
+    slots.parallel_chunks(lookup_part_size, (start, edit part) => {
+      @layout.find_slots(keys[start..start + part.size], edit part)
+    })
+  }
+
+  slots
 }
 
 // Returns bytes for `load`, which are the same on every machine. They end with a checksum, since a

@@ -117,7 +117,7 @@ expect "{BuildError.duplicate(7)}" == "the key 7 is given more than once"
 
 test "looking up many keys gives the same slots as looking up each" {
   function = build(keys_by(5000, i => i))
-  keys = keys_by(each(0, 1, 63, 64, 65, 200), i => i * 50)
+  keys = keys_by(each(0, 1, 63, 64, 65, 200, lookup_part_size + 1), i => i * 50)
   expect function.slots(keys) == keys.map(key => function.slot(key))
 }
 

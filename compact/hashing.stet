@@ -23,7 +23,7 @@ pub type PartitionSize = u16 where 1 <= it <= max_partition_size
 // No two keys have the same hash, so only a duplicate can be impossible to tell apart.
 pub inline fn hash_of(key: u64, salt: u64) -> u64 { splitmix.mix(key ^ salt) }
 
-pub inline fn partition_of(hash: u64, partition_count: Size) -> Size {
+pub fn partition_of(hash: u64, partition_count: Size) -> Size {
   require partition_count > 0
   claim result < partition_count
 
@@ -32,7 +32,7 @@ pub inline fn partition_of(hash: u64, partition_count: Size) -> Size {
 
 // Returns the hash's bucket within its partition. The early buckets get many keys, which are easy
 // to place while the partition is nearly empty, and the late ones get few, to fill the last gaps.
-pub inline fn bucket_of(hash: u64, partition_count: Size, bucket_count: Size) -> Size {
+pub fn bucket_of(hash: u64, partition_count: Size, bucket_count: Size) -> Size {
   require bucket_count > 0
   claim result < bucket_count
 
@@ -47,6 +47,10 @@ pub inline fn multiplier_of(retry: u8, round: u8) -> u64 {
   splitmix.mix(u64(retry) * round_count + u64(round) + 1) | 1
 }
 
+// Nearly every partition is solved at the first try, so those multipliers are worked out ahead.
+const first_multipliers: List<u64> =
+  List.filled_by(round_count, round => multiplier_of(0, u8(round)))
+
 // Returns the slot that a round gives the hash before any shift.
 pub inline fn home_of(hash: u64, multiplier: u64, size: PartitionSize) -> Size {
   claim result < size
@@ -59,22 +63,26 @@ pub inline fn shifted(home: Size, shift: u8, size: PartitionSize) -> Size {
   require home < size
   claim result == (home + shift) % size
 
-  // A 32-bit division is no slower than a branch, which would have to wait for the pilot to load.
-  Int(u32(home + shift) % u32(size))
+  if size < shift_count { return Int(u32(home + shift) % u32(size)) }
+
+  // It goes around once at most. Before the end, subtracting the size wraps to a huge number.
+  moved = u64(home + shift)
+  Int(min(moved, moved -% u64(size)))
 }
 
 pub inline fn pilot_of(round: u8, shift: u8) -> u16 { u16(round) * shift_count + u16(shift) }
 
 // Returns the slot, within its partition, that a pilot sends a hash to.
-pub inline fn slot_of(hash: u64, pilot: u16, retry: u8, size: PartitionSize) -> Size {
+pub fn slot_of(hash: u64, pilot: u16, retry: u8, size: PartitionSize) -> Size {
   claim result < size
 
-  multiplier = multiplier_of(retry, u8(pilot / shift_count))
+  round = u8(pilot / shift_count)
+  multiplier = if retry == 0 { first_multipliers[Int(round)] } else { multiplier_of(retry, round) }
   shifted(home_of(hash, multiplier, size), u8(pilot % shift_count), size)
 }
 
 // Takes a fraction of 2^64 to the same fraction of `count`, with no division.
-inline fn scale(fraction: u64, count: Size) -> Size {
+fn scale(fraction: u64, count: Size) -> Size {
   require count > 0
   claim result < count
 

@@ -6,10 +6,14 @@ test scale {
 }
 
 test shifted {
-  3, 4, 8   => 7
-  3, 5, 8   => 0
-  3, 255, 8 => 2
-  0, 255, 1 => 0
+  3, 4, 8       => 7
+  3, 5, 8       => 0
+  3, 255, 8     => 2
+  0, 255, 1     => 0
+  254, 255, 255 => 254
+  255, 0, 256   => 255
+  255, 1, 256   => 0
+  255, 255, 256 => 254
 }
 
 test "a pilot is a round and a shift" (hash: u64, retry: u8, round: u8, shift: u8) {
