@@ -31,3 +31,11 @@ pub inline fn group<T: Plain>(
 pub inline fn Groups.at(self, g: Int) -> [T] { @items[@starts[g]..@starts[g + 1]] }
 
 pub inline fn Groups.size_at(self, g: Int) -> Size { @starts[g + 1] - @starts[g] }
+
+// Returns the groups' numbers. Ties go by number, so that the items' order makes no difference.
+pub fn Groups.largest_first(self) -> List<Int> {
+  count = @starts.size - 1
+  var largest = 0
+  for g in 0..count { largest = max(largest, @size_at(g)) }
+  group(count, g => g, largest + 1, g => largest - @size_at(g)).items
+}

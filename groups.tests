@@ -9,3 +9,8 @@ test "each group has its own items, in their first order" (items: List<u8>) {
 }
 
 test "no items need no groups" { expect group(0, i => i, 0, item => item).items.is_empty() }
+
+test "the largest groups come first, and ties go by number" {
+  items = [3, 1, 3, 0, 4, 3, 4]
+  expect group(items.size, i => items[i], 5, item => item).largest_first() == [3, 4, 0, 1, 2]
+}

@@ -29,7 +29,7 @@ pub fn solve(hashes: [u64], partition_count: Size, bucket_count: Size) -> Soluti
     bucket_of(hash, partition_count, bucket_count)
   })
 
-  order = largest_first(buckets, bucket_count)
+  order = buckets.largest_first()
   for retry in 0..try_count {
     if find_pilots(buckets, order, size, u8(retry)) is some(pilots) {
       return Solution { size, retry: u8(retry), pilots }
@@ -40,18 +40,6 @@ pub fn solve(hashes: [u64], partition_count: Size, bucket_count: Size) -> Soluti
   }
 
   none
-}
-
-// Ties go by the buckets' numbers, so that the order of the keys makes no difference.
-fn largest_first(buckets: Groups<u64>, bucket_count: Size) -> List<Int> {
-  var largest = 0
-  for bucket in 0..bucket_count { largest = max(largest, buckets.size_at(bucket)) }
-  group(
-    bucket_count,
-    bucket => bucket,
-    largest + 1,
-    bucket => largest - buckets.size_at(bucket),
-  ).items
 }
 
 // Gives each bucket in turn the smallest pilot that fits, or returns none if one has no such pilot.
