@@ -1,7 +1,7 @@
 // A counting sort. It puts keys in partitions, keys in buckets, and buckets in order of size.
 
 // Group g is items[starts[g]..starts[g + 1]].
-pub type Groups<T: Plain> { pub readonly items: List<T>, starts: List<Size> }
+pub type Groups<T: Plain> { pub readonly items: List<T>, pub readonly starts: List<Size> }
 
 // Sorts the items numbered 0..count into groups, and keeps their order within each group. Both
 // functions are called twice for each item, which is quicker than storing what they return.
