@@ -10,17 +10,27 @@ import crc
 import splitmix
 import ./compact { Compact }
 import ./duplicates { is_duplicate, is_smallest_duplicate, smallest_duplicate }
+import ./quick { Quick }
 
 // A salt fails by chance for about one small set in a hundred, and hardly ever for a large set.
 const salt_count = 16
+
+// The quick layout grows by a block of 1.2 KB at a time, so for fewer keys it would take over three
+// bits each.
+const min_quick_size = 32_768
+
+// A saved quick layout begins with this byte, which std/bytes reserves and so never begins with.
+const quick_tag: u8 = 0xff
 
 // `slots` gives a thread this many keys at a time. Fewer wouldn't be worth waking one.
 const lookup_part_size = 16_384
 
 // Gives each of `size` keys a different slot in 0..size. It doesn't hold the keys themselves.
-pub type PerfectHash { pub readonly size: Size, layout: Compact } where size == layout.size
+pub type PerfectHash { pub readonly size: Size, layout: Layout } where size == layout.size()
 
 pub PerfectHash is Equal
+
+type Layout = compact(Compact) | quick(Quick)
 
 pub type BuildError =
   | duplicate(u64)  // This is the smallest key that was given more than once.
@@ -63,8 +73,8 @@ pub fn build(keys: [u64], seed: u64 = 0) -> PerfectHash fails BuildError {
 
   var state = seed
   for attempt in 0..salt_count {
-    if compact.build(keys, splitmix.next(edit state)) is some(layout) {
-      return PerfectHash { size: layout.size, layout }
+    if compact.build(keys, splitmix.next(edit state)) is some(tables) {
+      return function_of(:compact(tables))
     }
 
     // A duplicate always leaves its partition stuck, so a good set needn't pay to be searched.
@@ -74,6 +84,39 @@ pub fn build(keys: [u64], seed: u64 = 0) -> PerfectHash fails BuildError {
   fail :stuck
 }
 
+// Builds a function for the items' keys, on all cores, and moves each item to its key's slot. For a
+// large set, that's several times as fast as doing it with `build`, and the function is quicker
+// too.
+//
+// The result depends only on the set of keys and the seed, but it needn't be the one that `build`
+// gives. If the call fails, the items may be left in another order.
+pub inline fn arrange<T: Plain>(
+  edit items: [T],
+  key_of: pure fn(T) -> u64,
+  seed: u64 = 0,
+) -> PerfectHash fails BuildError {
+  tested claim if succeeds {
+    result.size == items.size and every i in 0..items.size { result.slot(key_of(items[i])) == i }
+  }
+
+  var state = seed
+  if items.size >= min_quick_size {
+    if quick.arrange(edit items, key_of, splitmix.next(edit state)) is some(tables) {
+      return function_of(:quick(tables))
+    }
+  }
+
+  // This also finds the duplicate that stopped the quick layout, or has other salts to try.
+  keys = items.map(key_of)
+  function = build(keys, seed)
+  if function.size > 0 {
+    unplaced = copy items
+    for i, slot in function.slots(keys) { items[slot] = unplaced[i] }
+  }
+
+  function
+}
+
 // Returns the key's slot, in constant time. A key that the function wasn't built for gets an
 // arbitrary one, so keep the keys in their slots if you need to tell.
 pub inline fn PerfectHash.slot(self, key: u64) -> Size {
@@ -81,7 +124,10 @@ pub inline fn PerfectHash.slot(self, key: u64) -> Size {
   claim result < @size
   claim never panics
 
-  @layout.slot(key)
+  match @layout {
+    :compact(tables) => tables.slot(key)
+    :quick(tables) => tables.slot(key)
+  }
 }
 
 // Returns each key's slot. Once a function has outgrown the cache, this is two or more times as
@@ -106,7 +152,15 @@ pub fn PerfectHash.slots(self, keys: [u64]) -> List<Size> {
 // Returns bytes for `load`, which are the same on every machine. They end with a checksum, since a
 // damaged pilot would still look like a pilot, and would silently give two keys one slot.
 pub fn PerfectHash.save(self) -> List<u8> {
-  var saved = bytes.encode(@layout)
+  var saved = List<u8>()
+  match @layout {
+    :compact(tables) => bytes.encode_to(tables, edit saved)
+    :quick(tables) => {
+      saved.push(quick_tag)
+      bytes.encode_to(tables, edit saved)
+    }
+  }
+
   saved.put_le32(crc.crc32c(0, saved))
   saved
 }
@@ -118,6 +172,28 @@ pub fn load(saved: [u8]) -> PerfectHash fails LoadError {
   end = saved.size - 4
   checksum = saved.le32(end) else fail :damaged
   if crc.crc32c(0, saved[..end]) != checksum { fail :damaged }
-  layout = bytes.try_decode<Compact>(saved[..end]) else fail :not_a_function
-  PerfectHash { size: layout.size, layout }
+  function_of(decode_layout(saved[..end]) else fail :not_a_function)
+}
+
+fn decode_layout(encoded: [u8]) -> Layout? {
+  if encoded.first() == quick_tag { return :quick(try bytes.try_decode<Quick>(encoded[1..])) }
+  :compact(try bytes.try_decode<Compact>(encoded))
+}
+
+fn function_of(take layout: Layout) -> PerfectHash { PerfectHash { size: layout.size(), layout } }
+
+fn Layout.size(self) -> Size {
+  match self {
+    :compact(tables) => tables.size
+    :quick(tables) => tables.size
+  }
+}
+
+fn Layout.find_slots(self, keys: [u64], edit slots: [Size]) {
+  require @size() > 0, slots.size == keys.size
+
+  match self {
+    :compact(tables) => tables.find_slots(keys, edit slots)
+    :quick(tables) => tables.find_slots(keys, edit slots)
+  }
 }

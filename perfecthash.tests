@@ -2,6 +2,7 @@ import bytes { Bytes }
 import codec
 import random
 import ./compact/hashing { hash_of, partition_of }
+import ./quick/hashing as quick_hashing
 
 fn keys_by(count: Size, key_at: fn(Int) -> Int) -> List<u64> {
   List.filled_by(count, i => u64.wrap(key_at(i)))
@@ -79,7 +80,7 @@ test "keys that crowd one bucket or leave a partition empty get another salt" {
   }
 
   function = build(keys)
-  expect function.layout.salt == salts[1]
+  expect function.layout is :compact(tables) and tables.salt == salts[1]
   expect is_perfect(function, keys)
 }
 
@@ -194,4 +195,97 @@ test "a function that the first version saved still gives its answers" {
 test "a function of several partitions has the first version's answers" {
   expect build(keys_by(9000, i => i), 1).slots([0, 1, 2, 3, 4, 5])
     == [7386, 5208, 2529, 7348, 1400, 72]
+}
+
+data Item { key: u64, number: Int }
+
+fn items_of(keys: [u64]) -> List<Item> {
+  List.filled_by(keys.size, i => Item { key: keys[i], number: i })
+}
+
+test "a few items are arranged by the function that `build` gives" (keys: Set<u64>, seed: u64) {
+  given = items_of(keys.keys())
+  var items = copy given
+  function = arrange(edit items, item => item.key, seed)
+  expect function == build(keys.keys(), seed)
+  expect given.all(item => items[function.slot(item.key)] == item)
+}
+
+test "many items are arranged by a quick function, which is small and can be saved" {
+  keys = keys_by(min_quick_size, i => ((i / 200) << 16) | (i % 200))
+  given = items_of(keys)
+  var items = copy given
+  function = arrange(edit items, item => item.key, 3)
+  expect function.layout is :quick(_)
+  expect given.all(item => items[function.slot(item.key)] == item)
+  expect function.slots(keys) == keys.map(key => function.slot(key))
+
+  saved = function.save()
+  expect saved.size * 8 < 3 * keys.size
+  expect load(saved) == function
+  expect load(saved[1..]) fails :damaged
+
+  // The same keys and seed have to go on giving this function.
+  expect crc.crc32c(0, saved[..saved.size - 4]) == 2_030_225_305
+}
+
+test "keys that were chosen against the quick layout are still arranged" {
+  set_time_limit(120s)
+
+  // They leave the last block nearly empty.
+  salt = salts_of(0)[0] | 1
+  keys =
+    keys_by(2 * min_quick_size, i => i).filter(key => quick_hashing.hash_of(key, salt) >> 61 < 7)
+  var in_slots = copy keys[..min_quick_size]
+  function = arrange(edit in_slots, key => key)
+  expect function.layout is :compact(_)
+  expect keys[..min_quick_size].all(key => in_slots[function.slot(key)] == key)
+}
+
+test "arranging reports the smallest duplicate, and loses no item" {
+  set_time_limit(120s)
+
+  given = items_of(keys_by(each(10, min_quick_size), i => i) + [9, 4])
+  var items = copy given
+  expect arrange(edit items, item => item.key) fails :duplicate(4)
+  expect items.sorted_by(item => item.number) == given
+}
+
+// This has Quick's fields and none of its rules.
+data ForgedQuick is Bytes { size: Int = 3000, salt: u64 = 1, blocks: List<ForgedBlock> }
+
+data ForgedBlock {
+  first_slot: Int = 0,
+  size: Int = 3000,
+  pilots: List<u16> = List.filled(600, 0xffff),
+}
+
+fn load_forged_quick(blocks: [ForgedBlock]) -> PerfectHash {
+  load(with_checksum([quick_tag] + bytes.encode(ForgedQuick { blocks })))
+}
+
+test "nor does a good checksum let in a quick function that could point outside the table" {
+  expect load_forged_quick([ForgedBlock {}]).slot(9) < 3000
+  expect load_forged_quick([]) fails :not_a_function
+
+  block = each(
+    ForgedBlock { first_slot: 1 },
+    ForgedBlock { first_slot: -1 },
+    ForgedBlock { size: 0 },
+    ForgedBlock { size: 3001 },
+    ForgedBlock { pilots: [0xffff] },
+  )
+
+  expect load_forged_quick([block]) fails :not_a_function
+}
+
+// These slots were worked out apart from this code. If it fails, the change needs a new saved
+// version.
+test "a saved quick function gives the answers that it always has" {
+  pilots = List.filled_by(600, bucket => u16(bucket * 109))
+  blocks = [ForgedBlock { pilots }, ForgedBlock { first_slot: 3000, size: 4096, pilots }]
+  forged = ForgedQuick { size: 7096, salt: 0x9e37_79b9_7f4a_7c15, blocks }
+  function = load(with_checksum([quick_tag] + bytes.encode(forged)))
+  expect function.slots([0, 1, 2, 3, 1000, 0x0041_0056, u64.max_value()])
+    == [0, 3479, 979, 3797, 1547, 514, 1880]
 }
