@@ -38,9 +38,9 @@ fn main() -> u8 {
 
   text = List.filled_by(pair_count + 1, i => made_up_glyph(i))
   for name in tables {
-    var watch = Stopwatch { last: Clock.monotonic() }, kerns = List<Kern>()
+    var watch = Stopwatch { last: Clock.monotonic() }
     for font in 0..font_count {
-      make_up_kerns(font, edit kerns)
+      kerns = made_up_kerns(font)
       watch.last = Clock.monotonic()
       total = if name == "demo" {
         set_with_demo(kerns, text, edit watch)
@@ -59,7 +59,7 @@ fn main() -> u8 {
 }
 
 // Returns the sum of the text's adjustments.
-fn set_with_demo(kerns: [Kern], text: [Glyph], edit watch: Stopwatch) -> Int {
+fn set_with_demo(take kerns: List<Kern>, text: [Glyph], edit watch: Stopwatch) -> Int {
   kerning = KerningTable.new(kerns) catch _ { panic("the table wasn't built") }
   watch.end_step(0)
 
@@ -68,7 +68,7 @@ fn set_with_demo(kerns: [Kern], text: [Glyph], edit watch: Stopwatch) -> Int {
 
   var total = 0
   for i in 0..pair_count / 2 {
-    total += kerning.adjustment(Pair { left: text[i], right: text[i + 1] }) else 0
+    total += kerning.adjustment(Pair(text[i], text[i + 1])) else 0
   }
 
   watch.end_step(2)
@@ -82,7 +82,7 @@ fn set_with_demo(kerns: [Kern], text: [Glyph], edit watch: Stopwatch) -> Int {
 }
 
 fn set_by_hand(kerns: [Kern], text: [Glyph], edit watch: Stopwatch) -> Int {
-  keys = kerns.map(kern => key_of(kern.pair.left, kern.pair.right))
+  keys = kerns.map(kern => key_of(kern.pair.left(), kern.pair.right()))
   built = perfecthash.build(keys) catch _ { panic("the function wasn't built") }
   var in_slots = copy kerns
   for i, slot in built.slots(keys) { in_slots[slot] = kerns[i] }
@@ -94,7 +94,7 @@ fn set_by_hand(kerns: [Kern], text: [Glyph], edit watch: Stopwatch) -> Int {
   var total = 0
   for i in 0..pair_count / 2 {
     kern = in_slots[function.slot(key_of(text[i], text[i + 1]))]
-    if kern.pair == (Pair { left: text[i], right: text[i + 1] }) { total += kern.adjustment }
+    if kern.pair == Pair(text[i], text[i + 1]) { total += kern.adjustment }
   }
 
   watch.end_step(2)
@@ -104,7 +104,7 @@ fn set_by_hand(kerns: [Kern], text: [Glyph], edit watch: Stopwatch) -> Int {
     line_keys = List.filled_by(line.size - 1, i => key_of(line[i], line[i + 1]))
     for i, slot in function.slots(line_keys) {
       kern = in_slots[slot]
-      if kern.pair == (Pair { left: line[i], right: line[i + 1] }) { total += kern.adjustment }
+      if kern.pair == Pair(line[i], line[i + 1]) { total += kern.adjustment }
     }
   }
 
@@ -128,22 +128,24 @@ fn made_up_glyph(position: Int) -> Glyph {
   u16((noise >> 32) % common_glyph_count * (glyph_count / common_glyph_count))
 }
 
-fn make_up_kerns(font: Int, edit kerns: List<Kern>) {
-  kerns.clear()
+fn made_up_kerns(font: Int) -> List<Kern> {
+  var kerns = List<Kern>()
   for left in 0..glyph_count {
     for right in 0..glyph_count {
-      pair = Pair { left: u16(left), right: u16(right) }
+      pair = Pair(u16(left), u16(right))
       if made_up_adjustment(font, pair) is some(adjustment) {
         kerns.push(Kern { pair, adjustment })
       }
     }
   }
+
+  kerns
 }
 
 fn expected_total(font: Int, text: [Glyph]) -> Int {
   var total = 0
   for i in 0..pair_count {
-    total += made_up_adjustment(font, Pair { left: text[i], right: text[i + 1] }) else 0
+    total += made_up_adjustment(font, Pair(text[i], text[i + 1])) else 0
   }
 
   total
@@ -151,6 +153,6 @@ fn expected_total(font: Int, text: [Glyph]) -> Int {
 
 // Five pairs in nine are kerned, and each font has its own.
 fn made_up_adjustment(font: Int, pair: Pair) -> i16? {
-  noise = splitmix.mix((u64(font) << 32) | key_of(pair.left, pair.right))
+  noise = splitmix.mix((u64(font) << 32) | key_of(pair.left(), pair.right()))
   if noise % 9 < 5 { i16((noise >> 32) % 160) - 120 } else { none }
 }

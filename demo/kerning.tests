@@ -3,7 +3,7 @@ const glyphs: [Glyph] = [0, 1, 256, 0xffff]
 
 test "the table agrees with a plain list" (drawn: List<(u8, u8, i16)>) {
   kerns = drawn.map(((left, right, adjustment)) => Kern {
-    pair: Pair { left: glyphs[left % 4], right: glyphs[right % 4] },
+    pair: Pair(glyphs[left % 4], glyphs[right % 4]),
     adjustment,
   })
 
@@ -15,7 +15,7 @@ test "the table agrees with a plain list" (drawn: List<(u8, u8, i16)>) {
   kerning = KerningTable.new(kerns)
   for left in glyphs {
     for right in glyphs {
-      pair = Pair { left, right }
+      pair = Pair(left, right)
       expect kerning.adjustment(pair) == kerns.first_where(kern => kern.pair == pair)?.adjustment
     }
   }
@@ -23,20 +23,24 @@ test "the table agrees with a plain list" (drawn: List<(u8, u8, i16)>) {
 
 test "a line gets the adjustments of its pairs" (drawn: List<u8>) {
   kerning = KerningTable.new(List.filled_by(each(0, 1, 9), i => Kern {
-    pair: Pair { left: glyphs[i / 4], right: glyphs[i % 4] },
+    pair: Pair(glyphs[i / 4], glyphs[i % 4]),
     adjustment: i16(i) - 4,
   }))
 
   line = drawn.map(number => glyphs[number % 4])
   expect kerning.adjustments(line) == List.filled_by(max(line.size - 1, 0), i => {
-    kerning.adjustment(Pair { left: line[i], right: line[i + 1] })
+    kerning.adjustment(Pair(line[i], line[i + 1]))
   })
 }
 
 test "an unknown pair doesn't get the adjustment in its slot" {
-  kerning = KerningTable.new([Kern { pair: Pair { left: 1, right: 2 }, adjustment: -40 }])
-  expect kerning.adjustment(Pair { left: 1, right: 2 }) == -40
-  expect kerning.adjustment(Pair { left: 2, right: 1 }) is none
+  kerning = KerningTable.new([Kern { pair: Pair(1, 2), adjustment: -40 }])
+  expect kerning.adjustment(Pair(1, 2)) == -40
+  expect kerning.adjustment(Pair(2, 1)) is none
 }
 
-expect KerningTable.new([]).adjustment(Pair { left: 0, right: 0 }) is none
+expect KerningTable.new([]).adjustment(Pair(0, 0)) is none
+
+test "a pair keeps both its glyphs" (left: Glyph, right: Glyph) {
+  expect Pair(left, right).left() == left and Pair(left, right).right() == right
+}

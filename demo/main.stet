@@ -19,7 +19,7 @@ fn show_script(glyph_count: Glyph) {
   kerning = KerningTable.new(kerns)
   Console.print("Its table took {(Clock.monotonic() - start).ms()} ms to build.")
 
-  bits = F64(kerning.function.save().size * 8) / F64(kerns.size)
+  bits = F64(kerning.function.save().size * 8) / F64(kerning.kerns.size)
   Console.print("The hash function takes {bits.to_fixed(2)} bits a pair.")
 
   each_pair(glyph_count, pair => {
@@ -34,20 +34,20 @@ fn show_script(glyph_count: Glyph) {
 
 fn print_word(kerning: KerningTable, word: [Glyph]) {
   for i in 1..word.size {
-    pair = Pair { left: word[i - 1], right: word[i] }
+    pair = Pair(word[i - 1], word[i])
     answer = if kerning.adjustment(pair) is some(units) { "{units} units" } else { "not kerned" }
-    Console.print("  glyph {pair.left}, then {pair.right}: {answer}")
+    Console.print("  glyph {pair.left()}, then {pair.right()}: {answer}")
   }
 }
 
 fn each_pair(glyph_count: Glyph, visit: fn(Pair)) {
   for left in 0..glyph_count {
-    for right in 0..glyph_count { visit(Pair { left: u16(left), right: u16(right) }) }
+    for right in 0..glyph_count { visit(Pair(u16(left), u16(right))) }
   }
 }
 
 // Five pairs in nine are kerned, by -120 to 39 units.
 fn made_up_adjustment(pair: Pair) -> i16? {
-  noise = splitmix.mix(u64(pair.left) * 100_003 + u64(pair.right))
+  noise = splitmix.mix(u64(pair.left()) * 100_003 + u64(pair.right()))
   if noise % 9 < 5 { i16((noise >> 32) % 160) - 120 } else { none }
 }
