@@ -39,10 +39,11 @@ pub fn KerningTable.adjustment(self, pair: Pair) -> i16? {
   if kern.pair == pair { kern.adjustment } else { none }
 }
 
-// Returns the adjustment between each glyph of a line and the next.
-pub fn KerningTable.adjustments(self, line: [Glyph]) -> List<i16?> {
+// Returns the adjustment between each glyph of a line and the next, which is 0 if they aren't
+// kerned.
+pub fn KerningTable.adjustments(self, line: [Glyph]) -> List<i16> {
   count = max(line.size - 1, 0)
-  if @function.size == 0 { return List.filled(count, none) }
+  if @function.size == 0 { return List.filled(count, 0) }
 
   // Asking for all the kerns before reading any lets them come from memory at the same time.
   keys = List.filled_by(count, i => u64(Pair(line[i], line[i + 1]).key))
@@ -50,6 +51,6 @@ pub fn KerningTable.adjustments(self, line: [Glyph]) -> List<i16?> {
   for slot in slots { @kerns.prefetch(slot) }
   List.filled_by(count, i => {
     kern = @kerns[slots[i]]
-    if kern.pair.key == keys[i] { kern.adjustment } else { none }
+    if kern.pair.key == keys[i] { kern.adjustment } else { 0 }
   })
 }

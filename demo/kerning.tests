@@ -29,7 +29,7 @@ test "a line gets the adjustments of its pairs" (drawn: List<u8>) {
 
   line = drawn.map(number => glyphs[number % 4])
   expect kerning.adjustments(line) == List.filled_by(max(line.size - 1, 0), i => {
-    kerning.adjustment(Pair(line[i], line[i + 1]))
+    kerning.adjustment(Pair(line[i], line[i + 1])) else 0
   })
 }
 
