@@ -79,8 +79,6 @@ simd fn fill_block<T: Plain>(
 ) -> Block? {
   require slots.size == items.size
 
-  // The slots are about to be written in no order, so they're fetched during the search.
-  for at in 0..slots.size by 8 { slots.prefetch(at) }
   rests = List.filled_by(items.size, i => rest_of_item(items[i]))
   if BlockSize.of(items.size) is some(size) and search.solve(rests, size) is some(pilots) {
     for i, rest in rests {

@@ -91,15 +91,8 @@ fn Batch.pieces<T: Plain>(self, items: [T], offset: Size, first: Int, last: Int)
 
 // Returns a part's items. Each batch's source has its pieces from the part `first` on.
 fn gather<T: Plain>(batches: [Batch], sources: [[T]], first: Int, part: Int) -> List<T> {
-  var size = 0
-  for b, batch in batches {
-    (start, end) = (batch.starts[part], batch.starts[part + 1])
-    for at in start..end + 8 by 8 { sources[b].prefetch(at - batch.starts[first]) }
-    size += end - start
-  }
-
   var dealt = List<T>()
-  dealt.reserve_exact(size)
+  dealt.reserve_exact(batches.sum(batch => batch.starts[part + 1] - batch.starts[part]))
   for b, batch in batches {
     skipped = batch.starts[first]
     dealt.extend(sources[b][batch.starts[part] - skipped..batch.starts[part + 1] - skipped])

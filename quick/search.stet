@@ -5,7 +5,7 @@ import ../groups { Groups, group }
 import ./hashing { BlockSize, Pilots, bucket_count, bucket_of, round_count, slot_of }
 import ./ring { Ring }
 
-// About one block in a thousand needs a second try. Each try starts from another round.
+// Few blocks need a second try. Each try starts from another round.
 const try_count = 16
 
 // Returns pilots that give each of a block's keys its own slot. Returns none if two have the same
