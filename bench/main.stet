@@ -1,4 +1,5 @@
-// Times building and looking up, and checks every slot. Its argument is the number of keys.
+// Times building, arranging and looking up, and checks every slot. Its argument is the number of
+// keys.
 
 import cores
 import perfecthash { PerfectHash }
@@ -17,14 +18,30 @@ fn main() -> u8 {
   var start = Clock.monotonic()
   function = perfecthash.build(keys)
   report("build", Clock.monotonic() - start, count)
+  time_lookups(function, keys)
 
+  var in_slots = copy keys
+  start = Clock.monotonic()
+  arranged = perfecthash.arrange(edit in_slots, key => key)
+  report("arrange", Clock.monotonic() - start, count)
+  time_lookups(arranged, keys)
+  for i, slot in arranged.slots(keys) {
+    if in_slots[slot] != keys[i] { panic("a key isn't in its slot") }
+  }
+
+  time_duplicates(keys)
+  0
+}
+
+fn time_lookups(function: PerfectHash, keys: [u64]) {
+  count = keys.size
   saved = function.save()
   Console.print("size: {(F64(saved.size * 8) / F64(count)).to_fixed(2)} bits a key")
   Console.print("fingerprint: {xxh.xxh64(saved).hex(16)}")
-  if perfecthash.load(saved) != function { panic("loading gave another function") }
+  loaded = perfecthash.load(saved) catch _ { panic("the function wasn't loaded") }
+  if loaded != function { panic("loading gave another function") }
 
-  start = Clock.monotonic()
-  var total: i128 = 0
+  var start = Clock.monotonic(), total: i128 = 0
   for key in keys { total += function.slot(key) }
   report("look up", Clock.monotonic() - start, count)
 
@@ -40,8 +57,6 @@ fn main() -> u8 {
   }
 
   Console.print("every key has its own slot")
-  time_duplicates(keys)
-  0
 }
 
 fn key_count() -> Size? {
@@ -61,18 +76,26 @@ fn report(job: Str, time: Duration, count: Size) {
 
 fn is_perfect(function: PerfectHash, keys: [u64]) -> Bool {
   var is_used = List.filled(function.size, false)
-  for key in keys { is_used[function.slot(key)] = true }
+  for i, slot in function.slots(keys) {
+    if slot != function.slot(keys[i]) { return false }
+    is_used[slot] = true
+  }
+
   function.size == keys.size and is_used.all(used => used)
 }
 
 // Giving every key twice leaves every partition stuck, which is the most work that a mistake makes.
 fn time_duplicates(keys: [u64]) {
-  doubled = keys + keys
-  start = Clock.monotonic()
-  _ = perfecthash.build(doubled) catch :duplicate(0) {
-    report("refuse them given twice", Clock.monotonic() - start, doubled.size)
-    return
-  }
+  var doubled = keys + keys, start = Clock.monotonic()
+  expect_duplicate(() => perfecthash.build(doubled))
+  report("refuse to build them given twice", Clock.monotonic() - start, doubled.size)
 
+  start = Clock.monotonic()
+  expect_duplicate(() => perfecthash.arrange(edit doubled, key => key))
+  report("refuse to arrange them", Clock.monotonic() - start, doubled.size)
+}
+
+fn expect_duplicate(attempt: fn() -> PerfectHash fails perfecthash.BuildError) {
+  _ = attempt() catch :duplicate(0) { return }
   panic("the duplicates weren't reported")
 }
