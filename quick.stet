@@ -63,7 +63,9 @@ pub fn Quick.find_slots(self, keys: [u64], edit slots: [Size]) {
     end = min(start + lookup_batch_size, keys.size)
     for i in start..end {
       hash = hash_of(keys[i], @salt)
-      @blocks[block_of(hash, @blocks.size)].pilots.prefetch(bucket_of(rest_of(hash, @blocks.size)))
+      block = @blocks[block_of(hash, @blocks.size)]
+      block.pilots.prefetch(bucket_of(rest_of(hash, @blocks.size)))
+      block.pilots.prefetch(0)  // The block's other fields are beside this one.
     }
 
     for i in start..end { slots[i] = @slot(keys[i]) }
