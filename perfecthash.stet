@@ -95,8 +95,9 @@ pub inline fn arrange<T: Plain>(
   key_of: pure fn(T) -> u64,
   seed: u64 = 0,
 ) -> PerfectHash fails BuildError {
+  claim if succeeds { result.size == items.size }
   tested claim if succeeds {
-    result.size == items.size and every i in 0..items.size { result.slot(key_of(items[i])) == i }
+    every i in 0..items.size { result.slot(key_of(items[i])) == i }
   }
 
   var state = seed

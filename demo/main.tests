@@ -7,3 +7,11 @@ test "a small script is built, checked and set" {
   expect printed.contains("Every pair of glyphs, kerned or not, gets the right answer.\n")
   expect printed.contains("  glyph 7, then 31: -78 units\n  glyph 31, then 12: not kerned\n")
 }
+
+test "so is one that's large enough for the quick layout" {
+  var stdout = FakeStdout.new()
+  with Console = edit stdout { show_script(250) }
+  printed = stdout.out.utf8_lossy()
+  expect printed.contains("The hash function takes 2.7")
+  expect printed.contains("Every pair of glyphs, kerned or not, gets the right answer.\n")
+}
