@@ -4,6 +4,9 @@
 - **What is a key?** SPEC.md only speaks of kerning pairs, so a key is a 64-bit number, which holds
   two 32-bit glyph numbers. A caller with text keys has to hash them to 64 bits first, and two that
   collide are then reported as a duplicate.
+- **Must `build` give the slots that it did in earlier versions?** SPEC.md leaves the hashing to the
+  builder, but a caller may have kept a table in slot order, so it does. That's why the faster
+  hashing is only `arrange`'s. If it needn't, `build` could use it for large sets too.
 
 ## What must always hold
 1. Every key of mine gets a different slot, and no slot is left empty.
@@ -19,3 +22,5 @@
   saved version.
 - The demo's glyph numbers and adjustments are 16 bits each, as in OpenType. A pair that's listed
   twice is refused, even with the same adjustment.
+- Only this version and later ones can load a function that `arrange` made of 32,768 items or more.
+- When the demo looks up a line, a pair that isn't kerned gets an adjustment of 0.

@@ -1,33 +1,40 @@
 # perfecthash
-Builds a minimal perfect hash for a fixed set of 64-bit keys: a function that gives each of n keys its own slot in 0..n. It builds on all cores, takes about 2.5 bits a key, and answers in constant time.
+Builds a minimal perfect hash for a fixed set of 64-bit keys: a function that gives each of n keys its own slot in 0..n. It builds on all cores, takes 2.5 to 3 bits a key, and answers in constant time.
 
 Add it to a program with `stet add PATH/TO/THIS/FOLDER fonts/perfecthash`.
 
     import fonts/perfecthash
 
-    fn main() {
-      keys: List<u64> = [0x0041_0056, 0x0054_006f, 0x0057_0061]  // AV, To and Wa
-      function = perfecthash.build(keys)
+    data Kern { pair: u64, adjustment: i16 }
 
-      // An unknown key lands on some slot too, so keep each key in its slot to check against.
-      var kept = List.filled(function.size, u64(0))
-      for key in keys { kept[function.slot(key)] = key }
+    fn main() {
+      var kerns: List<Kern> = [
+        Kern { pair: 0x0041_0056, adjustment: -80 },  // AV
+        Kern { pair: 0x0054_006f, adjustment: -60 },  // To
+      ]
+
+      // This moves each kern to its pair's slot.
+      function = perfecthash.arrange(edit kerns, kern => kern.pair)
 
       loaded = perfecthash.load(function.save())
-      for key in [u64(0x0054_006f), 0x0078_0078] {
-        is_known = loaded.size > 0 and kept[loaded.slot(key)] == key
-        Console.print("{key.hex(8)} is {if is_known { "kerned" } else { "not kerned" }}")
+      for pair in [u64(0x0054_006f), 0x0078_0078] {
+        // An unknown key lands on some slot too, so check the one that's there.
+        is_known = loaded.size > 0 and kerns[loaded.slot(pair)].pair == pair
+        Console.print("{pair.hex(8)} is {if is_known { "kerned" } else { "not kerned" }}")
       }
     }
 
 | Call | What it does |
 |-|-|
 | `build(keys, seed = 0)` | Returns the function. It fails with `:duplicate(key)`, naming the smallest repeated key, or with `:stuck` if the keys were chosen against the seed, in which case another seed will do. |
+| `arrange(edit items, key_of, seed = 0)` | Returns a function for the items' keys, and moves each item to its key's slot. It fails as `build` does, and may then have reordered the items. They have to be plain values, with no Text or List inside. |
 | `function.size` | The number of keys, and of slots. It may be 0. |
 | `function.slot(key)` | Returns the key's slot. A function with no keys has no slots, so asking it panics. |
-| `function.slots(keys)` | The same for many keys. On a large function it's about twice as fast, or better. |
+| `function.slots(keys)` | The same for many keys. It's faster once the function has outgrown the cache, and shares a long list among the cores. |
 | `function.save()` | Returns bytes that are the same on every machine. |
 | `load(saved)` | Reads them back. It fails with `:damaged` or `:not_a_function`. |
+
+**To fill a table, use `arrange`.** On a large set it's several times as fast as placing the items yourself, and its function is quicker to look up. That function's slots differ from `build`'s, and it's 8% larger.
 
 ## The demo
 demo/kerning.stet is a kerning table to start from. demo/main.stet fills it with five million made-up pairs, checks every answer, and sets a word.
@@ -35,29 +42,55 @@ demo/kerning.stet is a kerning table to start from. demo/main.stet fills it with
     stet build demo/main.stet -o tmp/demo && tmp/demo
 
 ## How it works
-The keys are hashed into partitions of about 4,096, which threads solve independently. A partition has a bucket for every 6.5 keys, and each bucket, largest first, gets the smallest 16-bit pilot that sends its keys to free slots. A pilot's low byte just moves the keys along, so the search tests 256 pilots at once against a bitmap. A stuck partition is tried again with other multipliers, and if it stays stuck, all the keys are hashed afresh.
+The keys are hashed into partitions of a few thousand, which threads solve independently. Each bucket of a partition, largest first, gets a 16-bit pilot that sends its keys to free slots. Part of a pilot just moves the keys along, so the search tests hundreds of pilots at once against a bitmap. A stuck partition is tried again with other pilots, and if it stays stuck, all the keys are hashed afresh.
+
+A function has one of two layouts.
+- **Compact** (compact.stet) is what `build` makes. It has 6.5 keys to a bucket, and suits a set of any size.
+- **Quick** (quick.stet) is what `arrange` makes of 32,768 items or more. It has 6 keys to a bucket, and a lookup takes a third as many instructions. The items are sorted into partitions (its *blocks*) in place, and put in their slots while each is still in the cache. If a block is stuck, `arrange` falls back on `build`.
+
+## Speed
+These times are from a shared Xeon with four cores, and vary by up to twice from run to run.
+
+    stet build bench/typesetter.stet -o tmp/typesetter && tmp/typesetter
+
+That takes 20 fonts of five million pairs each, and looks up ten million pairs of a text in each.
+
+| For each font | The demo's table, by `arrange` | A table made by hand, by `build` |
+|-|-|-|
+| Build it | 45 ms | 250 ms |
+| Save and load the function | 3 ms | 2 ms |
+| Look up and check a pair | 34 ns | 70 ns |
+| The same, a line at a time | 16 ns | 24 ns |
+| Peak memory, with 20 MB of text | 79 MB | 215 MB |
 
     stet build bench/main.stet -o tmp/bench && tmp/bench 10000000
 
-| Keys | Build on 4 cores | `slot` | `slots`, per key | Saved size |
-|-|-|-|-|-|
-| 5 million | 0.06 s | 10 to 25 ns | 7 to 12 ns | 2.49 bits a key |
-| 10 million | 0.13 s (0.43 s on one) | 20 to 40 ns | 12 ns | 2.49 bits a key |
-| 200 million | 3 s | 90 ns | 26 ns | 2.49 bits a key |
+That times the function alone.
 
-Those are from a shared 2.7 GHz Xeon. Building needs about 9 bytes a key, beside the keys. A saved function also has some 40 bytes of overhead, so a small one takes more bits a key.
+| Keys | Made by | In | `slot` | `slots`, per key | Saved size |
+|-|-|-|-|-|-|
+| 5 million | `build` | 0.04 s | 11 ns | 8 ns | 2.49 bits a key |
+| | `arrange` | 0.04 s | 5 ns | 5 ns | 2.69 |
+| 10 million | `build` | 0.12 s (0.49 s on one core) | 38 ns | 12 ns | 2.49 |
+| | `arrange` | 0.11 s (0.33 s) | 15 ns | 8 ns | 2.69 |
+| 200 million | `build` | 2.6 s | 47 ns | 21 ns | 2.49 |
+| | `arrange` | 3.5 s | 30 ns | 19 ns | 2.69 |
+
+`build` needs about 9 bytes a key, beside the keys. On a large set, `arrange` needs about half the items' size, unless it falls back. A saved function also has some 40 bytes of overhead, so a small one takes more bits a key.
 
 ## What's proved
-- A function has as many slots as it was given keys. Any key, known or not, lands on one of them, and `slot` can't panic if there is one. That rests on the function's tables fitting together, which is checked whenever one is built or loaded.
+- A function has as many slots as it was given keys. Any key, known or not, lands on one of them, and `slot` can't panic if there is one. That rests on the function's tables fitting together, which is checked whenever one is built or loaded. For `arrange`, the count is proved for the demo's and the benchmark's calls.
 - `slots` gives the same answers as `slot`.
 - Whatever is saved can be loaded, and gives every key the slot that it had. No bytes can make `load` panic.
-- A key that's reported as a duplicate is the smallest that was given more than once, and keys with a duplicate are never reported as `:stuck`.
-- The demo's table only answers with an adjustment that it was given for that very pair.
+- A key that `build` reports as a duplicate is the smallest that was given more than once, and it never reports keys with a duplicate as `:stuck`.
+- The demo's `adjustment` only answers with one that the table holds for that very pair.
 
 ## What's only tested
-- **Every key gets a different slot, and none is left empty.** This is tested on generated sets, every size up to 300, patterned and hostile keys, and five million keys. The search is also compared with a plain one that tries a pilot at a time.
+- **Every key gets a different slot, and none is left empty.** This is tested on generated sets, every size up to 300, patterned and hostile keys, and five million keys. Each layout's search is also compared with a plain one that tries a pilot at a time.
+- `arrange` puts each item in its key's slot, loses none even if it fails, and reports the smallest duplicate.
 - A set with a duplicate never builds, and an ordinary set without one always does.
 - The function doesn't depend on the keys' order or the number of threads (test/threads.sh).
+- `build` gives the same slots and saved bytes as the first version did.
 - Damaged bytes are refused. The checksum catches accidents, but someone could forge a function whose keys collide.
-- The demo's table finds every pair that it was given.
+- The demo's table holds the pairs that it was given and no others, and finds each, singly or by the line.
 - The size, and that five million keys build in seconds.

@@ -131,9 +131,9 @@ pub inline fn PerfectHash.slot(self, key: u64) -> Size {
   }
 }
 
-// Returns each key's slot. Once a function has outgrown the cache, this is two or more times as
-// fast as calling `slot` for each key, since it waits for a batch of pilots at once. A long list is
-// shared among the cores.
+// Returns each key's slot. Once a function has outgrown the cache, this is faster than calling
+// `slot` for each key, since it waits for a batch of pilots at once. A long list is shared among
+// the cores.
 pub fn PerfectHash.slots(self, keys: [u64]) -> List<Size> {
   require @size > 0
   claim result.size == keys.size and every i in 0..keys.size { result[i] == @slot(keys[i]) }

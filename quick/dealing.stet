@@ -3,8 +3,8 @@
 //
 // Each batch of the list is first sorted by part on its own, so a part is then a piece of every
 // batch. The parts are gathered into their places from the front, in waves. Before a wave
-// overwrites a batch, the batch's remaining pieces are moved out, so under a third of the list is
-// ever outside.
+// overwrites a batch, the batch's remaining pieces are moved out. If the parts are well mixed, as
+// they are by a hash, under a third of the list is ever outside.
 
 import parallel
 import ../groups { group }
