@@ -137,6 +137,7 @@ pub inline fn PerfectHash.slot(self, key: u64) -> Size {
 pub fn PerfectHash.slots(self, keys: [u64]) -> List<Size> {
   require @size > 0
   claim result.size == keys.size and every i in 0..keys.size { result[i] == @slot(keys[i]) }
+  claim never panics
 
   var slots = List<Size>.filled(keys.size, 0)
   if keys.size <= lookup_part_size {

@@ -42,6 +42,13 @@ pub fn KerningTable.adjustment(self, pair: Pair) -> i16? {
 // Returns the adjustment between each glyph of a line and the next, which is 0 if they aren't
 // kerned.
 pub fn KerningTable.adjustments(self, line: [Glyph]) -> List<i16> {
+  claim result.size == max(line.size - 1, 0)
+  claim every i in 0..result.size {
+    result[i] == (@adjustment(Pair(line[i], line[i + 1])) else 0)
+  }
+
+  claim never panics
+
   count = max(line.size - 1, 0)
   if @function.size == 0 { return List.filled(count, 0) }
 

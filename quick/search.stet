@@ -47,10 +47,13 @@ simd fn find_pilots(
 
 inline fn place_bucket(edit ring: Ring, rests: [u64], first_round: Int) -> u16? {
   require 0 <= first_round < round_count
+  claim terminates
 
   // A `for` would be unrolled 64 times.
   var round = first_round
   loop {
+    decreases (first_round - round - 1).floor_mod(round_count)
+
     if ring.place(rests, round) is some(pilot) { return pilot }
     round = (round + 1) % round_count
     if round == first_round { return none }
