@@ -30,7 +30,7 @@ pub inline fn arrange<T: Plain>(edit items: [T], key_of: pure fn(T) -> u64, seed
 
   // Multiplying by an even salt would lose a key's top bits.
   salt = seed | 1
-  block_count = items.size.ceil_div(mean_block_size)
+  block_count: Size = items.size.ceil_div(mean_block_size)
   found = deal(
     edit items,
     block_count,

@@ -24,8 +24,7 @@ pub type PartitionSize = u16 where 1 <= it <= max_partition_size
 pub inline fn hash_of(key: u64, salt: u64) -> u64 { splitmix.mix(key ^ salt) }
 
 pub fn partition_of(hash: u64, partition_count: Size) -> Size {
-  require partition_count > 0
-  claim result < partition_count
+  claim result < max(partition_count, 1)
 
   scale(hash, partition_count)
 }
@@ -33,8 +32,7 @@ pub fn partition_of(hash: u64, partition_count: Size) -> Size {
 // Returns the hash's bucket within its partition. The early buckets get many keys, which are easy
 // to place while the partition is nearly empty, and the late ones get few, to fill the last gaps.
 pub fn bucket_of(hash: u64, partition_count: Size, bucket_count: Size) -> Size {
-  require bucket_count > 0
-  claim result < bucket_count
+  claim result < max(bucket_count, 1)
 
   // Choosing the partition left this fraction over, and the curve is (7x³ + x) / 8.
   x = hash *% u64(partition_count)
@@ -83,8 +81,7 @@ pub fn slot_of(hash: u64, pilot: u16, retry: u8, size: PartitionSize) -> Size {
 
 // Takes a fraction of 2^64 to the same fraction of `count`, with no division.
 fn scale(fraction: u64, count: Size) -> Size {
-  require count > 0
-  claim result < count
+  claim result < max(count, 1)
 
   Int(fraction.mul_high(u64(count)))
 }

@@ -1,7 +1,7 @@
 // Hashes the keys and splits them into partitions, on several threads.
 
 import parallel
-import ../groups { Groups, group }
+import ../groups { Groups, group_mapped }
 import ./hashing { hash_of, partition_of }
 
 // There are enough batches to keep many threads busy, but few enough that each holds a good run of
@@ -17,7 +17,7 @@ pub fn Partitions.new(keys: [u64], salt: u64, partition_count: Size) -> Partitio
 
   batch_size = max(keys.size.ceil_div(max_batch_count), min_batch_size)
   batches = parallel.map(keys.chunks(batch_size).list(), batch => {
-    group(batch.size, i => hash_of(batch[i], salt), partition_count, hash => {
+    group_mapped(batch, key => hash_of(key, salt), partition_count, hash => {
       partition_of(hash, partition_count)
     })
   })

@@ -25,9 +25,7 @@ pub fn solve(hashes: [u64], partition_count: Size, bucket_count: Size) -> Soluti
   }
 
   size = try PartitionSize.of(hashes.size)
-  buckets = group(hashes.size, i => hashes[i], bucket_count, hash => {
-    bucket_of(hash, partition_count, bucket_count)
-  })
+  buckets = group(hashes, bucket_count, hash => { bucket_of(hash, partition_count, bucket_count) })
 
   order = buckets.largest_first()
   for retry in 0..try_count {

@@ -27,6 +27,8 @@ pub inline fn deal<T: Plain, R: Owned>(
   part_of: pure fn(T) -> Int,
   finish: pure fn(Size, [T], edit [T]) -> R,
 ) -> List<R> {
+  proved require every item: T { 0 <= part_of(item) < part_count }
+
   bounds = even_bounds(items.size, batch_count)
   batches = parallel.map_parts(edit items, bounds, (b, edit batch) => {
     Batch { start: bounds[b], starts: sort_batch(edit batch, part_count, part_of) }
@@ -77,7 +79,9 @@ simd fn sort_batch<T: Plain>(
   part_count: Size,
   part_of: pure fn(T) -> Int,
 ) -> List<Size> {
-  sorted = group(batch.size, i => batch[i], part_count, part_of)
+  proved require every item in batch { 0 <= part_of(item) < part_count }
+
+  sorted = group(batch, part_count, part_of)
   batch.copy_from(sorted.items)
   sorted.starts
 }

@@ -33,8 +33,7 @@ pub type Pilots = [u16; bucket_count]
 pub inline fn hash_of(key: u64, salt: u64) -> u64 { ((key *% salt) ^ key.mul_high(salt)) *% salt }
 
 pub fn block_of(hash: u64, block_count: Size) -> Size {
-  require block_count > 0
-  claim result < block_count
+  claim result < max(block_count, 1)
 
   Int(hash.mul_high(u64(block_count)))
 }

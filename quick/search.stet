@@ -16,7 +16,7 @@ pub simd fn solve(rests: [u64], size: BlockSize) -> Pilots? {
     rests.map(rest => slot_of(rest, pilots[bucket_of(rest)], size)).sorted() == range_list(0, size)
   }
 
-  buckets = group(size, i => rests[i], bucket_count, rest => bucket_of(rest))
+  buckets = group(rests, bucket_count, rest => bucket_of(rest))
   order = buckets.largest_first()
   for first_round in 0..try_count {
     if find_pilots(buckets, order, size, first_round) is some(pilots) { return pilots }

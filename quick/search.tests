@@ -35,7 +35,7 @@ test "the pilots are those of a plain search" {
 }
 
 fn is_stuck_at_first(rests: [u64]) -> Bool {
-  buckets = group(rests.size, i => rests[i], bucket_count, rest => bucket_of(rest))
+  buckets = group(rests, bucket_count, rest => bucket_of(rest))
   find_pilots(buckets, buckets.largest_first(), rests.size, 0) is none
 }
 
