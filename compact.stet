@@ -7,7 +7,10 @@ import bytes { Bytes }
 import parallel
 import ./compact/hashing { PartitionSize, bucket_of, hash_of, partition_of, slot_of }
 import ./compact/partitions { Partitions }
-import ./compact/search
+import ./compact/search { Solution }
+import ./groups { are_bounds, bounds_fit, bounds_of, distinct_in_group, members }
+
+part proofs/compact
 
 // This is half of the largest size, which leaves chance no real way to overfill a partition.
 const mean_partition_size = 4096
@@ -34,16 +37,98 @@ data Partition { first_slot: Size, size: PartitionSize, retry: u8 }
 
 // Returns none if a partition is stuck. Another salt would deal all the keys out afresh.
 pub fn build(keys: [u64], salt: u64) -> Compact? {
-  partition_count = keys.size.ceil_div(mean_partition_size)
+  claim if result is some(tables) {
+    tables.size == keys.size and every j in 0..keys.size {
+      every i in 0..j { tables.slot(keys[i]) != tables.slot(keys[j]) }
+    }
+  }
+
+  claim never panics
+
+  partition_count: Size = keys.size.ceil_div(mean_partition_size)
   bucket_count = buckets_for(keys.size / max(partition_count, 1))
+  solutions = solve_all(keys, salt, partition_count, bucket_count)
+
+  spec hashes = keys.map(key => hash_of(key, salt))
+  spec bounds = bounds_of(hashes, hash => partition_of(hash, partition_count), partition_count)
+  proof bounds_fit(hashes, hash => partition_of(hash, partition_count), partition_count)
+  tables = try of_solutions(solutions, keys.size, salt, bucket_count, proof_only(bounds))
+
+  // Two keys of one partition were parted by its search, and no two partitions share a slot.
+  prove every j in 0..keys.size {
+    every i in 0..j { tables.slot(keys[i]) != tables.slot(keys[j]) }
+  } by {
+    slot_is_the_solutions(tables, solutions, bounds, keys[i])
+    slot_is_the_solutions(tables, solutions, bounds, keys[j])
+    number = partition_of(hashes[i], partition_count)
+    if partition_of(hashes[j], partition_count) == number and solutions[number] is some(solution) {
+      distinct_in_group(
+        hashes,
+        hash => partition_of(hash, partition_count),
+        hash => solution.slot(hash, partition_count, bucket_count),
+        i,
+        j,
+      )
+    }
+  }
+
+  tables
+}
+
+fn solve_all(keys: [u64], salt: u64, partition_count: Size, bucket_count: Size) -> List<Solution?> {
+  require partition_count > 0 or keys.is_empty(), bucket_count > 0
+  claim result.size == partition_count
+  claim every number in 0..partition_count {
+    hashes = members(
+      keys.map(key => hash_of(key, salt)),
+      hash => partition_of(hash, partition_count),
+      number,
+    )
+    if result[number] is some(solution) { solution.solves(hashes, partition_count, bucket_count) }
+  }
+
   split = Partitions.new(keys, salt, partition_count)
-  solutions = parallel.filled_by(partition_count, number => {
+  parallel.filled_by(partition_count, number => {
     search.solve(split.hashes_at(number), partition_count, bucket_count)
   })
+}
+
+// `bounds` has each partition's first slot.
+fn of_solutions(
+  solutions: [Solution?],
+  size: Size,
+  salt: u64,
+  bucket_count: Size,
+  bounds: ProofOnly<List<Int>>,
+) -> Compact? {
+  proved require bounds.size == solutions.size + 1 and are_bounds(bounds, size)
+  proved require bucket_count > 0 and solutions.size * bucket_count <= 1 << 56
+  proved require every number in 0..solutions.size {
+    if solutions[number] is some(solution) {
+      solution.pilots.size == bucket_count and solution.size == bounds[number + 1] - bounds[number]
+    }
+  }
+
+  claim if result is some(tables) {
+    tables.size == size
+      and tables.salt == salt
+      and tables.bucket_count == bucket_count
+      and tables.is_made_of(solutions, bounds)
+  }
+
+  claim never panics
 
   var partitions = List<Partition>(), pilots = List<u16>(), first_slot = 0
-  pilots.reserve_exact(partition_count * bucket_count)
-  for found in solutions {
+  pilots.reserve_exact(solutions.size * bucket_count)
+  for done, found in solutions {
+    invariant first_slot == bounds[done]
+      and partitions.size == done
+      and pilots.size == done * bucket_count
+    invariant every partition in partitions { partition.first_slot + partition.size <= size }
+    invariant every number in 0..done {
+      stores(partitions[number], pilots, number * bucket_count, solutions[number], bounds[number])
+    }
+
     solution = try found
     partitions.push(Partition { first_slot, size: solution.size, retry: solution.retry })
     pilots.extend(solution.pilots)
@@ -51,7 +136,7 @@ pub fn build(keys: [u64], salt: u64) -> Compact? {
   }
 
   // allow(slow-guard): it's one pass over the partitions in each build.
-  Compact { size: keys.size, salt, partitions, bucket_count, pilots }
+  Compact { size, salt, partitions, bucket_count, pilots }
 }
 
 pub fn Compact.slot(self, key: u64) -> Size {

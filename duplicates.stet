@@ -43,3 +43,19 @@ proof fn sorting_joins_duplicates(sorted: [u64], value: u64) {
 
   if sorted.size > 0 { sorting_joins_duplicates(sorted[..sorted.size - 1], value) }
 }
+
+pub proof fn distinct_has_no_duplicate(values: [u64]) {
+  require values.all_distinct(value => value)
+  claim every value in values { not is_duplicate(values, value) }
+
+  prove every value in values { not is_duplicate(values, value) } by {
+    is_there_once(values, value)
+  }
+}
+
+proof fn is_there_once(values: [u64], value: u64) {
+  require values.all_distinct(each => each)
+  claim not is_duplicate(values, value)
+
+  if values.size > 0 { is_there_once(values[..values.size - 1], value) }
+}

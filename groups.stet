@@ -17,6 +17,14 @@ pub spec fn are_bounds(bounds: [Int], size: Int) -> Bool {
     }
 }
 
+// Cuts a list of this size into `count` pieces, as evenly as it can.
+pub fn even_bounds(size: Size, count: Size) -> List<Int> {
+  require 1 <= count <= 64
+  claim result.size == count + 1 and are_bounds(result, size)
+
+  List.filled_by(count + 1, k => k * size / count)
+}
+
 pub spec fn members<T: Exact>(items: [T], group_of: fn(T) -> Int, g: Int) -> [T] {
   opaque
 
@@ -37,7 +45,9 @@ pub inline fn group<T: Plain>(
 ) -> Groups<T> {
   proved require every item in items { 0 <= group_of(item) < group_count }
   claim result.starts.size == group_count + 1 and result.items.size == items.size
-  claim every g in 0..group_count { identical(result.at(g), members(items, group_of, g)) }
+  claim every g in 0..group_count {
+    identical(result.at(g), items.filter(item => group_of(item) == g))
+  }
 
   prove identical(items.map(item => item), items)
   group_mapped(items, item => item, group_count, group_of)
@@ -54,7 +64,7 @@ pub inline fn group_mapped<T: Plain>(
   proved require every source in sources { 0 <= group_of(item_of(source)) < group_count }
   claim result.starts.size == group_count + 1 and result.items.size == sources.size
   claim every g in 0..group_count {
-    identical(result.at(g), members(sources.map(item_of), group_of, g))
+    identical(result.at(g), sources.map(item_of).filter(item => group_of(item) == g))
   }
 
   var starts = List<Size>.filled(group_count + 1, 0)

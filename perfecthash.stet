@@ -9,8 +9,12 @@ import bytes
 import crc
 import splitmix
 import ./compact { Compact }
-import ./duplicates { is_duplicate, is_smallest_duplicate, smallest_duplicate }
+import ./duplicates {
+  distinct_has_no_duplicate, is_duplicate, is_smallest_duplicate, smallest_duplicate,
+}
 import ./quick { Quick }
+
+part proofs/perfecthash
 
 // A salt fails by chance for about one small set in a hundred, and hardly ever for a large set.
 const salt_count = 16
@@ -62,8 +66,23 @@ LoadError is Shown {
 // seed, and not on the keys' order or the number of threads.
 pub fn build(keys: [u64], seed: u64 = 0) -> PerfectHash fails BuildError {
   claim if succeeds { result.size == keys.size }
-  tested claim if succeeds {
-    keys.map(key => result.slot(key)).sorted() == range_list(0, keys.size)
+
+  // Every key gets a different slot, and no slot is left empty.
+  claim if succeeds {
+    every j in 0..keys.size {
+      every i in 0..j { result.slot(keys[i]) != result.slot(keys[j]) }
+    }
+  }
+
+  claim if succeeds {
+    every slot in 0..result.size {
+      any key in keys { result.slot(key) == slot }
+    }
+  }
+
+  // Keys with a duplicate are always refused as such, and no others are.
+  claim if succeeds {
+    every key in keys { not is_duplicate(keys, key) }
   }
 
   claim if fails :duplicate(key) { is_smallest_duplicate(keys, key) }
@@ -71,10 +90,16 @@ pub fn build(keys: [u64], seed: u64 = 0) -> PerfectHash fails BuildError {
     every key in keys { not is_duplicate(keys, key) }
   }
 
+  claim never panics
+  claim terminates
+
   var state = seed
   for attempt in 0..salt_count {
     if compact.build(keys, splitmix.next(edit state)) is some(tables) {
-      return function_of(:compact(tables))
+      function = function_of(:compact(tables))
+      proof fills_every_slot(function, keys)
+      proof distinct_has_no_duplicate(keys)
+      return function
     }
 
     // A duplicate always leaves its partition stuck, so a good set needn't pay to be searched.

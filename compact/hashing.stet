@@ -42,12 +42,16 @@ pub fn bucket_of(hash: u64, partition_count: Size, bucket_count: Size) -> Size {
 
 // Each retry of a stuck partition has rounds of its own.
 pub inline fn multiplier_of(retry: u8, round: u8) -> u64 {
+  if retry == 0 { first_multipliers[Int(round)] } else { mix_multiplier(retry, round) }
+}
+
+inline fn mix_multiplier(retry: u8, round: u8) -> u64 {
   splitmix.mix(u64(retry) * round_count + u64(round) + 1) | 1
 }
 
 // Nearly every partition is solved at the first try, so those multipliers are worked out ahead.
 const first_multipliers: List<u64> =
-  List.filled_by(round_count, round => multiplier_of(0, u8(round)))
+  List.filled_by(round_count, round => mix_multiplier(0, u8(round)))
 
 // Returns the slot that a round gives the hash before any shift.
 pub inline fn home_of(hash: u64, multiplier: u64, size: PartitionSize) -> Size {
@@ -68,15 +72,33 @@ pub inline fn shifted(home: Size, shift: u8, size: PartitionSize) -> Size {
   Int(min(moved, moved -% u64(size)))
 }
 
+// Returns the slot that a round and a shift give the hash.
+pub inline fn landing(hash: u64, multiplier: u64, shift: u8, size: PartitionSize) -> Size {
+  claim result < size
+
+  shifted(home_of(hash, multiplier, size), shift, size)
+}
+
 pub inline fn pilot_of(round: u8, shift: u8) -> u16 { u16(round) * shift_count + u16(shift) }
 
 // Returns the slot, within its partition, that a pilot sends a hash to.
 pub fn slot_of(hash: u64, pilot: u16, retry: u8, size: PartitionSize) -> Size {
   claim result < size
 
-  round = u8(pilot / shift_count)
-  multiplier = if retry == 0 { first_multipliers[Int(round)] } else { multiplier_of(retry, round) }
-  shifted(home_of(hash, multiplier, size), u8(pilot % shift_count), size)
+  multiplier = multiplier_of(retry, u8(pilot / shift_count))
+  landing(hash, multiplier, u8(pilot % shift_count), size)
+}
+
+// A lookup finds the slot that the search chose.
+pub proof fn pilot_keeps_the_landing(
+  hash: u64,
+  retry: u8,
+  round: u8,
+  shift: u8,
+  size: PartitionSize,
+) {
+  claim slot_of(hash, pilot_of(round, shift), retry, size)
+    == landing(hash, multiplier_of(retry, round), shift, size)
 }
 
 // Takes a fraction of 2^64 to the same fraction of `count`, with no division.

@@ -37,3 +37,9 @@ test "in any partition, earlier buckets get more keys" {
 
   expect sizes[0] > sizes[1] > sizes[2] > sizes[3] > 0
 }
+
+test "the multipliers that are worked out ahead are the formula's" {
+  for round in 0..round_count {
+    expect multiplier_of(0, u8(round)) == mix_multiplier(0, u8(round))
+  }
+}

@@ -1,8 +1,11 @@
 // Searches for one partition's pilots.
 
 import ../duplicates { smallest_duplicate }
-import ../groups { Groups, group }
-import ./hashing { PartitionSize, bucket_of, multiplier_of, pilot_of, round_count, slot_of }
+import ../groups { Groups, distinct_by_groups, group, members }
+import ./hashing {
+  PartitionSize, bucket_of, landing, multiplier_of, pilot_keeps_the_landing, pilot_of, round_count,
+  slot_of,
+}
 import ./occupancy { Occupancy }
 
 // About one full-sized partition in 2,000 needs a second try, and a small one needs more.
@@ -11,26 +14,71 @@ const try_count = 32
 // Has a pilot for each bucket, and says which try found them.
 pub data Solution { size: PartitionSize, retry: u8, pilots: List<u16> }
 
+pub spec fn Solution.solves(
+  self,
+  hashes: [u64],
+  partition_count: Size,
+  bucket_count: Size,
+) -> Bool {
+  @size == hashes.size
+    and @pilots.size == bucket_count
+    and hashes.all_distinct(hash => @slot(hash, partition_count, bucket_count))
+}
+
+pub spec fn Solution.slot(self, hash: u64, partition_count: Size, bucket_count: Size) -> Int {
+  opaque
+
+  claim 0 <= result < @size
+
+  sent_to(hash, @pilots.get(bucket_of(hash, partition_count, bucket_count)) else 0, @retry, @size)
+}
+
+// This keeps `slot_of`'s arithmetic out of the proofs that don't need it.
+spec fn sent_to(hash: u64, pilot: u16, retry: u8, size: PartitionSize) -> Int {
+  opaque
+
+  claim 0 <= result < size
+
+  slot_of(hash, pilot, retry, size)
+}
+
 // Returns pilots that give each of a partition's hashes its own slot. Returns none if the partition
 // is empty or too large, has two equal hashes, or is stuck on every try.
 pub fn solve(hashes: [u64], partition_count: Size, bucket_count: Size) -> Solution? {
   require partition_count > 0, bucket_count > 0
-  tested claim if result is some(solution) {
-    slots = hashes.map(hash => {
-      pilot = solution.pilots[bucket_of(hash, partition_count, bucket_count)]
-      slot_of(hash, pilot, solution.retry, solution.size)
-    })
-
-    slots.sorted() == range_list(0, hashes.size)
-  }
+  claim if result is some(solution) { solution.solves(hashes, partition_count, bucket_count) }
+  claim never panics
 
   size = try PartitionSize.of(hashes.size)
   buckets = group(hashes, bucket_count, hash => { bucket_of(hash, partition_count, bucket_count) })
 
+  prove every g in 0..bucket_count {
+    buckets.at(g) == members(hashes, hash => bucket_of(hash, partition_count, bucket_count), g)
+  } by {
+    prove buckets.at(g)
+      == hashes.filter(hash => bucket_of(hash, partition_count, bucket_count) == g)
+  }
+
   order = buckets.largest_first()
   for retry in 0..try_count {
     if find_pilots(buckets, order, size, u8(retry)) is some(pilots) {
-      return Solution { size, retry: u8(retry), pilots }
+      solution = Solution { size, retry: u8(retry), pilots }
+      prove every g in 0..bucket_count {
+        buckets.at(g).all_distinct(hash => solution.slot(hash, partition_count, bucket_count))
+      } by {
+        prove is_spread(buckets.at(g), solution.pilots[g], u8(retry), size)
+        prove every hash in buckets.at(g) {
+          solution.slot(hash, partition_count, bucket_count)
+            == sent_to(hash, solution.pilots[g], u8(retry), size)
+        }
+      }
+
+      proof distinct_by_groups(
+        hashes,
+        hash => bucket_of(hash, partition_count, bucket_count),
+        hash => solution.slot(hash, partition_count, bucket_count),
+      )
+      return solution
     }
 
     // Every other try would be stuck too, and a bad set can have a duplicate in each partition.
@@ -47,17 +95,86 @@ simd fn find_pilots(
   size: PartitionSize,
   retry: u8,
 ) -> List<u16>? {
+  proved require order.size == buckets.starts.size - 1 and order.all_distinct(g => g)
+  proved require every g in order { 0 <= g < order.size }
+  proved require every g in 0..order.size { order.has(g) }
+  claim if result is some(pilots) { pilots.size == order.size }
+  claim if result is some(pilots) {
+    every g in 0..order.size { is_spread(buckets.at(g), pilots[g], retry, size) }
+  }
+
+  claim if result is some(pilots) {
+    every g in 0..order.size {
+      every h in 0..order.size {
+        g == h or every a in buckets.at(g) {
+          every b in buckets.at(h) {
+            sent_to(a, pilots[g], retry, size) != sent_to(b, pilots[h], retry, size)
+          }
+        }
+      }
+    }
+  }
+
   var occupancy = Occupancy.new(size), pilots = List.filled(order.size, u16(0))
-  for bucket in order {
+  for done, bucket in order {
+    invariant occupancy.size == size and pilots.size == order.size
+    invariant every j in 0..done {
+      is_spread(buckets.at(order[j]), pilots[order[j]], retry, size)
+    }
+
+    invariant every j in 0..done {
+      every hash in buckets.at(order[j]) {
+        occupancy.holds(sent_to(hash, pilots[order[j]], retry, size))
+      }
+    }
+
+    invariant every j in 0..done {
+      every i in 0..j {
+        every a in buckets.at(order[i]) {
+          every b in buckets.at(order[j]) {
+            sent_to(a, pilots[order[i]], retry, size) != sent_to(b, pilots[order[j]], retry, size)
+          }
+        }
+      }
+    }
+
     pilots[bucket] = try place_bucket(edit occupancy, buckets.at(bucket), retry)
   }
 
   pilots
 }
 
+spec fn is_spread(hashes: [u64], pilot: u16, retry: u8, size: PartitionSize) -> Bool {
+  hashes.all_distinct(hash => sent_to(hash, pilot, retry, size))
+}
+
 inline fn place_bucket(edit occupancy: Occupancy, hashes: [u64], retry: u8) -> u16? {
+  claim occupancy.size == old occupancy.size
+  claim every slot in 0..occupancy.size {
+    if (old occupancy).holds(slot) { occupancy.holds(slot) }
+  }
+
+  claim if result is some(pilot) {
+    is_spread(hashes, pilot, retry, occupancy.size) and every hash in hashes {
+      slot = sent_to(hash, pilot, retry, occupancy.size)
+      occupancy.holds(slot) and not (old occupancy).holds(slot)
+    }
+  }
+
   for round in 0..round_count {
+    invariant occupancy.size == old occupancy.size
+    invariant every slot in 0..occupancy.size {
+      if (old occupancy).holds(slot) { occupancy.holds(slot) }
+    }
+
     if occupancy.place(hashes, multiplier_of(retry, u8(round))) is some(shift) {
+      prove every hash in hashes {
+        sent_to(hash, pilot_of(u8(round), shift), retry, occupancy.size)
+          == landing(hash, multiplier_of(retry, u8(round)), shift, occupancy.size)
+      } by {
+        pilot_keeps_the_landing(hash, retry, u8(round), shift, occupancy.size)
+      }
+
       return pilot_of(u8(round), shift)
     }
   }

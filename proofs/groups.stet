@@ -264,13 +264,59 @@ pub proof fn distinct_by_groups<T: Exact>(
   prove every j in 0..items.size {
     every i in 0..j { slot_of(items[j]) != slot_of(items[i]) }
   } by {
-    g = group_of(items[i])
-    if group_of(items[j]) == g {
-      place_in_group(items, group_of, g, i)
-      place_in_group(items, group_of, g, j)
-      prove rank(items, group_of, g, i) < rank(items, group_of, g, j) by {
-        places_are_ranks(items, group_of, g, j)
-      }
+    if group_of(items[j]) == group_of(items[i]) {
+      distinct_in_group(items, group_of, slot_of, i, j)
     }
+  }
+}
+
+pub proof fn distinct_in_group<T: Exact>(
+  items: [T],
+  group_of: fn(T) -> Int,
+  slot_of: fn(T) -> Int,
+  i: Int,
+  j: Int,
+) {
+  require 0 <= i < j < items.size, group_of(items[i]) == group_of(items[j])
+  require members(items, group_of, group_of(items[i])).all_distinct(slot_of)
+  claim slot_of(items[i]) != slot_of(items[j])
+
+  g = group_of(items[i])
+  place_in_group(items, group_of, g, i)
+  place_in_group(items, group_of, g, j)
+  prove rank(items, group_of, g, i) < rank(items, group_of, g, j) by {
+    places_are_ranks(items, group_of, g, j)
+  }
+}
+
+// A list can be sorted a batch at a time. Group g is then a piece from each batch.
+pub proof fn pieces_make_the_group<T: Exact, B: Exact>(
+  items: [T],
+  bounds: [Int],
+  batches: [B],
+  piece_of: fn(B) -> [T],
+  group_of: fn(T) -> Int,
+  g: Int,
+) {
+  require batches.size < bounds.size, are_bounds(bounds, items.size)
+  require every b in 0..batches.size {
+    identical(piece_of(batches[b]), members(items[bounds[b]..bounds[b + 1]], group_of, g))
+  }
+
+  decreases batches.size
+  claim identical(batches.flat_map(piece_of), members(items[..bounds[batches.size]], group_of, g))
+
+  last = batches.size - 1
+  if last >= 0 {
+    pieces_make_the_group(items, bounds, batches[..last], piece_of, group_of, g)
+    prove identical(
+      batches.flat_map(piece_of),
+      batches[..last].flat_map(piece_of) + piece_of(batches[last]),
+    )
+    prove identical(
+      items[..bounds[last + 1]],
+      items[..bounds[last]] + items[bounds[last]..bounds[last + 1]],
+    )
+    members_join(items[..bounds[last]], items[bounds[last]..bounds[last + 1]], group_of, g)
   }
 }

@@ -7,7 +7,7 @@
 // they are by a hash, under a third of the list is ever outside.
 
 import parallel
-import ../groups { group }
+import ../groups { even_bounds, group }
 
 // There are enough batches to keep many threads busy, but few enough that each holds a good run of
 // a part's items.
@@ -67,10 +67,6 @@ pub inline fn deal<T: Plain, R: Owned>(
   }
 
   results
-}
-
-fn even_bounds(size: Size, count: Size) -> List<Int> {
-  List.filled_by(count + 1, k => k * size / count)
 }
 
 // Returns where each part starts.
