@@ -4,7 +4,7 @@
 // 16-bit pilot, which sends its keys to slots that no other bucket uses.
 
 import bytes { Bytes }
-import ./quick/dealing { deal }
+import ./quick/dealing { Deck, Moved, wave_count }
 import ./quick/hashing { BlockSize, Pilots, block_of, bucket_of, hash_of, rest_of, slot_of }
 import ./quick/search
 
@@ -31,16 +31,20 @@ pub inline fn arrange<T: Plain>(edit items: [T], key_of: pure fn(T) -> u64, seed
   // Multiplying by an even salt would lose a key's top bits.
   salt = seed | 1
   block_count: Size = items.size.ceil_div(mean_block_size)
-  found = deal(
-    edit items,
-    block_count,
-    item => block_of(hash_of(key_of(item), salt), block_count),
-    (first_slot, dealt, edit place) => {
+  deck =
+    Deck.new(edit items, block_count, item => block_of(hash_of(key_of(item), salt), block_count))
+  var found = List<Block?>(), moved = Moved<T>()
+  found.reserve_exact(block_count)
+  for wave in 0..wave_count {
+    invariant deck.keeps_the_rest(wave, deck.wave_start(wave), items, moved)
+
+    deck.make_room(wave, items, edit moved)
+    found.append(deck.deal(wave, edit items, moved, (first_slot, dealt, edit place) => {
       fill_block(first_slot, dealt, edit place, item => {
         rest_of(hash_of(key_of(item), salt), block_count)
       })
-    },
-  )
+    }))
+  }
 
   of_blocks(found, items.size, salt)
 }

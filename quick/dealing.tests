@@ -1,10 +1,15 @@
 // Each part is stored backward, to show that `finish` has the last word.
 fn expect_plain_deal(items: [u16], part_count: Size, part_of: pure fn(u16) -> Int) {
   var dealt = copy items
-  starts = deal(edit dealt, part_count, part_of, (start, part, edit place) => {
-    place.copy_from(part.reversed())
-    start
-  })
+  deck = Deck.new(edit dealt, part_count, part_of)
+  var starts = List<Int>(), moved = Moved<u16>()
+  for wave in 0..wave_count {
+    deck.make_room(wave, dealt, edit moved)
+    starts.append(deck.deal(wave, edit dealt, moved, (start, part, edit place) => {
+      place.copy_from(part.reversed())
+      Int(start)
+    }))
+  }
 
   var expected = List<u16>()
   expect starts.size == part_count
