@@ -65,9 +65,26 @@ pub inline fn pilot_of(round: Int, shift: Int) -> u16 {
 
 pub fn cell_of(rest: u64, pilot: u16) -> Cell { scaled_cell_of(rest, pilot) >> round_bits }
 
+pub spec fn slot_at(cell: Int, size: BlockSize) -> Int {
+  opaque
+
+  claim if 0 <= cell < cell_count { 0 <= result < size }
+
+  cell * size / cell_count
+}
+
+// This keeps `slot_of`'s arithmetic out of the proofs that don't need it.
+pub spec fn sent_to(rest: u64, pilot: u16, size: BlockSize) -> Int {
+  opaque
+
+  claim 0 <= result < size
+
+  slot_of(rest, pilot, size)
+}
+
 // Returns the slot, within its block, that a pilot sends a key to.
 pub fn slot_of(rest: u64, pilot: u16, size: BlockSize) -> Size {
-  claim result == cell_of(rest, pilot) * size / cell_count
+  claim result == slot_at(cell_of(rest, pilot), size)
   claim result < size
 
   (scaled_cell_of(rest, pilot) * size) >> (round_bits + cell_bits)

@@ -1,4 +1,5 @@
 import splitmix
+import ./hashing { slot_of }
 import ./plain { plain_place }
 
 fn made_up_rests(count: Size, seed: u64) -> List<u64> {
