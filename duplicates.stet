@@ -6,6 +6,10 @@ pub spec fn is_duplicate(values: [u64], value: u64) -> Bool {
   values.count(each => each == value) >= 2
 }
 
+pub spec fn has_no_duplicate(values: [u64]) -> Bool {
+  every value in values { not is_duplicate(values, value) }
+}
+
 pub spec fn is_smallest_duplicate(values: [u64], value: u64) -> Bool {
   is_duplicate(values, value) and every other in values {
     if other < value { not is_duplicate(values, other) }
@@ -46,7 +50,7 @@ proof fn sorting_joins_duplicates(sorted: [u64], value: u64) {
 
 pub proof fn distinct_has_no_duplicate(values: [u64]) {
   require values.all_distinct(value => value)
-  claim every value in values { not is_duplicate(values, value) }
+  claim has_no_duplicate(values)
 
   prove every value in values { not is_duplicate(values, value) } by {
     is_there_once(values, value)
@@ -58,4 +62,23 @@ proof fn is_there_once(values: [u64], value: u64) {
   claim not is_duplicate(values, value)
 
   if values.size > 0 { is_there_once(values[..values.size - 1], value) }
+}
+
+pub proof fn order_keeps_duplicates<T: Exact>(items: [T], given: [T], key_of: fn(T) -> u64) {
+  require is_permutation(items, given)
+  claim if has_no_duplicate(items.map(key_of)) { has_no_duplicate(given.map(key_of)) }
+  claim every key: u64 {
+    if is_smallest_duplicate(items.map(key_of), key) {
+      is_smallest_duplicate(given.map(key_of), key)
+    }
+  }
+
+  permutation_map(items, given, key_of)
+  same_duplicates(items.map(key_of), given.map(key_of))
+}
+
+proof fn same_duplicates(a: [u64], b: [u64]) {
+  require is_permutation(a, b)
+  claim every value: u64 { is_duplicate(a, value) == is_duplicate(b, value) }
+  claim every value in b { a.has(value) }
 }

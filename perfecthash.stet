@@ -10,9 +10,11 @@ import crc
 import splitmix
 import ./compact { Compact }
 import ./duplicates {
-  distinct_has_no_duplicate, is_duplicate, is_smallest_duplicate, smallest_duplicate,
+  distinct_has_no_duplicate, has_no_duplicate, order_keeps_duplicates, is_smallest_duplicate,
+  smallest_duplicate,
 }
 import ./quick { Quick }
+import ./reordering { only_reordered }
 
 part proofs/perfecthash
 
@@ -81,14 +83,8 @@ pub fn build(keys: [u64], seed: u64 = 0) -> PerfectHash fails BuildError {
   }
 
   // Keys with a duplicate are always refused as such, and no others are.
-  claim if succeeds {
-    every key in keys { not is_duplicate(keys, key) }
-  }
-
   claim if fails :duplicate(key) { is_smallest_duplicate(keys, key) }
-  claim if fails :stuck {
-    every key in keys { not is_duplicate(keys, key) }
-  }
+  claim if succeeds or fails :stuck { has_no_duplicate(keys) }
 
   claim never panics
   claim terminates
@@ -121,26 +117,54 @@ pub inline fn arrange<T: Plain>(
   seed: u64 = 0,
 ) -> PerfectHash fails BuildError {
   claim if succeeds { result.size == items.size }
-  tested claim if succeeds {
+
+  // No item is lost, repeated or changed, even if the call fails.
+  claim is_permutation(items, old items)
+
+  // Each item is in its key's slot. So no two keys share a slot, and none is left empty.
+  claim if succeeds {
     every i in 0..items.size { result.slot(key_of(items[i])) == i }
   }
+
+  // Items with a duplicate key are always refused as such, and no others are.
+  claim if fails :duplicate(key) { is_smallest_duplicate((old items).map(key_of), key) }
+  claim if succeeds or fails :stuck { has_no_duplicate((old items).map(key_of)) }
+  claim never panics
+  claim terminates
 
   var state = seed
   if items.size >= min_quick_size {
     if quick.arrange(edit items, key_of, splitmix.next(edit state)) is some(tables) {
+      proof distinct_has_no_duplicate(items.map(key_of))
+      proof order_keeps_duplicates(items, old items, key_of)
       return function_of(:quick(tables))
     }
   }
 
   // This also finds the duplicate that stopped the quick layout, or has other salts to try.
+  proof order_keeps_duplicates(items, old items, key_of)
   keys = items.map(key_of)
   function = build(keys, seed)
-  if function.size > 0 {
-    unplaced = copy items
-    for i, slot in function.slots(keys) { items[slot] = unplaced[i] }
+  if function.size > 0 { move_to_slots(edit items, function.slots(keys)) }
+  function
+}
+
+fn move_to_slots<T: Plain>(edit items: [T], slots: [Size]) {
+  proved require slots.size == items.size and slots.all_distinct(slot => slot)
+  proved require every slot in slots { slot < items.size }
+  claim is_permutation(items, old items)
+  claim every slot in 0..items.size {
+    any i in 0..items.size { slots[i] == slot and identical(items[slot], (old items)[i]) }
   }
 
-  function
+  unplaced = copy items
+  for i, slot in slots {
+    invariant every k in 0..i { identical(items[slots[k]], unplaced[k]) }
+
+    items[slot] = unplaced[i]
+  }
+
+  proof only_reordered(unplaced, slots, items)
 }
 
 // Returns the key's slot, in constant time. A key that the function wasn't built for gets an

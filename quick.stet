@@ -4,9 +4,13 @@
 // 16-bit pilot, which sends its keys to slots that no other bucket uses.
 
 import bytes { Bytes }
+import ./groups { are_bounds, groups_make_the_whole, members }
 import ./quick/dealing { Deck, Moved, wave_count }
 import ./quick/hashing { BlockSize, Pilots, block_of, bucket_of, hash_of, rest_of, slot_of }
-import ./quick/search
+import ./quick/search { slot_by }
+import ./reordering { only_reordered }
+
+part proofs/quick
 
 // That's six keys to a bucket, or 2.67 bits a key. The largest size is eight standard deviations
 // away, which leaves chance no real way to overfill a block.
@@ -27,26 +31,56 @@ data Block { first_slot: Size, size: BlockSize, pilots: Pilots }
 // and the items are then in no useful order.
 pub inline fn arrange<T: Plain>(edit items: [T], key_of: pure fn(T) -> u64, seed: u64) -> Quick? {
   require items.size > 0
+  claim is_permutation(items, old items)
+  claim if result is some(tables) {
+    tables.size == items.size and every i in 0..items.size { tables.slot(key_of(items[i])) == i }
+  }
 
   // Multiplying by an even salt would lose a key's top bits.
   salt = seed | 1
   block_count: Size = items.size.ceil_div(mean_block_size)
   deck =
     Deck.new(edit items, block_count, item => block_of(hash_of(key_of(item), salt), block_count))
+  prove every p in 0..block_count {
+    identical(
+      deck.part(p),
+      members(old items, item => block_of(hash_of(key_of(item), salt), block_count), p),
+    )
+  }
+
   var found = List<Block?>(), moved = Moved<T>()
   found.reserve_exact(block_count)
   for wave in 0..wave_count {
     invariant deck.keeps_the_rest(wave, deck.wave_start(wave), items, moved)
+    invariant found.size == deck.waves[wave]
+    invariant every p in 0..found.size {
+      is_finished(deck, p, found[p], items, key_of, salt, block_count)
+    }
 
     deck.make_room(wave, items, edit moved)
-    found.append(deck.deal(wave, edit items, moved, (first_slot, dealt, edit place) => {
-      fill_block(first_slot, dealt, edit place, item => {
-        rest_of(hash_of(key_of(item), salt), block_count)
-      })
-    }))
+    spec before = items
+    filled = fill_wave(deck, wave, edit items, moved, key_of, salt, block_count)
+    prove every p in 0..found.size {
+      is_finished(deck, p, found[p], items, key_of, salt, block_count)
+    } by {
+      prove identical(
+        items[deck.starts[p]..deck.starts[p + 1]],
+        before[deck.starts[p]..deck.starts[p + 1]],
+      )
+    }
+
+    found.append(filled)
   }
 
-  of_blocks(found, items.size, salt)
+  proof blocks_keep_the_items(deck, found, items, old items, key_of, salt, block_count)
+  tables = try of_blocks(found, items.size, salt)
+  prove every i in 0..items.size { tables.slot(key_of(items[i])) == i } by {
+    p = part_holding(deck.starts, i, block_count)
+    prove is_finished(deck, p, found[p], items, key_of, salt, block_count)
+    item_is_in_its_slot(tables, deck, p, items, key_of, i)
+  }
+
+  tables
 }
 
 pub fn Quick.slot(self, key: u64) -> Size {
@@ -76,19 +110,48 @@ pub fn Quick.find_slots(self, keys: [u64], edit slots: [Size]) {
   }
 }
 
+inline fn fill_wave<T: Plain>(
+  deck: Deck<T>,
+  wave: Int,
+  edit items: [T],
+  moved: Moved<T>,
+  key_of: pure fn(T) -> u64,
+  salt: u64,
+  block_count: Size,
+) -> List<Block?> {
+  proved require 0 <= wave < wave_count
+    and deck.keeps_the_rest(wave, deck.wave_start(wave + 1), items, moved)
+  claim result.size == deck.waves[wave + 1] - deck.waves[wave]
+  claim every k in 0..result.size {
+    is_finished(deck, deck.waves[wave] + k, result[k], items, key_of, salt, block_count)
+  }
+
+  claim identical(items[..deck.wave_start(wave)], (old items)[..deck.wave_start(wave)])
+  claim identical(items[deck.wave_start(wave + 1)..], (old items)[deck.wave_start(wave + 1)..])
+
+  deck.deal(wave, edit items, moved, (first_slot, dealt, edit place) => {
+    fill_block(first_slot, dealt, edit place, key_of, salt, block_count)
+  })
+}
+
 // Solves a block, and stores its items in their slots. If it can't, it stores them as they came.
 simd fn fill_block<T: Plain>(
   first_slot: Size,
   items: [T],
   edit slots: [T],
-  rest_of_item: pure fn(T) -> u64,
+  key_of: pure fn(T) -> u64,
+  salt: u64,
+  block_count: Size,
 ) -> Block? {
   require slots.size == items.size
+  claim is_filled(result, first_slot, items, slots, key_of, salt, block_count)
 
-  rests = List.filled_by(items.size, i => rest_of_item(items[i]))
+  rests = List.filled_by(items.size, i => rest_of(hash_of(key_of(items[i]), salt), block_count))
   if BlockSize.of(items.size) is some(size) and search.solve(rests, size) is some(pilots) {
-    for i, rest in rests {
-      slots[slot_of(rest, pilots[bucket_of(rest)], size)] = items[i]
+    store_in_slots(items, rests, pilots, size, edit slots)
+    prove every i in 0..size { rests[i] == rest_for(key_of(items[i]), salt, block_count) }
+    prove every slot in 0..size {
+      slot_by(pilots, size, rest_for(key_of(slots[slot]), salt, block_count)) == slot
     }
 
     return Block { first_slot, size, pilots }
@@ -98,7 +161,48 @@ simd fn fill_block<T: Plain>(
   none
 }
 
+inline fn store_in_slots<T: Plain>(
+  items: [T],
+  rests: [u64],
+  pilots: Pilots,
+  size: BlockSize,
+  edit slots: [T],
+) {
+  proved require items.size == size and rests.size == size and slots.size == size
+  proved require rests.all_distinct(rest => slot_by(pilots, size, rest))
+  claim is_permutation(slots, items)
+  claim every slot in 0..size {
+    any i in 0..size {
+      slot_by(pilots, size, rests[i]) == slot and identical(slots[slot], items[i])
+    }
+  }
+
+  spec places = rests.map(rest => slot_by(pilots, size, rest))
+  for i, rest in rests {
+    invariant every k in 0..i { identical(slots[places[k]], items[k]) }
+
+    slot = slot_of(rest, pilots[bucket_of(rest)], size)
+    prove slot == places[i]
+    slots[slot] = items[i]
+  }
+
+  proof only_reordered(items, places, slots)
+}
+
 fn of_blocks(found: [Block?], size: Size, salt: u64) -> Quick? {
+  proved require found.size > 0 and every each in found {
+    if each is some(block) { block.first_slot + block.size <= size }
+  }
+
+  claim if result is some(tables) {
+    tables.size == size
+      and tables.salt == salt
+      and tables.blocks.size == found.size
+      and every p in 0..found.size { found[p] == tables.blocks[p] }
+  }
+
+  claim never panics
+
   var blocks = List<Block>()
   blocks.reserve_exact(found.size)
   for block in found { blocks.push(try block) }
