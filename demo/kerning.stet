@@ -8,7 +8,13 @@ pub type Glyph = u16
 // makes a lookup a tenth faster.
 pub data Pair { key: u32 }
 
-pub fn Pair.new(left: Glyph, right: Glyph) -> Pair { Pair { key: (u32(right) << 16) | u32(left) } }
+pub fn Pair.new(left: Glyph, right: Glyph) -> Pair {
+  // So no two pairs of glyphs have the same key.
+  claim result.left() == left and result.right() == right
+
+  Pair { key: (u32(right) << 16) | u32(left) }
+}
+
 pub fn Pair.left(self) -> Glyph { u16(@key & 0xffff) }
 pub fn Pair.right(self) -> Glyph { u16(@key >> 16) }
 
@@ -18,14 +24,32 @@ pub data Kern { pair: Pair, adjustment: i16 }
 // Each kern is in its pair's slot. It keeps its pair because an unknown pair lands on a slot too.
 pub type KerningTable { pub readonly function: PerfectHash, pub readonly kerns: List<Kern> }
   where kerns.size == function.size
+  claim every slot, kern in @kerns { @function.slot(kern.pair.key) == slot }
 
 // Fails if a pair is given twice. The table keeps the list, and only changes its order.
 pub fn KerningTable.new(take kerns: List<Kern>) -> KerningTable fails perfecthash.BuildError {
-  tested claim if succeeds {
+  claim if succeeds { is_permutation(result.kerns, old kerns) }
+  claim if succeeds {
     every kern in result.kerns { (old kerns).has(kern) }
   }
 
+  // Each pair that was given gets its own adjustment, and no pair gets any other.
+  claim if succeeds {
+    every kern in old kerns { result.adjustment(kern.pair) == kern.adjustment }
+  }
+
+  claim if succeeds {
+    every pair: Pair {
+      if result.adjustment(pair) is some(adjustment) { (old kerns).has(Kern { pair, adjustment }) }
+    }
+  }
+
+  claim if succeeds { (old kerns).all_distinct(kern => kern.pair) }
+  claim never panics
+
   function = perfecthash.arrange(edit kerns, kern => kern.pair.key)
+  proof permutation_has_same_items(kerns, old kerns)
+  proof permutation_distinct(kerns, old kerns, kern => kern.pair)
   KerningTable { function, kerns }
 }
 
