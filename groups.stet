@@ -38,7 +38,7 @@ pub spec fn members<T: Exact>(items: [T], group_of: fn(T) -> Int, g: Int) -> [T]
 }
 
 // Sorts the items into groups, and keeps their order within each group.
-pub inline fn group<T: Plain>(
+internal inline fn group<T: Plain>(
   items: [T],
   group_count: Size,
   group_of: pure fn(T) -> Int,
@@ -55,7 +55,7 @@ pub inline fn group<T: Plain>(
 
 // The same, for an item that's made from each source. Both functions are called twice for each,
 // which is quicker than storing what they return.
-pub inline fn group_mapped<T: Plain>(
+internal inline fn group_mapped<T: Plain>(
   sources: [T],
   item_of: pure fn(T) -> T,
   group_count: Size,

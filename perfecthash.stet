@@ -150,7 +150,8 @@ pub inline fn arrange<T: Plain>(
 }
 
 fn move_to_slots<T: Plain>(edit items: [T], slots: [Size]) {
-  proved require slots.size == items.size and slots.all_distinct(slot => slot)
+  require slots.size == items.size
+  proved require slots.all_distinct(slot => slot)
   proved require every slot in slots { slot < items.size }
   claim is_permutation(items, old items)
   claim every slot in 0..items.size {

@@ -5,7 +5,7 @@
 
 import bytes { Bytes }
 import ./groups { are_bounds, groups_make_the_whole, members }
-import ./quick/dealing { Deck, Moved, wave_count }
+import ./dealing { Deck, Moved, wave_count }
 import ./quick/hashing { BlockSize, Pilots, block_of, bucket_of, hash_of, rest_of, slot_of }
 import ./quick/search { slot_by }
 import ./reordering { only_reordered }

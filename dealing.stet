@@ -7,7 +7,7 @@
 // they are by a hash, under a third of the list is ever outside.
 
 import parallel
-import ../groups {
+import ./groups {
   are_bounds, bounds_fit, bounds_of, even_bounds, group, members, pieces_make_the_group,
 }
 
@@ -31,9 +31,11 @@ pub type Deck<T: Plain> {
   bounds: List<Int>,
   batches: List<Batch>,
 }
+  where waves.size == wave_count + 1
+    and bounds.size == batch_count + 1
+    and batches.size == batch_count
   claim are_bounds(@starts, @sorted.size) and are_bounds(@bounds, @sorted.size)
-  claim @waves.size == wave_count + 1 and are_bounds(@waves, @starts.size - 1)
-  claim @bounds.size == batch_count + 1 and @batches.size == batch_count
+  claim are_bounds(@waves, @starts.size - 1)
   claim every b, batch in @batches {
     batch.start == @bounds[b] and batch.end == @bounds[b + 1] and batch.starts.size == @starts.size
   }
@@ -42,7 +44,11 @@ pub type Deck<T: Plain> {
 pub type Moved<T: Plain> = List<List<List<T>>>
 
 // Sorts each batch of the items by part. Then call `make_room` and `deal` for each wave in turn.
-pub inline fn Deck.new(edit items: [T], part_count: Size, part_of: pure fn(T) -> Int) -> Deck<T> {
+internal inline fn Deck.new(
+  edit items: [T],
+  part_count: Size,
+  part_of: pure fn(T) -> Int,
+) -> Deck<T> {
   proved require every item: T { 0 <= part_of(item) < part_count }
   claim identical(result.sorted, items) and result.starts.size == part_count + 1
   claim every p in 0..part_count {
@@ -85,7 +91,7 @@ pub inline fn Deck.new(edit items: [T], part_count: Size, part_of: pure fn(T) ->
 }
 
 // Frees what the last wave used, and moves out the batches that this one will overwrite.
-pub fn Deck.make_room(self, wave: Int, items: [T], edit moved: Moved<T>) {
+internal fn Deck.make_room(self, wave: Int, items: [T], edit moved: Moved<T>) {
   require 0 <= wave < wave_count
   proved require @keeps_the_rest(wave, @wave_start(wave), items, moved)
   claim @keeps_the_rest(wave, @wave_start(wave + 1), items, moved)
@@ -114,13 +120,15 @@ pub fn Deck.make_room(self, wave: Int, items: [T], edit moved: Moved<T>) {
 // Calls `finish(start, dealt, edit place)` for each of the wave's parts, and returns the results in
 // order. `dealt` has the part's items, and `finish` has to store them in `place`, which is `items`
 // from `start`.
-pub inline fn Deck.deal<T: Plain, R: Owned>(
+internal inline fn Deck.deal<T: Plain, R: Owned>(
   self,
   wave: Int,
   edit items: [T],
   moved: Moved<T>,
   finish: pure fn(Size, [T], edit [T]) -> R,
 ) -> List<R> {
+  require 0 <= wave < wave_count
+
   (first, last) = (@waves[wave], @waves[wave + 1])
   items.edit_split(@starts[last], (edit front, edit back) => {
     parallel.map_parts(edit front, @starts[first..last + 1], (k, edit place) => {
@@ -129,15 +137,15 @@ pub inline fn Deck.deal<T: Plain, R: Owned>(
   })
 }
 
-pub fn Deck.wave_start(self, wave: Int) -> Size {
+internal fn Deck.wave_start(self, wave: Int) -> Size {
   require 0 <= wave <= wave_count
 
   @starts[@waves[wave]]
 }
 
 // Returns a part's items. `back` is the list from the end of the wave on.
-pub fn Deck.gather(self, wave: Int, part: Int, back: [T], moved: Moved<T>) -> List<T> {
-  require 0 <= wave < wave_count
+fn Deck.gather(self, wave: Int, part: Int, back: [T], moved: Moved<T>) -> List<T> {
+  require 0 <= wave < wave_count, 0 <= part < @starts.size - 1
   proved require @waves[wave] <= part < @waves[wave + 1]
   proved require @has_moved(wave, moved) and @has_cleared(@wave_start(wave + 1), moved)
   proved require identical(back, @sorted[@wave_start(wave + 1)..])
@@ -255,7 +263,8 @@ fn part_size<T: Plain>(batches: [Batch], sorted: ProofOnly<List<T>>, part: Size)
 
 // Returns batch b's pieces for each wave from `wave` on.
 fn Deck.copy_pieces(self, b: Int, wave: Size, items: [T]) -> List<List<T>> {
-  proved require 0 <= b < batch_count and items.size == @sorted.size
+  require 0 <= b < batch_count
+  proved require items.size == @sorted.size
   proved require identical(items[@bounds[b]..], @sorted[@bounds[b]..])
   claim @are_pieces(b, wave, result)
   claim never panics
@@ -299,11 +308,11 @@ pub spec fn Deck.keeps_the_rest(
     and identical(items[end..], @sorted[end..])
 }
 
-pub spec fn Deck.has_cleared(self, end: Int, moved: [List<List<T>>]) -> Bool {
+spec fn Deck.has_cleared(self, end: Int, moved: [List<List<T>>]) -> Bool {
   moved.size <= batch_count and end <= @bounds[moved.size]
 }
 
-pub spec fn Deck.has_moved(self, wave: Int, moved: [List<List<T>>]) -> Bool {
+spec fn Deck.has_moved(self, wave: Int, moved: [List<List<T>>]) -> Bool {
   moved.size <= batch_count and every b in 0..moved.size { @are_pieces(b, wave, moved[b]) }
 }
 
