@@ -79,18 +79,32 @@ That times the function alone.
 `build` needs about 9 bytes a key, beside the keys. On a large set, `arrange` needs about half the items' size, unless it falls back. A saved function also has some 40 bytes of overhead, so a small one takes more bits a key.
 
 ## What's proved
-- A function has as many slots as it was given keys. Any key, known or not, lands on one of them, and `slot` can't panic if there is one. That rests on the function's tables fitting together, which is checked whenever one is built or loaded. For `arrange`, the count is proved for the demo's and the benchmark's calls.
-- `slots` gives the same answers as `slot`.
+**Of `build` and `arrange`:**
+- **Every key gets a different slot, and none is left empty.** The proof follows the real searches down to their bitmaps, and needs no check at run time.
+- `arrange` puts each item in its key's slot. It only reorders the items, even if it fails.
+- Keys with a duplicate always fail with `:duplicate`, which names the smallest repeated key. No other keys fail that way.
+- Both calls end, and neither can panic.
+
+**Of a function:**
+- Any key, known or not, lands on one of its slots. If it has any, `slot` and `slots` can't panic, and they give the same answers. That rests on its tables fitting together, which is proved of one that's built, and checked when one is loaded.
 - Whatever is saved can be loaded, and gives every key the slot that it had. No bytes can make `load` panic.
-- A key that `build` reports as a duplicate is the smallest that was given more than once, and it never reports keys with a duplicate as `:stuck`.
-- The demo's `adjustment` only answers with one that the table holds for that very pair.
+
+**Of the demo's table:**
+- It holds exactly the kerns that it was given, and isn't made if a pair is given twice.
+- Each of those pairs gets its own adjustment, and any other pair gets none.
+- `adjustments` gives each pair of a line what `adjustment` does, with 0 for none.
+- Making it and looking pairs up can't panic.
+
+**Where the proofs stop:**
+- `arrange` is generic, and Stet proves it only for the items and key functions that the demo and the benchmarks pass. A `key_of` of yours that panics will make it panic.
+- They don't rule out `:stuck` for keys with no duplicate, or running out of memory.
+- They take Stet's own library as given, including that a parallel loop does what a plain one would.
+- `stet add` still counts some unproved guards, since its quick check doesn't use these proofs. They're the ones that are proved never to fail, above.
 
 ## What's only tested
-- **Every key gets a different slot, and none is left empty.** This is tested on generated sets, every size up to 300, patterned and hostile keys, and five million keys. Each layout's search is also compared with a plain one that tries a pilot at a time.
-- `arrange` puts each item in its key's slot, loses none even if it fails, and reports the smallest duplicate.
-- A set with a duplicate never builds, and an ordinary set without one always does.
+- An ordinary set without a duplicate always builds. This is tested on generated sets, every size up to 300, patterned and hostile keys, and five million keys.
 - The function doesn't depend on the keys' order or the number of threads (test/threads.sh).
-- `build` gives the same slots and saved bytes as the first version did.
+- Each layout's search gives the pilots of a plain one that takes the largest buckets first.
+- `build` and `arrange` give the same slots and saved bytes as their first versions did.
 - Damaged bytes are refused. The checksum catches accidents, but someone could forge a function whose keys collide.
-- The demo's table holds the pairs that it was given and no others, and finds each, singly or by the line.
-- The size, and that five million keys build in seconds.
+- The size, and that five million keys build in seconds. A lookup's time is only measured.

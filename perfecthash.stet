@@ -66,7 +66,7 @@ LoadError is Shown {
 
 // Builds a function for the keys, on all cores. The result depends only on the set of keys and the
 // seed, and not on the keys' order or the number of threads.
-pub fn build(keys: [u64], seed: u64 = 0) -> PerfectHash fails BuildError {
+pub fn build(keys: [u64], seed: u64 = 0) -> PerfectHash fails BuildError uses nothing {
   claim if succeeds { result.size == keys.size }
 
   // Every key gets a different slot, and no slot is left empty.
@@ -115,7 +115,7 @@ pub inline fn arrange<T: Plain>(
   edit items: [T],
   key_of: pure fn(T) -> u64,
   seed: u64 = 0,
-) -> PerfectHash fails BuildError {
+) -> PerfectHash fails BuildError uses nothing {
   claim if succeeds { result.size == items.size }
 
   // No item is lost, repeated or changed, even if the call fails.

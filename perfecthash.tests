@@ -66,6 +66,15 @@ test "the order of the keys makes no difference, but the seed does" {
   expect keys.count(key => first.slot(key) == second.slot(key)) < 10
 }
 
+test "nor does it to `arrange`, for any keys" (keys: Set<u64>, seed: u64, order: u64) {
+  var items = items_of(keys.keys()), rng = random.new(order)
+  var shuffled = copy items
+  rng.shuffle(edit shuffled)
+  function = arrange(edit items, item => item.key, seed)
+  expect arrange(edit shuffled, item => item.key, seed) == function
+  expect shuffled == items
+}
+
 test "an unknown key lands on some slot" (unknown: u64) {
   count = each(1, 2, 100)
   expect build(keys_by(count, i => i)).slot(unknown) < count

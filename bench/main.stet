@@ -3,6 +3,7 @@
 
 import cores
 import perfecthash { PerfectHash }
+import random
 import xxh
 
 fn main() -> u8 {
@@ -22,16 +23,28 @@ fn main() -> u8 {
 
   var in_slots = copy keys
   start = Clock.monotonic()
-  arranged = perfecthash.arrange(edit in_slots, key => key)
+  arranged = perfecthash.arrange(edit in_slots, own_key)
   report("arrange", Clock.monotonic() - start, count)
   time_lookups(arranged, keys)
   for i, slot in arranged.slots(keys) {
     if in_slots[slot] != keys[i] { panic("a key isn't in its slot") }
   }
 
+  check_other_order(keys, function, arranged)
   time_duplicates(keys)
   0
 }
+
+fn check_other_order(keys: [u64], built: PerfectHash, arranged: PerfectHash) {
+  var shuffled = copy keys, rng = random.new(1)
+  rng.shuffle(edit shuffled)
+  if perfecthash.build(shuffled) != built
+      or perfecthash.arrange(edit shuffled, own_key) != arranged {
+    panic("the keys' order changed the function")
+  }
+}
+
+fn own_key(key: u64) -> u64 { key }
 
 fn time_lookups(function: PerfectHash, keys: [u64]) {
   count = keys.size
@@ -91,7 +104,7 @@ fn time_duplicates(keys: [u64]) {
   report("refuse to build them given twice", Clock.monotonic() - start, doubled.size)
 
   start = Clock.monotonic()
-  expect_duplicate(() => perfecthash.arrange(edit doubled, key => key))
+  expect_duplicate(() => perfecthash.arrange(edit doubled, own_key))
   report("refuse to arrange them", Clock.monotonic() - start, doubled.size)
 }
 

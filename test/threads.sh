@@ -1,6 +1,7 @@
 #!/bin/sh
 # Builds and arranges five million keys on real threads, which the other tests don't get. The
-# benchmark checks every slot, the round trip and the duplicates itself, and fails if one is wrong.
+# benchmark checks every slot, the round trip, another order of the keys and the duplicates itself,
+# and fails if one is wrong.
 set -eu
 
 work=$(mktemp -d)
@@ -18,3 +19,6 @@ done
 
 # These are the very bytes that the first version saved for these keys.
 grep -q '^fingerprint: 0805cce6e609a634$' "$work/report"
+
+# And these are the bytes that the first version of `arrange` saved.
+grep -q '^fingerprint: e094cc4769b58ac4$' "$work/report"
