@@ -23,7 +23,7 @@ fn main() -> u8 {
 
   var in_slots = copy keys
   start = Clock.monotonic()
-  arranged = perfecthash.arrange(edit in_slots, own_key)
+  arranged = arrange_keys(edit in_slots)
   report("arrange", Clock.monotonic() - start, count)
   time_lookups(arranged, keys)
   for i, slot in arranged.slots(keys) {
@@ -38,13 +38,13 @@ fn main() -> u8 {
 fn check_other_order(keys: [u64], built: PerfectHash, arranged: PerfectHash) {
   var shuffled = copy keys, rng = random.new(1)
   rng.shuffle(edit shuffled)
-  if perfecthash.build(shuffled) != built
-      or perfecthash.arrange(edit shuffled, own_key) != arranged {
+  if perfecthash.build(shuffled) != built or arrange_keys(edit shuffled) != arranged {
     panic("the keys' order changed the function")
   }
 }
 
-fn own_key(key: u64) -> u64 { key }
+// `arrange` is proved once for each closure that it's given, so the calls share this one.
+fn arrange_keys(edit keys: [u64]) -> PerfectHash { perfecthash.arrange(edit keys, key => key) }
 
 fn time_lookups(function: PerfectHash, keys: [u64]) {
   count = keys.size
@@ -104,7 +104,7 @@ fn time_duplicates(keys: [u64]) {
   report("refuse to build them given twice", Clock.monotonic() - start, doubled.size)
 
   start = Clock.monotonic()
-  expect_duplicate(() => perfecthash.arrange(edit doubled, own_key))
+  expect_duplicate(() => arrange_keys(edit doubled))
   report("refuse to arrange them", Clock.monotonic() - start, doubled.size)
 }
 
