@@ -7,8 +7,11 @@ import bytes { Bytes }
 import parallel
 import ./compact/hashing { PartitionSize, bucket_of, hash_of, partition_of, slot_of }
 import ./compact/partitions { Partitions }
-import ./compact/search { Solution }
-import ./groups { are_bounds, bounds_fit, bounds_of, distinct_in_group, members }
+import ./compact/search { Solution, is_plain_solution, solution_ignores_order }
+import ./groups {
+  are_bounds, bounds_fit, bounds_ignore_order, bounds_of, distinct_in_group, members,
+  members_ignore_order,
+}
 
 part proofs/compact
 
@@ -43,6 +46,7 @@ pub fn build(keys: [u64], salt: u64) -> Compact? {
     }
   }
 
+  claim is_plain_build(result, keys, salt)
   claim never panics
 
   partition_count: Size = keys.size.ceil_div(mean_partition_size)
@@ -52,7 +56,9 @@ pub fn build(keys: [u64], salt: u64) -> Compact? {
   spec hashes = keys.map(key => hash_of(key, salt))
   spec bounds = bounds_of(hashes, hash => partition_of(hash, partition_count), partition_count)
   proof bounds_fit(hashes, hash => partition_of(hash, partition_count), partition_count)
-  tables = try of_solutions(solutions, keys.size, salt, bucket_count, proof_only(bounds))
+  found = of_solutions(solutions, keys.size, salt, bucket_count, proof_only(bounds))
+  prove is_built_by(found, solutions, keys, salt)
+  tables = try found
 
   // Two keys of one partition were parted by its search, and no two partitions share a slot.
   prove every j in 0..keys.size {
@@ -87,6 +93,8 @@ fn solve_all(keys: [u64], salt: u64, partition_count: Size, bucket_count: Size) 
     if result[number] is some(solution) { solution.solves(hashes, partition_count, bucket_count) }
   }
 
+  claim are_plain_solutions(result, keys, salt, partition_count, bucket_count)
+
   split = Partitions.new(keys, salt, partition_count)
   parallel.filled_by(partition_count, number => {
     search.solve(split.hashes_at(number), partition_count, bucket_count)
@@ -116,6 +124,8 @@ fn of_solutions(
       and tables.is_made_of(solutions, bounds)
   }
 
+  claim (result is none) == any found in solutions { found is none }
+  claim if result is some(tables) { tables.pilots == all_pilots(solutions) }
   claim never panics
 
   var partitions = List<Partition>(), pilots = List<u16>(), first_slot = 0
@@ -124,6 +134,7 @@ fn of_solutions(
     invariant first_slot == bounds[done]
       and partitions.size == done
       and pilots.size == done * bucket_count
+    invariant pilots == all_pilots(solutions[..done])
     invariant every partition in partitions { partition.first_slot + partition.size <= size }
     invariant every number in 0..done {
       stores(partitions[number], pilots, number * bucket_count, solutions[number], bounds[number])

@@ -18,9 +18,7 @@ pub spec fn is_smallest_duplicate(values: [u64], value: u64) -> Bool {
 
 pub fn smallest_duplicate(values: [u64]) -> u64? {
   claim if result is some(value) { is_smallest_duplicate(values, value) }
-  claim if result is none {
-    every value in values { not is_duplicate(values, value) }
-  }
+  claim if result is none { has_no_duplicate(values) }
 
   var sorted = copy values
   numbers.sort_u64s(edit sorted)
@@ -77,8 +75,10 @@ pub proof fn order_keeps_duplicates<T: Exact>(items: [T], given: [T], key_of: fn
   same_duplicates(items.map(key_of), given.map(key_of))
 }
 
-proof fn same_duplicates(a: [u64], b: [u64]) {
+pub proof fn same_duplicates(a: [u64], b: [u64]) {
   require is_permutation(a, b)
   claim every value: u64 { is_duplicate(a, value) == is_duplicate(b, value) }
   claim every value in b { a.has(value) }
+  claim every value in a { b.has(value) }
+  claim has_no_duplicate(a) == has_no_duplicate(b)
 }

@@ -141,17 +141,27 @@ pub inline fn Groups.at(self, g: Int) -> [T] { @items[@starts[g]..@starts[g + 1]
 
 pub inline fn Groups.size_at(self, g: Int) -> Size { @starts[g + 1] - @starts[g] }
 
+pub spec fn Groups.lists(self) -> [[T]] {
+  opaque
+
+  claim result.size == @starts.size - 1
+  claim every g in 0..result.size { identical(result[g], @items[@starts[g]..@starts[g + 1]]) }
+
+  range_list(0, @starts.size - 1).map(g => @items[@starts[g]..@starts[g + 1]])
+}
+
 // Returns the groups' numbers. Ties go by number, so that the items' order makes no difference.
 pub fn Groups.largest_first(self) -> List<Int> {
   claim result.size == @starts.size - 1 and result.all_distinct(g => g)
   claim every g in result { 0 <= g < result.size }
   claim every g in 0..result.size { result.has(g) }
+  claim result == by_size(@lists().map(list => list.size))
 
   sizes = List.filled_by(@starts.size - 1, g => GroupSize { number: g, size: @size_at(g) })
   var largest: Size = 0
   for i, entry in sizes {
     invariant every g in 0..i { sizes[g].size <= largest }
-    invariant largest <= @items.size
+    invariant largest <= @items.size and largest == largest_of(sizes.map(each => Int(each.size)), i)
 
     largest = max(largest, entry.size)
   }
@@ -162,6 +172,8 @@ pub fn Groups.largest_first(self) -> List<Int> {
   proof permutation_has_same_items(sorted.items, sizes)
   order = sorted.items.map(entry => entry.number)
   proof pigeonhole_in_range(order, g => g, 0, order.size)
+  prove sizes.map(each => Int(each.size)) == @lists().map(list => list.size)
+  proof sorts_by_size(sizes, sorted, largest, largest + 1)
   order
 }
 

@@ -8,10 +8,10 @@ pub module
 import bytes
 import crc
 import splitmix
-import ./compact { Compact }
+import ./compact { Compact, is_plain_build, tables_ignore_order }
 import ./duplicates {
-  distinct_has_no_duplicate, has_no_duplicate, order_keeps_duplicates, is_smallest_duplicate,
-  smallest_duplicate,
+  distinct_has_no_duplicate, has_no_duplicate, same_duplicates, order_keeps_duplicates,
+  is_smallest_duplicate, smallest_duplicate,
 }
 import ./quick { Quick }
 import ./reordering { only_reordered }
@@ -86,13 +86,21 @@ pub fn build(keys: [u64], seed: u64 = 0) -> PerfectHash fails BuildError uses no
   claim if fails :duplicate(key) { is_smallest_duplicate(keys, key) }
   claim if succeeds or fails :stuck { has_no_duplicate(keys) }
 
+  // It's what the plain search makes with the first salt that works, which ignores the keys' order.
+  claim if succeeds { is_first_build(result, keys, seed) }
+  claim if fails :stuck { is_stuck_until(salt_count, keys, seed) }
+
   claim never panics
   claim terminates
 
   var state = seed
   for attempt in 0..salt_count {
+    invariant state == state_at(seed, attempt) and is_stuck_until(attempt, keys, seed)
+    invariant attempt == 0 or has_no_duplicate(keys)
+
     if compact.build(keys, splitmix.next(edit state)) is some(tables) {
       function = function_of(:compact(tables))
+      prove is_built_at(attempt, function, keys, seed)
       proof fills_every_slot(function, keys)
       proof distinct_has_no_duplicate(keys)
       return function

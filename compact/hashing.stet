@@ -107,3 +107,12 @@ fn scale(fraction: u64, count: Size) -> Size {
 
   Int(fraction.mul_high(u64(count)))
 }
+
+// This keeps `slot_of`'s arithmetic out of the proofs that don't need it.
+pub spec fn sent_to(hash: u64, pilot: u16, retry: u8, size: PartitionSize) -> Int {
+  opaque
+
+  claim 0 <= result < size
+
+  slot_of(hash, pilot, retry, size)
+}

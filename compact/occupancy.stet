@@ -1,6 +1,8 @@
 // Tracks which of a partition's slots are taken, and finds where a bucket fits among them.
 
-import ./hashing { PartitionSize, home_of, landing, max_partition_size, shift_count }
+import ../lanes { bits_of_a_union, first_open, is_blocked }
+import ./plain { first_free, is_free, plain_shift }
+import ./hashing { PartitionSize, home_of, landing, max_partition_size, shift_count, shifted }
 
 // The words that hold a bit for each shift.
 const lane_count = shift_count / 64
@@ -10,14 +12,27 @@ const word_count = max_partition_size / 64 + lane_count
 // Bit i is set if slot i % size is taken. The bits go on repeating past the last slot, so that the
 // slots of all a key's shifts can be read in one piece.
 pub type Occupancy { pub readonly size: PartitionSize, words: Words }
+  claim every bit in 0..@size + shift_count {
+    is_set(@words, bit) == is_set(@words, around(bit, @size))
+  }
 
 type Words = [u64; word_count]
 
 pub fn Occupancy.new(size: PartitionSize) -> Occupancy {
+  claim result.size == size and result.taken() == range_list(0, size).map(_ => false)
+
   Occupancy { size, words: [0; word_count] }
 }
 
 pub spec fn Occupancy.holds(self, slot: Int) -> Bool { is_set(@words, slot) }
+
+pub spec fn Occupancy.taken(self) -> [Bool] {
+  opaque
+
+  claim result.size == @size and every slot in 0..@size { result[slot] == @holds(slot) }
+
+  range_list(0, @size).map(slot => @holds(slot))
+}
 
 // Takes slots for the hashes at the smallest shift that fits them all, and returns that shift.
 // Returns none, and takes nothing, if there's no such shift.
@@ -42,6 +57,14 @@ pub inline fn Occupancy.place(edit self, hashes: [u64], multiplier: u64) -> u8? 
     }
   }
 
+  claim result == plain_shift((old self).taken(), hashes, multiplier, @size)
+  claim every slot in 0..@size {
+    if @holds(slot) and not (old self).holds(slot) {
+      result is some(shift)
+        and any hash in hashes { landing(hash, multiplier, shift, @size) == slot }
+    }
+  }
+
   shift = try @first_free_shift(hashes, multiplier)
   for placed, hash in hashes {
     invariant every slot in 0..@size {
@@ -59,12 +82,25 @@ pub inline fn Occupancy.place(edit self, hashes: [u64], multiplier: u64) -> u8? 
       }
     }
 
+    invariant every slot in 0..@size {
+      if @holds(slot) and not (old self).holds(slot) {
+        any j in 0..placed { landing(hashes[j], multiplier, shift, @size) == slot }
+      }
+    }
+
     slot = landing(hash, multiplier, shift, @size)
     if @is_taken(slot) {
       // The slot was free, so two of these hashes share a home, and no shift would part them.
-      for earlier in hashes[..placed] {
+      for undone, earlier in hashes[..placed] {
         invariant every other in 0..@size {
           if (old self).holds(other) { @holds(other) }
+        }
+
+        invariant every j in undone..placed { @holds(landing(hashes[j], multiplier, shift, @size)) }
+        invariant every other in 0..@size {
+          if @holds(other) and not (old self).holds(other) {
+            any j in undone..placed { landing(hashes[j], multiplier, shift, @size) == other }
+          }
         }
 
         @flip(landing(earlier, multiplier, shift, @size))
@@ -81,29 +117,68 @@ pub inline fn Occupancy.place(edit self, hashes: [u64], multiplier: u64) -> u8? 
 
 // Tests all the shifts at once, with a bit for each. In a `simd fn`, `blocked` is one vector.
 inline fn Occupancy.first_free_shift(self, hashes: [u64], multiplier: u64) -> u8? {
+  claim result == first_free(@taken(), hashes, multiplier, @size, 0)
   claim never panics
 
   var blocked = [u64(0); lane_count]
-  for hash in hashes {
-    home = home_of(hash, multiplier, @size)
-    (word, bit) = (home >> 6, home & 63)
-    for k in 0..lane_count {
-      // The upper word is shifted in two steps, since a shift by 64 isn't allowed.
-      blocked[k] |= (@words[word + k] >> bit) | ((@words[word + k + 1] <<% 1) <<% (63 - bit))
+  proof zero_has_no_bits()
+  for done, hash in hashes {
+    invariant every shift: u8 {
+      is_blocked(blocked, shift)
+        == any j in 0..done { @holds(landing(hashes[j], multiplier, shift, @size)) }
     }
+
+    @block_shifts(home_of(hash, multiplier, @size), edit blocked)
   }
 
-  var open_lanes: u32 = 0
+  prove every shift: u8 {
+    is_blocked(blocked, shift) != is_free(@taken(), hashes, multiplier, shift, @size)
+  }
+
+  u8(try first_open(blocked))
+}
+
+// Blocks each shift that moves this home to a taken slot.
+inline fn Occupancy.block_shifts(self, home: Size, edit blocked: [u64; lane_count]) {
+  require home < @size
+  claim every shift: u8 {
+    is_blocked(blocked, shift)
+      == (is_blocked(old blocked, shift) or @holds(shifted(home, shift, @size)))
+  }
+
+  (word, bit) = (home >> 6, home & 63)
   for k in 0..lane_count {
-    open_lanes |= if blocked[k] != u64.max_value() { u32(1) << k } else { 0 }
+    invariant every j in 0..lane_count {
+      blocked[j]
+        == if j < k {
+          (old blocked)[j] | window(@words[word + j], @words[word + j + 1], bit)
+        } else {
+          (old blocked)[j]
+        }
+    }
+
+    blocked[k] |= window(@words[word + k], @words[word + k + 1], bit)
   }
 
-  if open_lanes == 0 { return none }
+  prove every shift: u8 {
+    is_blocked(blocked, shift)
+      == (is_blocked(old blocked, shift) or @holds(shifted(home, shift, @size)))
+  } by {
+    k = Int(shift) / 64
+    bits_of_a_union((old blocked)[k], window(@words[word + k], @words[word + k + 1], bit))
+    bit_of_a_window(@words[word + k], @words[word + k + 1], bit, Int(shift) % 64)
+    prove has_bit(window(@words[word + k], @words[word + k + 1], bit), shift % 64)
+      == is_set(@words, home + shift)
+    prove around(home + shift, @size) == shifted(home, shift, @size)
+  }
+}
 
-  // Indexing `blocked` itself by a variable would keep it in memory throughout the loop above.
-  lanes = copy blocked
-  lane = open_lanes.trailing_zeros()
-  u8(lane * 64 + (~lanes[lane]).trailing_zeros())
+// Returns the 64 bits from `bit` on. The upper word is shifted in two steps, since a shift by 64
+// isn't allowed.
+inline fn window(lower: u64, upper: u64, bit: Size) -> u64 {
+  require bit < 64
+
+  (lower >> bit) | ((upper <<% 1) <<% (63 - bit))
 }
 
 inline fn Occupancy.is_taken(self, slot: Size) -> Bool {
@@ -120,16 +195,39 @@ inline fn Occupancy.flip(edit self, slot: Size) {
   }
 
   flip_bit(edit @words, slot)
+  proof next_repeat(slot, @size)
+  prove every bit in 0..@size { around(bit, @size) == bit }
   var repeat = slot + @size
   while repeat < @size + shift_count {
-    invariant repeat >= @size
-    invariant every other in 0..@size {
-      @holds(other) == ((old self).holds(other) != (other == slot))
+    invariant repeat >= @size and around(repeat, @size) == slot
+    invariant every bit in 0..@size + shift_count {
+      is_set(@words, bit)
+        == (is_set(old @words, bit) != (bit < repeat and around(bit, @size) == slot))
     }
 
+    proof next_repeat(repeat, @size)
     flip_bit(edit @words, repeat)
     repeat += @size
   }
+}
+
+spec fn around(bit: Int, size: PartitionSize) -> Int {
+  opaque
+
+  claim if bit >= 0 { 0 <= result < size }
+
+  bit % size
+}
+
+proof fn next_repeat(bit: Size, size: PartitionSize) {
+  claim around(bit + size, size) == around(bit, size)
+  claim every other in bit + 1..bit + size { around(other, size) != around(bit, size) }
+}
+
+proof fn bit_of_a_window(lower: u64, upper: u64, bit: Size, k: Size) {
+  require bit < 64, k < 64
+  claim has_bit(window(lower, upper, bit), k)
+    == if bit + k < 64 { has_bit(lower, bit + k) } else { has_bit(upper, bit + k - 64) } by bits
 }
 
 spec fn is_set(words: Words, bit: Int) -> Bool {

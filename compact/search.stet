@@ -1,12 +1,17 @@
 // Searches for one partition's pilots.
 
-import ../duplicates { smallest_duplicate }
-import ../groups { Groups, distinct_by_groups, group, members }
+import ../duplicates {
+  distinct_has_no_duplicate, has_no_duplicate, same_duplicates, smallest_duplicate,
+}
+import ../groups { Groups, by_size, distinct_by_groups, group, members, members_ignore_order }
 import ./hashing {
   PartitionSize, bucket_of, landing, multiplier_of, pilot_keeps_the_landing, pilot_of, round_count,
-  slot_of,
+  sent_to,
 }
 import ./occupancy { Occupancy }
+import ./plain { pilots_from, plain_pilot, plain_try, taken_after, try_ignores_order }
+
+part proofs/search
 
 // About one full-sized partition in 2,000 needs a second try, and a small one needs more.
 const try_count = 32
@@ -33,20 +38,12 @@ pub spec fn Solution.slot(self, hash: u64, partition_count: Size, bucket_count: 
   sent_to(hash, @pilots.get(bucket_of(hash, partition_count, bucket_count)) else 0, @retry, @size)
 }
 
-// This keeps `slot_of`'s arithmetic out of the proofs that don't need it.
-spec fn sent_to(hash: u64, pilot: u16, retry: u8, size: PartitionSize) -> Int {
-  opaque
-
-  claim 0 <= result < size
-
-  slot_of(hash, pilot, retry, size)
-}
-
 // Returns pilots that give each of a partition's hashes its own slot. Returns none if the partition
 // is empty or too large, has two equal hashes, or is stuck on every try.
 pub fn solve(hashes: [u64], partition_count: Size, bucket_count: Size) -> Solution? {
   require partition_count > 0, bucket_count > 0
   claim if result is some(solution) { solution.solves(hashes, partition_count, bucket_count) }
+  claim is_plain_solution(result, hashes, partition_count, bucket_count)
   claim never panics
 
   size = try PartitionSize.of(hashes.size)
@@ -60,7 +57,12 @@ pub fn solve(hashes: [u64], partition_count: Size, bucket_count: Size) -> Soluti
   }
 
   order = buckets.largest_first()
+  prove buckets.lists() == buckets_of(hashes, partition_count, bucket_count)
   for retry in 0..try_count {
+    invariant every earlier: u8 {
+      earlier >= retry or plain_try(buckets.lists(), earlier, size) is none
+    }
+
     if find_pilots(buckets, order, size, u8(retry)) is some(pilots) {
       solution = Solution { size, retry: u8(retry), pilots }
       prove every g in 0..bucket_count {
@@ -78,6 +80,7 @@ pub fn solve(hashes: [u64], partition_count: Size, bucket_count: Size) -> Soluti
         hash => bucket_of(hash, partition_count, bucket_count),
         hash => solution.slot(hash, partition_count, bucket_count),
       )
+      proof distinct_has_no_duplicate(hashes)
       return solution
     }
 
@@ -98,6 +101,8 @@ simd fn find_pilots(
   proved require order.size == buckets.starts.size - 1 and order.all_distinct(g => g)
   proved require every g in order { 0 <= g < order.size }
   proved require every g in 0..order.size { order.has(g) }
+  proved require order == by_size(buckets.lists().map(bucket => bucket.size))
+  claim result == plain_try(buckets.lists(), retry, size)
   claim if result is some(pilots) { pilots.size == order.size }
   claim if result is some(pilots) {
     every g in 0..order.size { is_spread(buckets.at(g), pilots[g], retry, size) }
@@ -116,7 +121,10 @@ simd fn find_pilots(
   }
 
   var occupancy = Occupancy.new(size), pilots = List.filled(order.size, u16(0))
+  prove pilots == order.map(_ => u16(0))
   for done, bucket in order {
+    invariant pilots_from(done, buckets.lists(), order, occupancy.taken(), pilots, retry, size)
+      == plain_try(buckets.lists(), retry, size)
     invariant occupancy.size == size and pilots.size == order.size
     invariant every j in 0..done {
       is_spread(buckets.at(order[j]), pilots[order[j]], retry, size)
@@ -150,6 +158,11 @@ spec fn is_spread(hashes: [u64], pilot: u16, retry: u8, size: PartitionSize) -> 
 
 inline fn place_bucket(edit occupancy: Occupancy, hashes: [u64], retry: u8) -> u16? {
   claim occupancy.size == old occupancy.size
+  claim result == plain_pilot((old occupancy).taken(), hashes, retry, occupancy.size, 0)
+  claim if result is some(pilot) {
+    occupancy.taken() == taken_after((old occupancy).taken(), hashes, pilot, retry, occupancy.size)
+  }
+
   claim every slot in 0..occupancy.size {
     if (old occupancy).holds(slot) { occupancy.holds(slot) }
   }
@@ -162,7 +175,9 @@ inline fn place_bucket(edit occupancy: Occupancy, hashes: [u64], retry: u8) -> u
   }
 
   for round in 0..round_count {
-    invariant occupancy.size == old occupancy.size
+    invariant occupancy.size == old occupancy.size and occupancy.taken() == (old occupancy).taken()
+    invariant plain_pilot((old occupancy).taken(), hashes, retry, occupancy.size, round)
+      == plain_pilot((old occupancy).taken(), hashes, retry, occupancy.size, 0)
     invariant every slot in 0..occupancy.size {
       if (old occupancy).holds(slot) { occupancy.holds(slot) }
     }

@@ -1,4 +1,4 @@
-import ./hashing { hash_of, max_partition_size }
+import ./hashing { hash_of, max_partition_size, slot_of }
 
 fn made_up_hashes(count: Size, salt: u64) -> List<u64> {
   List.filled_by(count, key => hash_of(u64(key), salt))

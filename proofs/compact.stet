@@ -55,3 +55,103 @@ proof fn slot_is_the_solutions(tables: Compact, solutions: [Solution?], bounds: 
     bounds[number],
   )
 }
+
+// It's put together from the plain search's solutions.
+pub spec fn is_plain_build(found: Compact?, keys: [u64], salt: u64) -> Bool {
+  opaque
+
+  any solutions: List<Solution?> { is_built_by(found, solutions, keys, salt) }
+}
+
+spec fn is_built_by(found: Compact?, solutions: [Solution?], keys: [u64], salt: u64) -> Bool {
+  opaque
+
+  if keys.size > 1 << 56 { return false }
+  partition_count: Size = keys.size.ceil_div(mean_partition_size)
+  bucket_count = buckets_for(keys.size / max(partition_count, 1))
+  if not are_plain_solutions(solutions, keys, salt, partition_count, bucket_count) { return false }
+  tables = found else return any each in solutions { each is none }
+  tables.size == keys.size
+    and tables.salt == salt
+    and tables.bucket_count == bucket_count
+    and tables.pilots == all_pilots(solutions)
+    and tables.is_made_of(
+      solutions,
+      bounds_of(
+        keys.map(key => hash_of(key, salt)),
+        hash => partition_of(hash, partition_count),
+        partition_count,
+      ),
+    )
+}
+
+spec fn all_pilots(solutions: [Solution?]) -> [u16] {
+  solutions.flat_map(found => if found is some(solution) { solution.pilots } else { [] })
+}
+
+spec fn are_plain_solutions(
+  solutions: [Solution?],
+  keys: [u64],
+  salt: u64,
+  partition_count: Size,
+  bucket_count: Size,
+) -> Bool {
+  solutions.size == partition_count and every number in 0..partition_count {
+    hashes = members(
+      keys.map(key => hash_of(key, salt)),
+      hash => partition_of(hash, partition_count),
+      number,
+    )
+    is_plain_solution(solutions[number], hashes, partition_count, bucket_count)
+  }
+}
+
+pub proof fn tables_ignore_order(of_a: Compact?, of_b: Compact?, a: [u64], b: [u64], salt: u64) {
+  require is_permutation(a, b)
+  claim if is_plain_build(of_a, a, salt) and is_plain_build(of_b, b, salt) { of_a == of_b }
+
+  prove every for_a: List<Solution?> {
+    every for_b: List<Solution?> {
+      if is_built_by(of_a, for_a, a, salt) and is_built_by(of_b, for_b, b, salt) { of_a == of_b }
+    }
+  } by {
+    builds_agree(of_a, of_b, for_a, for_b, a, b, salt)
+  }
+}
+
+proof fn builds_agree(
+  of_a: Compact?,
+  of_b: Compact?,
+  for_a: [Solution?],
+  for_b: [Solution?],
+  a: [u64],
+  b: [u64],
+  salt: u64,
+) {
+  require is_permutation(a, b), is_built_by(of_a, for_a, a, salt), is_built_by(of_b, for_b, b, salt)
+  claim of_a == of_b
+
+  permutation_size(a, b)
+  count: Size = a.size.ceil_div(mean_partition_size)
+  bucket_count = buckets_for(a.size / max(count, 1))
+  in_a = a.map(key => hash_of(key, salt))
+  in_b = b.map(key => hash_of(key, salt))
+  permutation_map(a, b, key => hash_of(key, salt))
+  prove are_plain_solutions(for_a, a, salt, count, bucket_count)
+  prove are_plain_solutions(for_b, b, salt, count, bucket_count)
+  prove every p in 0..count { for_a[p] == for_b[p] } by {
+    members_ignore_order(in_a, in_b, hash => partition_of(hash, count), p)
+    solution_ignores_order(
+      for_a[p],
+      for_b[p],
+      members(in_a, hash => partition_of(hash, count), p),
+      members(in_b, hash => partition_of(hash, count), p),
+      count,
+      bucket_count,
+    )
+  }
+
+  prove for_a == for_b
+  bounds_ignore_order(in_a, in_b, hash => partition_of(hash, count), count)
+  if of_a is some(first) and of_b is some(second) { prove first.partitions == second.partitions }
+}

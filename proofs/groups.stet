@@ -320,3 +320,77 @@ pub proof fn pieces_make_the_group<T: Exact, B: Exact>(
     members_join(items[..bounds[last]], items[bounds[last]..bounds[last + 1]], group_of, g)
   }
 }
+
+// The numbers of groups with these sizes, largest first. Ties go by number.
+pub spec fn by_size(sizes: [Int]) -> [Int] {
+  opaque
+
+  largest = largest_of(sizes, sizes.size)
+  of_top_sizes(sizes, largest, largest + 1)
+}
+
+spec fn largest_of(sizes: [Int], end: Int) -> Int {
+  decreases end
+
+  if 0 < end <= sizes.size { max(largest_of(sizes, end - 1), sizes[end - 1]) } else { 0 }
+}
+
+// The groups that have one of the `count` sizes from `largest` down.
+spec fn of_top_sizes(sizes: [Int], largest: Int, count: Int) -> [Int] {
+  decreases count
+
+  if count <= 0 { return [] }
+  of_top_sizes(sizes, largest, count - 1) + of_size(sizes, largest - (count - 1), sizes.size)
+}
+
+spec fn of_size(sizes: [Int], size: Int, end: Int) -> [Int] {
+  decreases end
+
+  if not (0 < end <= sizes.size) { return [] }
+  of_size(sizes, size, end - 1) + if sizes[end - 1] == size { [end - 1] } else { [] }
+}
+
+proof fn sorts_by_size(sizes: [GroupSize], sorted: Groups<GroupSize>, largest: Size, count: Int) {
+  require 0 <= count < sorted.starts.size, every g in 0..sizes.size { sizes[g].number == g }
+  require every g in 0..sorted.starts.size - 1 {
+    sorted.at(g) == sizes.filter(entry => largest - entry.size == g)
+  }
+
+  decreases count
+  claim sorted.items[..sorted.starts[count]].map(entry => entry.number)
+    == of_top_sizes(sizes.map(entry => Int(entry.size)), largest, count)
+
+  if count > 0 {
+    sorts_by_size(sizes, sorted, largest, count - 1)
+    finds_one_size(sizes, largest, count - 1, sizes.size)
+    prove sorted.items[..sorted.starts[count]]
+      == sorted.items[..sorted.starts[count - 1]] + sorted.at(count - 1)
+    map_join(sorted.items[..sorted.starts[count - 1]], sorted.at(count - 1), entry => entry.number)
+  }
+}
+
+proof fn finds_one_size(sizes: [GroupSize], largest: Size, g: Int, end: Int) {
+  require 0 <= end <= sizes.size, every i in 0..sizes.size { sizes[i].number == i }
+  decreases end
+  claim sizes[..end].filter(entry => largest - entry.size == g).map(entry => entry.number)
+    == of_size(sizes.map(entry => Int(entry.size)), largest - g, end)
+
+  if end > 0 {
+    finds_one_size(sizes, largest, g, end - 1)
+    prove sizes[..end] == sizes[..end - 1] + [sizes[end - 1]]
+  }
+}
+
+pub proof fn members_ignore_order<T: Exact>(a: [T], b: [T], group_of: fn(T) -> Int, g: Int) {
+  require is_permutation(a, b)
+  claim is_permutation(members(a, group_of, g), members(b, group_of, g))
+
+  permutation_filter(a, b, item => group_of(item) == g)
+}
+
+pub proof fn bounds_ignore_order<T: Exact>(a: [T], b: [T], group_of: fn(T) -> Int, count: Int) {
+  require is_permutation(a, b)
+  claim bounds_of(a, group_of, count) == bounds_of(b, group_of, count)
+
+  prove every g in 0..count + 1 { count_before(a, group_of, g) == count_before(b, group_of, g) }
+}

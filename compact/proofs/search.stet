@@ -1,0 +1,65 @@
+part of search
+
+// It's from the plain search's first try that isn't stuck, or none if the hashes can't be solved.
+pub spec fn is_plain_solution(
+  found: Solution?,
+  hashes: [u64],
+  partition_count: Size,
+  bucket_count: Size,
+) -> Bool {
+  opaque
+
+  size = PartitionSize.of(min(hashes.size, 1 << 16)) else return found is none
+  if not has_no_duplicate(hashes) { return found is none }
+  buckets = buckets_of(hashes, partition_count, bucket_count)
+  solution = found else return every retry: u8 {
+    retry >= try_count or plain_try(buckets, retry, size) is none
+  }
+
+  solution.size == size
+    and solution.retry < try_count
+    and plain_try(buckets, solution.retry, size) == solution.pilots
+    and every retry: u8 {
+      retry >= solution.retry or plain_try(buckets, retry, size) is none
+    }
+}
+
+spec fn buckets_of(hashes: [u64], partition_count: Size, bucket_count: Size) -> [[u64]] {
+  opaque
+
+  claim result.size == bucket_count
+  claim every g in 0..bucket_count {
+    result[g] == members(hashes, hash => bucket_of(hash, partition_count, bucket_count), g)
+  }
+
+  range_list(0, bucket_count)
+    .map(g => members(hashes, hash => bucket_of(hash, partition_count, bucket_count), g))
+}
+
+pub proof fn solution_ignores_order(
+  of_a: Solution?,
+  of_b: Solution?,
+  a: [u64],
+  b: [u64],
+  partition_count: Size,
+  bucket_count: Size,
+) {
+  require is_permutation(a, b)
+  require is_plain_solution(of_a, a, partition_count, bucket_count)
+  require is_plain_solution(of_b, b, partition_count, bucket_count)
+  claim of_a == of_b
+
+  permutation_size(a, b)
+  prove has_no_duplicate(a) == has_no_duplicate(b) by { same_duplicates(a, b) }
+  in_a = buckets_of(a, partition_count, bucket_count)
+  in_b = buckets_of(b, partition_count, bucket_count)
+  prove every g in 0..bucket_count { is_permutation(in_a[g], in_b[g]) } by {
+    members_ignore_order(a, b, hash => bucket_of(hash, partition_count, bucket_count), g)
+  }
+
+  if PartitionSize.of(min(a.size, 1 << 16)) is some(size) {
+    prove every retry: u8 { plain_try(in_a, retry, size) == plain_try(in_b, retry, size) } by {
+      try_ignores_order(in_a, in_b, retry, size)
+    }
+  }
+}
