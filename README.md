@@ -83,6 +83,8 @@ That times the function alone.
 - **Every key gets a different slot, and none is left empty.** The proof follows the real searches down to their bitmaps, and needs no check at run time.
 - `arrange` puts each item in its key's slot. It only reorders the items, even if it fails.
 - Keys with a duplicate always fail with `:duplicate`, which names the smallest repeated key. No other keys fail that way.
+- If some keys and a seed give a function, they give the same one in any other order. For `arrange`, nothing else in the items matters. Each search is proved to give the pilots of a plain one (compact/model.stet and quick/model.stet).
+- Neither call can ask how many cores there are, so the function doesn't depend on that, given what Stet promises of its parallel loops.
 - Both calls end, and neither can panic.
 
 **Of a function:**
@@ -96,15 +98,15 @@ That times the function alone.
 - Making it and looking pairs up can't panic.
 
 **Where the proofs stop:**
-- `arrange` is generic, and Stet proves it only for the items and key functions that the demo and the benchmarks pass. A `key_of` of yours that panics will make it panic.
+- `arrange` is generic, and Stet proves it only for the items and key functions that the demo, the benchmark and proved.stet pass. A `key_of` of yours that panics will make it panic.
 - They don't rule out `:stuck` for keys with no duplicate, or running out of memory.
 - They take Stet's own library as given, including that a parallel loop does what a plain one would.
-- `stet add` still counts some unproved guards, since its quick check doesn't use these proofs. They're the ones that are proved never to fail, above.
+- `stet add` still counts some unproved guards, since its quick check doesn't use these proofs. They're proved never to fail in the calls above. `must not panic` would clear the count, but every user would then have to run these proofs.
 
 ## What's only tested
 - An ordinary set without a duplicate always builds. This is tested on generated sets, every size up to 300, patterned and hostile keys, and five million keys.
-- The function doesn't depend on the keys' order or the number of threads (test/threads.sh).
-- Each layout's search gives the pilots of a plain one that takes the largest buckets first.
+- Real threads keep Stet's promise: one, two, three and eight give the same bytes (test/threads.sh).
+- Another program can add the package, and use `arrange` on its own types (test/user.sh).
 - `build` and `arrange` give the same slots and saved bytes as their first versions did.
 - Damaged bytes are refused. The checksum catches accidents, but someone could forge a function whose keys collide.
 - The size, and that five million keys build in seconds. A lookup's time is only measured.

@@ -10,10 +10,10 @@ import crc
 import splitmix
 import ./compact { Compact, is_plain_build, tables_ignore_order }
 import ./duplicates {
-  distinct_has_no_duplicate, has_no_duplicate, same_duplicates, order_keeps_duplicates,
-  is_smallest_duplicate, smallest_duplicate,
+  distinct_has_no_duplicate, has_no_duplicate, order_keeps_duplicates, is_smallest_duplicate,
+  smallest_duplicate,
 }
-import ./quick { Quick }
+import ./quick { Quick, is_plain_quick, quick_ignores_order }
 import ./reordering { only_reordered }
 
 part proofs/perfecthash
@@ -137,6 +137,11 @@ pub inline fn arrange<T: Plain>(
   // Items with a duplicate key are always refused as such, and no others are.
   claim if fails :duplicate(key) { is_smallest_duplicate((old items).map(key_of), key) }
   claim if succeeds or fails :stuck { has_no_duplicate((old items).map(key_of)) }
+
+  // It's what the plain searches make of the keys, which `arrange_ignores_order` needs.
+  claim if succeeds { is_arrangement(result, (old items).map(key_of), seed) }
+  claim if fails :stuck { is_arrangement(none, (old items).map(key_of), seed) }
+
   claim never panics
   claim terminates
 
@@ -152,6 +157,8 @@ pub inline fn arrange<T: Plain>(
   // This also finds the duplicate that stopped the quick layout, or has other salts to try.
   proof order_keeps_duplicates(items, old items, key_of)
   keys = items.map(key_of)
+  proof permutation_map(items, old items, key_of)
+  proof falling_back_arranges(keys, (old items).map(key_of), seed)
   function = build(keys, seed)
   if function.size > 0 { move_to_slots(edit items, function.slots(keys)) }
   function

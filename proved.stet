@@ -1,6 +1,9 @@
-// This file is only here for its proof. The package's users can't import it.
+// This file is only here for its proofs. The package's users can't import it.
 
-import ./perfecthash { PerfectHash, load }
+import ./duplicates { same_duplicates }
+import ./perfecthash {
+  PerfectHash, arrange, arrange_ignores_order, build, first_builds_agree, load,
+}
 
 // Whatever is saved can be loaded, and gives every key, known or not, the slot that it had.
 pub fn answers_alike_after_loading(function: PerfectHash, key: u64) -> Bool {
@@ -8,4 +11,35 @@ pub fn answers_alike_after_loading(function: PerfectHash, key: u64) -> Bool {
 
   loaded = load(function.save())
   loaded == function and (function.size == 0 or loaded.slot(key) == function.slot(key))
+}
+
+// If some keys build, then in any other order they build too, and give the same function.
+pub fn builds_alike_in_any_order(a: [u64], b: [u64], seed: u64) -> Bool {
+  proved require is_permutation(a, b)
+  claim result
+
+  first = build(a, seed) catch _ { return true }
+  proof same_duplicates(a, b)
+  proof first_builds_agree(a, b, seed, first, first)
+  second = build(b, seed) catch _ { return false }
+  proof first_builds_agree(a, b, seed, first, second)
+  first == second
+}
+
+pub data Item { key: u64, value: Int }
+
+// The same goes for `arrange`, whatever else the items hold.
+pub fn arranges_alike_in_any_order(edit a: [Item], edit b: [Item], seed: u64) -> Bool {
+  spec keys_a = (old a).map(item => item.key)
+  spec keys_b = (old b).map(item => item.key)
+
+  proved require is_permutation(keys_a, keys_b)
+  claim result
+
+  first = arrange(edit a, item => item.key, seed) catch _ { return true }
+  proof same_duplicates(keys_a, keys_b)
+  proof arrange_ignores_order(first, none, keys_a, keys_b, seed)
+  second = arrange(edit b, item => item.key, seed) catch _ { return false }
+  proof arrange_ignores_order(first, second, keys_a, keys_b, seed)
+  first == second
 }

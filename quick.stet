@@ -4,10 +4,12 @@
 // 16-bit pilot, which sends its keys to slots that no other bucket uses.
 
 import bytes { Bytes }
-import ./groups { are_bounds, groups_make_the_whole, members }
+import ./groups {
+  are_bounds, groups_make_the_whole, members, members_ignore_order, members_join, members_of_one,
+}
 import ./dealing { Deck, Moved, wave_count }
 import ./quick/hashing { BlockSize, Pilots, block_of, bucket_of, hash_of, rest_of, slot_of }
-import ./quick/search { slot_by }
+import ./quick/search { are_plain_pilots, slot_by, solution_ignores_order }
 import ./reordering { only_reordered }
 
 part proofs/quick
@@ -35,6 +37,8 @@ pub inline fn arrange<T: Plain>(edit items: [T], key_of: pure fn(T) -> u64, seed
   claim if result is some(tables) {
     tables.size == items.size and every i in 0..items.size { tables.slot(key_of(items[i])) == i }
   }
+
+  claim is_plain_quick(result, (old items).map(key_of), seed | 1)
 
   // Multiplying by an even salt would lose a key's top bits.
   salt = seed | 1
@@ -73,7 +77,10 @@ pub inline fn arrange<T: Plain>(edit items: [T], key_of: pure fn(T) -> u64, seed
   }
 
   proof blocks_keep_the_items(deck, found, items, old items, key_of, salt, block_count)
-  tables = try of_blocks(found, items.size, salt)
+  proof blocks_are_plain(deck, found, items, old items, key_of, salt, block_count)
+  made = of_blocks(found, items.size, salt)
+  proof plain_blocks_make_it(made, found, deck.starts, (old items).map(key_of), salt)
+  tables = try made
   prove every i in 0..items.size { tables.slot(key_of(items[i])) == i } by {
     p = part_holding(deck.starts, i, block_count)
     prove is_finished(deck, p, found[p], items, key_of, salt, block_count)
@@ -147,6 +154,7 @@ simd fn fill_block<T: Plain>(
   claim is_filled(result, first_slot, items, slots, key_of, salt, block_count)
 
   rests = List.filled_by(items.size, i => rest_of(hash_of(key_of(items[i]), salt), block_count))
+  prove rests == items.map(item => rest_for(key_of(item), salt, block_count))
   if BlockSize.of(items.size) is some(size) and search.solve(rests, size) is some(pilots) {
     store_in_slots(items, rests, pilots, size, edit slots)
     prove every i in 0..size { rests[i] == rest_for(key_of(items[i]), salt, block_count) }
@@ -199,6 +207,10 @@ fn of_blocks(found: [Block?], size: Size, salt: u64) -> Quick? {
       and tables.salt == salt
       and tables.blocks.size == found.size
       and every p in 0..found.size { found[p] == tables.blocks[p] }
+  }
+
+  claim if result is none {
+    any each in found { each is none }
   }
 
   claim never panics

@@ -1,7 +1,7 @@
 // Tracks which of a partition's slots are taken, and finds where a bucket fits among them.
 
 import ../lanes { bits_of_a_union, first_open, is_blocked }
-import ./plain { first_free, is_free, plain_shift }
+import ./model { first_free, is_free, plain_shift }
 import ./hashing { PartitionSize, home_of, landing, max_partition_size, shift_count, shifted }
 
 // The words that hold a bit for each shift.

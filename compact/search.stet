@@ -9,7 +9,7 @@ import ./hashing {
   sent_to,
 }
 import ./occupancy { Occupancy }
-import ./plain { pilots_from, plain_pilot, plain_try, taken_after, try_ignores_order }
+import ./model { pilots_from, plain_pilot, plain_try, taken_after, try_ignores_order }
 
 part proofs/search
 

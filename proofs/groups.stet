@@ -62,6 +62,10 @@ pub proof fn members_join<T: Exact>(front: [T], back: [T], group_of: fn(T) -> In
   filter_join(front, back, item => group_of(item) == g)
 }
 
+pub proof fn members_of_one<T: Exact>(item: T, group_of: fn(T) -> Int, g: Int) {
+  claim identical(members([item], group_of, g), if group_of(item) == g { [item] } else { [] })
+}
+
 // How many of the first `end` items are in group g.
 spec fn rank<T: Exact>(items: [T], group_of: fn(T) -> Int, g: Int, end: Int) -> Int {
   decreases end

@@ -52,7 +52,13 @@ spec fn is_first_build(function: PerfectHash, keys: [u64], seed: u64) -> Bool {
   any attempt in 0..salt_count { is_built_at(attempt, function, keys, seed) }
 }
 
-proof fn first_builds_agree(a: [u64], b: [u64], seed: u64, of_a: PerfectHash, of_b: PerfectHash) {
+internal proof fn first_builds_agree(
+  a: [u64],
+  b: [u64],
+  seed: u64,
+  of_a: PerfectHash,
+  of_b: PerfectHash,
+) {
   require is_permutation(a, b), is_first_build(of_a, a, seed)
   claim not is_stuck_until(salt_count, b, seed)
   claim if is_first_build(of_b, b, seed) { of_a == of_b }
@@ -78,14 +84,69 @@ proof fn first_builds_agree(a: [u64], b: [u64], seed: u64, of_a: PerfectHash, of
   }
 }
 
-// The same keys and seed give the same function, in any order.
-pub proof fn build_ignores_order(a: [u64], b: [u64], seed: u64) {
-  require is_permutation(a, b)
-  claim if build(a, seed) returns function { build(b, seed) == function }
+// It's the quick layout if that works, and otherwise what `build` makes of the keys in some order.
+// None stands for `:stuck`.
+spec fn is_arrangement(found: PerfectHash?, keys: [u64], seed: u64) -> Bool {
+  opaque
 
-  same_duplicates(a, b)
-  if build(a, seed) returns function {
-    first_builds_agree(a, b, seed, function, function)
-    if build(b, seed) returns other { first_builds_agree(a, b, seed, function, other) }
+  if found is some(function) and function.layout is :quick(tables) {
+    return keys.size >= min_quick_size and is_plain_quick(tables, keys, salt_at(seed, 0) | 1)
   }
+
+  falls_back(keys, seed)
+    and any order: List<u64> { is_permutation(order, keys) and is_build(found, order, seed) }
+}
+
+spec fn falls_back(keys: [u64], seed: u64) -> Bool {
+  keys.size < min_quick_size or is_plain_quick(none, keys, salt_at(seed, 0) | 1)
+}
+
+spec fn is_build(found: PerfectHash?, keys: [u64], seed: u64) -> Bool {
+  function = found else return is_stuck_until(salt_count, keys, seed)
+  is_first_build(function, keys, seed)
+}
+
+proof fn falling_back_arranges(order: [u64], keys: [u64], seed: u64) {
+  require order.size <= 1 << 48, is_permutation(order, keys), falls_back(keys, seed)
+  claim if is_stuck_until(salt_count, order, seed) { is_arrangement(none, keys, seed) }
+  claim every function: PerfectHash {
+    if is_first_build(function, order, seed) { is_arrangement(function, keys, seed) }
+  }
+}
+
+// So `arrange` too gives the same function for any order of the same keys, or is stuck on both.
+internal proof fn arrange_ignores_order(
+  of_a: PerfectHash?,
+  of_b: PerfectHash?,
+  a: [u64],
+  b: [u64],
+  seed: u64,
+) {
+  require is_permutation(a, b), is_arrangement(of_a, a, seed)
+  claim if is_arrangement(of_b, b, seed) { of_a == of_b }
+
+  permutation_size(a, b)
+  if a.size >= min_quick_size and is_arrangement(of_b, b, seed) {
+    quick_ignores_order(quick_of(of_a), quick_of(of_b), a, b, salt_at(seed, 0) | 1)
+  }
+
+  prove every c: List<u64> {
+    every d: List<u64> {
+      if is_permutation(c, a)
+          and is_permutation(d, b)
+          and is_build(of_a, c, seed)
+          and is_build(of_b, d, seed) {
+        of_a == of_b
+      }
+    }
+  } by {
+    permutation_transitive(c, a, b)
+    permutation_transitive(c, b, d)
+    if of_a is some(function) { first_builds_agree(c, d, seed, function, of_b else function) }
+    if of_b is some(function) { first_builds_agree(d, c, seed, function, function) }
+  }
+}
+
+spec fn quick_of(found: PerfectHash?) -> Quick? {
+  if found is some(function) and function.layout is :quick(tables) { tables } else { none }
 }

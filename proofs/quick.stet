@@ -19,6 +19,11 @@ spec fn is_filled<T: Plain>(
   opaque
 
   is_permutation(slots, items)
+    and is_plain_block(
+      found,
+      first_slot,
+      items.map(item => rest_for(key_of(item), salt, block_count)),
+    )
     and if found is some(block) {
       block.first_slot == first_slot and block.size == slots.size and every slot in 0..slots.size {
         slot_by(block.pilots, block.size, rest_for(key_of(slots[slot]), salt, block_count)) == slot
@@ -130,4 +135,217 @@ proof fn item_is_in_its_slot<T: Plain>(
     block.size,
     rest_for(key_of(items[i]), tables.salt, tables.blocks.size),
   ) == i
+}
+
+// Its blocks are those that the plain search makes of these keys, or it's none if one is stuck.
+pub spec fn is_plain_quick(found: Quick?, keys: [u64], salt: u64) -> Bool {
+  opaque
+
+  count = blocks_for(keys)
+  tables = found
+    else return any p in 0..count { are_plain_pilots(none, rests_in(p, keys, salt, count)) }
+  tables.size == keys.size
+    and tables.salt == salt
+    and tables.blocks.size == count
+    and every p in 0..count {
+      is_plain_block(tables.blocks[p], end_of(tables.blocks, p - 1), rests_in(p, keys, salt, count))
+    }
+}
+
+spec fn blocks_for(keys: [u64]) -> Size { min(keys.size, 1 << 56).ceil_div(mean_block_size) }
+
+spec fn end_of(blocks: [Block], p: Int) -> Int {
+  if blocks.get(p) is some(block) { block.first_slot + block.size } else { 0 }
+}
+
+spec fn is_plain_block(found: Block?, first_slot: Int, rests: [u64]) -> Bool {
+  block = found else return are_plain_pilots(none, rests)
+  block.first_slot == first_slot
+    and block.size == rests.size
+    and are_plain_pilots(block.pilots, rests)
+}
+
+spec fn keys_in(p: Int, keys: [u64], salt: u64, count: Size) -> [u64] {
+  members(keys, key => block_of(hash_of(key, salt), count), p)
+}
+
+spec fn rests_in(p: Int, keys: [u64], salt: u64, count: Size) -> [u64] {
+  opaque
+
+  keys_in(p, keys, salt, count).map(key => rest_for(key, salt, count))
+}
+
+// Only the items' keys decide what's in a block.
+proof fn rests_go_by_keys<T: Plain>(
+  p: Int,
+  items: [T],
+  key_of: fn(T) -> u64,
+  salt: u64,
+  count: Size,
+) {
+  claim members(items, item => block_of(hash_of(key_of(item), salt), count), p)
+      .map(item => rest_for(key_of(item), salt, count))
+    == rests_in(p, items.map(key_of), salt, count)
+
+  in_block = members(items, item => block_of(hash_of(key_of(item), salt), count), p)
+  members_go_by_keys(p, items, key_of, salt, count)
+  prove in_block.map(item => rest_for(key_of(item), salt, count))
+    == in_block.map(key_of).map(key => rest_for(key, salt, count))
+}
+
+proof fn members_go_by_keys<T: Plain>(
+  p: Int,
+  items: [T],
+  key_of: fn(T) -> u64,
+  salt: u64,
+  count: Size,
+) {
+  decreases items.size
+  claim members(items, item => block_of(hash_of(key_of(item), salt), count), p).map(key_of)
+    == keys_in(p, items.map(key_of), salt, count)
+
+  if items.last() is some(last) {
+    front = items[..items.size - 1]
+    in_front = members(front, item => block_of(hash_of(key_of(item), salt), count), p)
+    in_last = members([last], item => block_of(hash_of(key_of(item), salt), count), p)
+    members_go_by_keys(p, front, key_of, salt, count)
+    prove identical(items, front + [last])
+      and items.map(key_of) == front.map(key_of) + [key_of(last)]
+    members_join(front, [last], item => block_of(hash_of(key_of(item), salt), count), p)
+    members_join(front.map(key_of), [key_of(last)], key => block_of(hash_of(key, salt), count), p)
+    members_of_one(last, item => block_of(hash_of(key_of(item), salt), count), p)
+    members_of_one(key_of(last), key => block_of(hash_of(key, salt), count), p)
+    prove in_last.map(key_of) == keys_in(p, [key_of(last)], salt, count)
+    map_join(in_front, in_last, key_of)
+  }
+}
+
+spec fn are_plain_blocks(
+  found: [Block?],
+  starts: [Int],
+  keys: [u64],
+  salt: u64,
+  count: Size,
+) -> Bool {
+  found.size == count and starts.size == count + 1 and starts[0] == 0 and every p in 0..count {
+    is_plain_block(found[p], starts[p], rests_in(p, keys, salt, count))
+      and (found[p] is none or found[p] is some(block) and block.size == starts[p + 1] - starts[p])
+  }
+}
+
+proof fn blocks_are_plain<T: Plain>(
+  deck: Deck<T>,
+  found: [Block?],
+  items: [T],
+  given: [T],
+  key_of: fn(T) -> u64,
+  salt: u64,
+  count: Size,
+) {
+  require found.size == count, deck.starts.size == count + 1
+  require every p in 0..count { is_finished(deck, p, found[p], items, key_of, salt, count) }
+  require every p in 0..count {
+    identical(deck.part(p), members(given, item => block_of(hash_of(key_of(item), salt), count), p))
+  }
+
+  claim are_plain_blocks(found, deck.starts, given.map(key_of), salt, count)
+
+  prove every p in 0..count {
+    is_plain_block(found[p], deck.starts[p], rests_in(p, given.map(key_of), salt, count))
+      and (found[p] is none
+        or found[p] is some(block) and block.size == deck.starts[p + 1] - deck.starts[p])
+  } by {
+    prove is_finished(deck, p, found[p], items, key_of, salt, count)
+    rests_go_by_keys(p, given, key_of, salt, count)
+  }
+}
+
+proof fn plain_blocks_make_it(
+  made: Quick?,
+  found: [Block?],
+  starts: [Int],
+  keys: [u64],
+  salt: u64,
+) {
+  require are_plain_blocks(found, starts, keys, salt, blocks_for(keys))
+  require if made is some(tables) {
+    tables.size == keys.size
+      and tables.salt == salt
+      and tables.blocks.size == found.size
+      and every p in 0..found.size { found[p] == tables.blocks[p] }
+  } else {
+    any each in found { each is none }
+  }
+
+  claim is_plain_quick(made, keys, salt)
+
+  if made is some(tables) {
+    prove every p in 0..found.size { end_of(tables.blocks, p - 1) == starts[p] }
+  }
+}
+
+pub proof fn quick_ignores_order(of_a: Quick?, of_b: Quick?, a: [u64], b: [u64], salt: u64) {
+  require is_permutation(a, b), is_plain_quick(of_a, a, salt), is_plain_quick(of_b, b, salt)
+  claim of_a == of_b
+
+  permutation_size(a, b)
+  count = blocks_for(a)
+  if of_a is some(tables) { no_block_is_stuck(tables, a, b, salt) }
+  if of_b is some(tables) { no_block_is_stuck(tables, b, a, salt) }
+  if of_a is some(first) and of_b is some(second) {
+    prove first.blocks.size == count and second.blocks.size == count
+    prove every p in 0..count {
+      first.blocks[p].size == second.blocks[p].size
+        and first.blocks[p].pilots == second.blocks[p].pilots
+    } by {
+      block_ignores_order(first.blocks[p].pilots, second.blocks[p].pilots, p, a, b, salt, count)
+    }
+
+    prove every p in 0..count {
+      first.blocks[p].first_slot == end_of(first.blocks, p - 1)
+        and second.blocks[p].first_slot == end_of(second.blocks, p - 1)
+    }
+
+    prove every p in 0..count { first.blocks[p].first_slot == second.blocks[p].first_slot }
+    prove first.blocks == second.blocks
+  }
+}
+
+proof fn no_block_is_stuck(tables: Quick, a: [u64], b: [u64], salt: u64) {
+  require is_permutation(a, b), is_plain_quick(tables, a, salt)
+  claim not is_plain_quick(none, b, salt)
+
+  permutation_size(a, b)
+  count = blocks_for(a)
+  prove tables.blocks.size == count
+  prove every p in 0..count { not are_plain_pilots(none, rests_in(p, b, salt, count)) } by {
+    block_ignores_order(tables.blocks[p].pilots, none, p, a, b, salt, count)
+  }
+}
+
+proof fn block_ignores_order(
+  of_a: Pilots?,
+  of_b: Pilots?,
+  p: Int,
+  a: [u64],
+  b: [u64],
+  salt: u64,
+  count: Size,
+) {
+  spec in_a = rests_in(p, a, salt, count)
+  spec in_b = rests_in(p, b, salt, count)
+
+  require is_permutation(a, b)
+
+  claim in_a.size == in_b.size
+  claim if are_plain_pilots(of_a, in_a) and are_plain_pilots(of_b, in_b) { of_a == of_b }
+
+  members_ignore_order(a, b, key => block_of(hash_of(key, salt), count), p)
+  permutation_map(
+    keys_in(p, a, salt, count),
+    keys_in(p, b, salt, count),
+    key => rest_for(key, salt, count),
+  )
+  permutation_size(in_a, in_b)
+  solution_ignores_order(of_a, of_b, in_a, in_b)
 }

@@ -27,6 +27,7 @@ pub const cell_count = 1 << cell_bits
 pub type BlockSize = Int where cell_count / 2 < it <= cell_count
 pub type Bucket = u16 where it < bucket_count
 pub type Cell = Int where 0 <= it < cell_count
+pub type Round = Int where 0 <= it < round_count
 pub type Pilots = [u16; bucket_count]
 
 // Two keys have the same hash about once in 2^64 pairs, and their block is then stuck.
@@ -97,4 +98,10 @@ fn scaled_cell_of(rest: u64, pilot: u16) -> Int {
 
   moved = (rest >> Int(pilot % round_count)) +% u64(pilot)
   Int(moved & ((cell_count - 1) * round_count))
+}
+
+pub proof fn shift_moves_the_cell(rest: u64, round: Round, shift: Int) {
+  require 0 <= shift < shift_count
+  claim cell_of(rest, pilot_of(round, shift))
+    == (cell_of(rest, pilot_of(round, 0)) + shift) % cell_count by bits
 }

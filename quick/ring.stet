@@ -1,7 +1,10 @@
 // Tracks which of a block's cells belong to taken slots, and finds where a bucket fits among them.
 
+import ../lanes { bits_of_a_union, first_open, is_blocked }
+import ./model { first_free, is_free, is_open, is_spread, pilot_in_round, taken_after }
 import ./hashing {
-  BlockSize, Cell, cell_count, cell_of, pilot_of, round_count, sent_to, shift_count, slot_at,
+  BlockSize, Cell, Round, shift_moves_the_cell, cell_count, cell_of, pilot_of, round_count, sent_to,
+  shift_count, slot_at,
 }
 
 part proofs/ring
@@ -32,7 +35,7 @@ pub type Ring {
 type Bits = [u8; 2 * lap_size + 1]
 
 pub inline fn Ring.new(size: BlockSize) -> Ring {
-  claim result.size == size
+  claim result.size == size and result.taken == range_list(0, size).map(_ => false)
 
   var marks = [u16(0); cell_count]
   for cell in 0..cell_count {
@@ -63,8 +66,10 @@ inline fn mark_of(cell: Cell, size: BlockSize) -> u16 {
 
 // Takes slots for the keys at the round's first shift that finds them all free, and returns its
 // pilot. Returns none, and takes nothing, if there's no such shift or two keys share a slot there.
-pub inline fn Ring.place(edit self, rests: [u64], round: Int) -> u16? {
-  require 0 <= round < round_count
+pub inline fn Ring.place(edit self, rests: [u64], round: Round) -> u16? {
+  claim result == pilot_in_round(old @taken, rests, round, @size)
+  claim @taken
+    == if result is some(pilot) { taken_after(old @taken, rests, pilot, @size) } else { old @taken }
   claim @size == old @size
   claim every slot in 0..@size {
     if (old @taken)[slot] { @taken[slot] }
@@ -72,7 +77,7 @@ pub inline fn Ring.place(edit self, rests: [u64], round: Int) -> u16? {
 
   claim if result is some(pilot) { were_taken(rests, pilot, @size, old @taken, @taken) }
 
-  pilot = pilot_of(round, try @first_free_shift(rests, pilot_of(round, 0)))
+  pilot = pilot_of(round, try @first_free_shift(rests, round))
   if @flip_all(rests, pilot) == 0 { return pilot }
 
   _ = @flip_all(rests, pilot)
@@ -109,6 +114,10 @@ inline fn Ring.flip_all(edit self, rests: [u64], pilot: u16) -> u16 {
     }
   }
 
+  claim (result == 0)
+    == (is_free(old @taken, rests, pilot, @size) and is_spread(rests, pilot, @size))
+  claim if result == 0 { @taken == taken_after(old @taken, rests, pilot, @size) }
+
   var clashes = u16(0)
   for i, rest in rests {
     invariant @size == old @size
@@ -123,6 +132,14 @@ inline fn Ring.flip_all(edit self, rests: [u64], pilot: u16) -> u16 {
       }
     }
 
+    invariant clashes == 0
+      or not (is_free(old @taken, rests, pilot, @size) and is_spread(rests, pilot, @size))
+    invariant every slot in 0..@size {
+      if @taken[slot] and not (old @taken)[slot] {
+        any j in 0..i { sent_to(rests[j], pilot, @size) == slot }
+      }
+    }
+
     prove sent_to(rest, pilot, @size) == slot_at(cell_of(rest, pilot), @size)
     clashes |= @flip(cell_of(rest, pilot))
   }
@@ -131,29 +148,70 @@ inline fn Ring.flip_all(edit self, rests: [u64], pilot: u16) -> u16 {
 }
 
 // Tests all the shifts at once, with a bit for each. In a `simd fn`, `blocked` is a few vectors.
-inline fn Ring.first_free_shift(self, rests: [u64], pilot: u16) -> Int? {
-  claim if result is some(shift) { 0 <= shift < shift_count }
+inline fn Ring.first_free_shift(self, rests: [u64], round: Round) -> Int? {
+  claim result == first_free(@taken, rests, round, @size, 0)
   claim never panics
 
   var blocked = [skipped_shifts; lane_count]
-  for rest in rests {
-    bit = cell_of(rest, pilot) + 1
-    for k in 0..lane_count {
-      blocked[k] |= @bits.load_le64((bit >> 3) + 8 * k) >> (bit & 7)
+  proof top_byte_is_skipped()
+  for done, rest in rests {
+    invariant every shift in 0..shift_count {
+      is_blocked(blocked, shift)
+        == (shift % 64 >= 56 or any j in 0..done { is_hit(@taken, rests[j], round, shift, @size) })
+    }
+
+    @block_shifts(rest, round, edit blocked)
+  }
+
+  prove every shift in 0..shift_count {
+    is_blocked(blocked, shift) != is_open(shift, @taken, rests, round, @size)
+  } by {
+    prove every j in 0..rests.size {
+      is_hit(@taken, rests[j], round, shift, @size)
+        == @taken[sent_to(rests[j], pilot_of(round, shift), @size)]
     }
   }
 
-  var open_lanes: u32 = 0
-  for k in 0..lane_count {
-    open_lanes |= if blocked[k] != u64.max_value() { u32(1) << k } else { 0 }
+  first_open(blocked)
+}
+
+// Blocks each shift that sends this key to a taken slot.
+inline fn Ring.block_shifts(self, rest: u64, round: Round, edit blocked: [u64; lane_count]) {
+  claim every shift in 0..shift_count {
+    if is_blocked(old blocked, shift) {
+      is_blocked(blocked, shift)
+    } else {
+      shift % 64 >= 56 or is_blocked(blocked, shift) == is_hit(@taken, rest, round, shift, @size)
+    }
   }
 
-  if open_lanes == 0 { return none }
+  bit = cell_of(rest, pilot_of(round, 0)) + 1
+  for k in 0..lane_count {
+    invariant every j in 0..lane_count {
+      blocked[j] == if j < k { (old blocked)[j] | window(@bits, bit, j) } else { (old blocked)[j] }
+    }
 
-  // Indexing `blocked` itself by a variable would keep it in memory throughout the loop above.
-  lanes = copy blocked
-  lane = open_lanes.trailing_zeros()
-  lane * 64 + (~lanes[lane]).trailing_zeros()
+    blocked[k] |= window(@bits, bit, k)
+  }
+
+  prove every shift in 0..shift_count {
+    if is_blocked(old blocked, shift) {
+      is_blocked(blocked, shift)
+    } else {
+      shift % 64 >= 56 or is_blocked(blocked, shift) == is_hit(@taken, rest, round, shift, @size)
+    }
+  } by {
+    bits_of_a_union((old blocked)[shift / 64], window(@bits, bit, shift / 64))
+    if shift % 64 < 56 { bit_of_a_window(@bits, bit, shift / 64, shift % 64) }
+    bit_shows_a_hit(@bits, @taken, rest, round, shift, @size)
+  }
+}
+
+// Returns the kth word from `bit` on, of which the low seven bytes are whole.
+inline fn window(bits: Bits, bit: Size, k: Size) -> u64 {
+  require bit <= cell_count, k < lane_count
+
+  bits.load_le64((bit >> 3) + 8 * k) >> (bit & 7)
 }
 
 // Takes the cell's slot if it was free, and returns 0. Otherwise frees it, and returns its bits.
@@ -161,11 +219,12 @@ inline fn Ring.flip(edit self, cell: Cell) -> u16 {
   spec slot = slot_at(cell, old @size)
   claim @size == old @size
   claim @taken == (old @taken).with_item_at(slot, not (old @taken)[slot])
-  claim if result == 0 { not (old @taken)[slot] }
+  claim (result == 0) == not (old @taken)[slot]
 
   (at, mark) = (cell >> 3, @marks[cell])
   prove is_mark(mark, cell, @size)
   prove has_bit(mark, (cell & 7) + 1) and is_set(@bits, 8 * at + (cell & 7) + 1) == @taken[slot]
+  proof mark_covers_one_slot(@bits, @taken, mark, cell, @size)
   clashes = flip_bits(edit @bits, at, mark)
   _ = flip_bits(edit @bits, at + lap_size, mark)
   proof mark_flips_one_slot(old @bits, @bits, old @taken, mark, cell, @size)
@@ -176,7 +235,7 @@ inline fn Ring.flip(edit self, cell: Cell) -> u16 {
 // Flips the mark's bits in the two bytes from `at`, and returns those that were set.
 inline fn flip_bits(edit bits: Bits, at: Size, mark: u16) -> u16 {
   require at < 2 * lap_size
-  claim every bit in 0..cell_count + 1 {
+  claim every bit in 0..2 * cell_count + 1 {
     is_set(bits, bit) == (is_set(old bits, bit) != has_bit(mark, bit - 8 * at))
   }
 
@@ -184,9 +243,20 @@ inline fn flip_bits(edit bits: Bits, at: Size, mark: u16) -> u16 {
     every k in 0..16 { not (has_bit(mark, k) and is_set(old bits, 8 * at + k)) }
   }
 
+  claim if result != 0 {
+    any k in 0..16 { has_bit(mark, k) and is_set(old bits, 8 * at + k) }
+  }
+
   before = bits.load_le16(at)
   proof bits_of_a_load(bits, at)
   proof bits_of_a_flip(before, mark)
+  spec lowest = (before & mark).trailing_zeros()
+  prove if (before & mark) != 0 {
+    lowest < 16 and has_bit(mark, lowest) and is_set(bits, 8 * at + lowest)
+  } by {
+    lowest_shared_bit(before, mark)
+  }
+
   bits.store_le16(at, before ^ mark)
   proof bits_of_a_load(bits, at)
   prove bits.load_le16(at) == before ^ mark

@@ -1,9 +1,14 @@
 // Searches for one block's pilots.
 
-import ../duplicates { smallest_duplicate }
-import ../groups { Groups, distinct_by_groups, group, members }
-import ./hashing { BlockSize, Pilots, bucket_count, bucket_of, round_count, sent_to }
+import ../duplicates {
+  distinct_has_no_duplicate, has_no_duplicate, same_duplicates, smallest_duplicate,
+}
+import ../groups { Groups, by_size, distinct_by_groups, group, members, members_ignore_order }
+import ./hashing { BlockSize, Pilots, Round, bucket_count, bucket_of, round_count, sent_to }
+import ./model { is_spread, pilots_from, plain_pilot, plain_try, taken_after, try_ignores_order }
 import ./ring { Ring, were_taken }
+
+part proofs/search
 
 // Few blocks need a second try. Each try starts from another round.
 const try_count = 16
@@ -21,12 +26,16 @@ pub spec fn slot_by(pilots: Pilots, size: BlockSize, rest: u64) -> Int {
 pub simd fn solve(rests: [u64], size: BlockSize) -> Pilots? {
   require rests.size == size
   claim if result is some(pilots) { rests.all_distinct(rest => slot_by(pilots, size, rest)) }
+  claim are_plain_pilots(result, rests)
   claim never panics
 
   buckets = group(rests, bucket_count, rest => bucket_of(rest))
   prove every g in 0..bucket_count { buckets.at(g) == members(rests, rest => bucket_of(rest), g) }
   order = buckets.largest_first()
+  prove buckets.lists() == buckets_of(rests)
   for first_round in 0..try_count {
+    invariant is_stuck_until(first_round, buckets.lists(), size)
+
     if find_pilots(buckets, order, size, first_round) is some(pilots) {
       prove every g in 0..bucket_count {
         buckets.at(g).all_distinct(rest => slot_by(pilots, size, rest))
@@ -38,6 +47,8 @@ pub simd fn solve(rests: [u64], size: BlockSize) -> Pilots? {
       }
 
       proof distinct_by_groups(rests, rest => bucket_of(rest), rest => slot_by(pilots, size, rest))
+      proof distinct_has_no_duplicate(rests)
+      prove is_first_try(first_round, pilots, buckets_of(rests), size)
       return pilots
     }
 
@@ -53,12 +64,18 @@ simd fn find_pilots(
   buckets: Groups<u64>,
   order: [Int],
   size: BlockSize,
-  first_round: Int,
+  first_round: Round,
 ) -> Pilots? {
-  require 0 <= first_round < round_count
   proved require order.size == bucket_count and buckets.starts.size == bucket_count + 1
   proved require order.all_distinct(g => g) and every g in order { 0 <= g < bucket_count }
   proved require every g in 0..order.size { order.has(g) }
+  proved require order == by_size(buckets.lists().map(bucket => bucket.size))
+  claim if result is some(pilots) {
+    plain_try(buckets.lists(), first_round, size) == pilots[..]
+  } else {
+    plain_try(buckets.lists(), first_round, size) is none
+  }
+
   claim if result is some(pilots) {
     every g in 0..order.size { is_spread(buckets.at(g), pilots[g], size) }
   }
@@ -74,7 +91,10 @@ simd fn find_pilots(
   }
 
   var ring = Ring.new(size), pilots = [u16(0); bucket_count]
+  prove pilots[..] == order.map(_ => u16(0))
   for done, bucket in order {
+    invariant pilots_from(done, buckets.lists(), order, ring.taken, pilots, first_round, size)
+      == plain_try(buckets.lists(), first_round, size)
     invariant ring.size == size
     invariant every j in 0..done { is_spread(buckets.at(order[j]), pilots[order[j]], size) }
     invariant every j in 0..done {
@@ -97,13 +117,13 @@ simd fn find_pilots(
   pilots
 }
 
-spec fn is_spread(rests: [u64], pilot: u16, size: BlockSize) -> Bool {
-  rests.all_distinct(rest => sent_to(rest, pilot, size))
-}
-
-inline fn place_bucket(edit ring: Ring, rests: [u64], first_round: Int) -> u16? {
-  require 0 <= first_round < round_count
+inline fn place_bucket(edit ring: Ring, rests: [u64], first_round: Round) -> u16? {
   claim ring.size == old ring.size
+  claim result == plain_pilot(old ring.taken, rests, first_round, ring.size, first_round)
+  claim if result is some(pilot) {
+    ring.taken == taken_after(old ring.taken, rests, pilot, ring.size)
+  }
+
   claim every slot in 0..ring.size {
     if (old ring.taken)[slot] { ring.taken[slot] }
   }
@@ -115,12 +135,11 @@ inline fn place_bucket(edit ring: Ring, rests: [u64], first_round: Int) -> u16? 
   claim terminates
 
   // A `for` would be unrolled 64 times.
-  var round = first_round
+  var round: Round = first_round
   loop {
-    invariant ring.size == old ring.size
-    invariant every slot in 0..ring.size {
-      if (old ring.taken)[slot] { ring.taken[slot] }
-    }
+    invariant ring.size == old ring.size and ring.taken == old ring.taken
+    invariant plain_pilot(old ring.taken, rests, first_round, ring.size, round)
+      == plain_pilot(old ring.taken, rests, first_round, ring.size, first_round)
 
     decreases (first_round - round - 1).floor_mod(round_count)
 

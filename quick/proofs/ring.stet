@@ -6,12 +6,13 @@ spec fn is_set(bits: [u8], bit: Int) -> Bool {
   0 <= bit < 8 * bits.size and has_bit(bits[bit / 8], bit % 8)
 }
 
-// Each cell's bit says whether its slot is taken.
+// Each cell's bit says whether its slot is taken, in both laps.
 spec fn shows(bits: [u8], taken: [Bool], size: BlockSize) -> Bool {
   opaque
 
-  taken.size == size
-    and every cell in 0..cell_count { is_set(bits, cell + 1) == taken[slot_at(cell, size)] }
+  taken.size == size and every cell in 0..2 * cell_count {
+    is_set(bits, cell + 1) == taken[slot_at(cell % cell_count, size)]
+  }
 }
 
 spec fn are_marks(marks: [u16], size: BlockSize) -> Bool {
@@ -108,7 +109,7 @@ proof fn mark_flips_one_slot(
   spec slot = slot_at(cell, size)
 
   require taken.size == size, shows(before, taken, size), is_mark(mark, cell, size)
-  require every bit in 0..cell_count + 1 {
+  require every bit in 0..2 * cell_count + 1 {
     is_set(now, bit)
       == ((is_set(before, bit) != has_bit(mark, bit - first))
         != has_bit(mark, bit - first - cell_count))
@@ -116,12 +117,90 @@ proof fn mark_flips_one_slot(
 
   claim shows(now, taken.with_item_at(slot, not taken[slot]), size)
 
-  prove every other in 0..cell_count {
-    is_set(now, other + 1) == (is_set(before, other + 1) != (slot_at(other, size) == slot))
+  prove every other in 0..2 * cell_count {
+    is_set(now, other + 1)
+      == (is_set(before, other + 1) != (slot_at(other % cell_count, size) == slot))
   } by {
-    only_neighbors_share(cell, other, size)
-    prove offset_of(0, size) == 0
-    prove not has_bit(mark, other + 1 - first - cell_count)
+    only_neighbors_share(cell, other % cell_count, size)
+    no_slot_goes_around(size)
     prove has_bit(mark, other + 1 - first) == shares_slot(cell, other - cell, size)
+    prove has_bit(mark, other + 1 - first - cell_count)
+      == shares_slot(cell, other - cell_count - cell, size)
   }
+}
+
+proof fn no_slot_goes_around(size: BlockSize) {
+  claim offset_of(0, size) == 0 and offset_of(cell_count - 1, size) == cell_count - size
+}
+
+proof fn mark_covers_one_slot(bits: [u8], taken: [Bool], mark: u16, cell: Cell, size: BlockSize) {
+  require taken.size == size, shows(bits, taken, size), is_mark(mark, cell, size)
+  claim every k in 0..16 {
+    if has_bit(mark, k) {
+      is_set(bits, 8 * (cell >> 3) + k) == taken[slot_at(cell, size)]
+    }
+  } by {
+    other = 8 * (cell >> 3) + k - 1
+    no_slot_goes_around(size)
+    prove shares_slot(cell, other - cell, size)
+    only_neighbors_share(cell, other, size)
+    prove is_set(bits, other + 1) == taken[slot_at(other % cell_count, size)]
+  }
+}
+
+proof fn lowest_shared_bit(a: u16, b: u16) {
+  spec lowest = (a & b).trailing_zeros()
+
+  require (a & b) != 0
+
+  claim lowest < 16 and has_bit(a, lowest) and has_bit(b, lowest)
+}
+
+// Whether this round and shift send the key to a taken slot.
+spec fn is_hit(taken: [Bool], rest: u64, round: Round, shift: Int, size: BlockSize) -> Bool {
+  opaque
+
+  0 <= shift < shift_count and taken.get(sent_to(rest, pilot_of(round, shift), size)) == true
+}
+
+proof fn bit_shows_a_hit(
+  bits: [u8],
+  taken: [Bool],
+  rest: u64,
+  round: Round,
+  shift: Int,
+  size: BlockSize,
+) {
+  require taken.size == size, shows(bits, taken, size), 0 <= shift < shift_count
+  claim is_set(bits, cell_of(rest, pilot_of(round, 0)) + 1 + shift)
+    == is_hit(taken, rest, round, shift, size)
+
+  cell = cell_of(rest, pilot_of(round, 0)) + shift
+  shift_moves_the_cell(rest, round, shift)
+  prove is_set(bits, cell + 1) == taken[slot_at(cell % cell_count, size)]
+  prove sent_to(rest, pilot_of(round, shift), size) == slot_at(cell % cell_count, size)
+}
+
+proof fn top_byte_is_skipped() {
+  claim every k in 0..64 { has_bit(skipped_shifts, k) == (k >= 56) }
+}
+
+proof fn bit_of_a_window(bits: Bits, bit: Size, k: Size, j: Size) {
+  require bit <= cell_count, k < lane_count, j < 56
+  claim has_bit(window(bits, bit, k), j) == is_set(bits, bit + 64 * k + j)
+
+  (at, place) = ((bit >> 3) + 8 * k, (bit & 7) + j)
+  byte_of_a_load(bits, at, place / 8)
+  bit_of_a_word(bits.load_le64(at), bit & 7, j)
+}
+
+proof fn byte_of_a_load(bits: Bits, at: Size, i: Size) {
+  require at + 8 <= bits.size, i < 8
+  claim u8.wrap(bits.load_le64(at) >> (8 * i)) == bits[at + i] by { cases i }
+}
+
+proof fn bit_of_a_word(word: u64, moved: Size, j: Size) {
+  require moved < 8, j < 56
+  claim has_bit(word >> moved, j)
+    == has_bit(u8.wrap(word >> (8 * ((moved + j) / 8))), (moved + j) % 8) by bits
 }
