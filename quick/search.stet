@@ -46,6 +46,17 @@ pub simd fn solve(rests: [u64], size: BlockSize) -> Pilots? {
         }
       }
 
+      // Without this step, the proof only passes by the longest search.
+      prove every a in rests {
+        every b in rests {
+          bucket_of(a) == bucket_of(b) or slot_by(pilots, size, a) != slot_by(pilots, size, b)
+        }
+      } by {
+        prove buckets.at(bucket_of(a)).has(a) and buckets.at(bucket_of(b)).has(b)
+        prove slot_by(pilots, size, a) == sent_to(a, pilots[bucket_of(a)], size)
+        prove slot_by(pilots, size, b) == sent_to(b, pilots[bucket_of(b)], size)
+      }
+
       proof distinct_by_groups(rests, rest => bucket_of(rest), rest => slot_by(pilots, size, rest))
       proof distinct_has_no_duplicate(rests)
       prove is_first_try(first_round, pilots, buckets_of(rests), size)
