@@ -14,8 +14,9 @@
 3. A function that I save and load gives the same answers, and a damaged one is refused.
 4. If I give a key twice, I'm told which one. If I don't, I'm never told that I did.
 5. Any key that I look up, even an unknown one, lands inside my table, in constant time.
-6. The kerning table never gives me another pair's adjustment.
+6. The kerning table finds every pair that I gave it, and never gives me another pair's adjustment.
 7. Several million keys build in seconds, into a few bits each.
+8. `arrange` puts each of my items in its key's slot, and loses none even if it fails.
 
 ## Other rules
 - A function that an earlier version saved keeps its answers, so a change to the hashing needs a new

@@ -57,13 +57,13 @@ pub fn build(keys: [u64], salt: u64) -> Compact? {
   spec bounds = bounds_of(hashes, hash => partition_of(hash, partition_count), partition_count)
   proof bounds_fit(hashes, hash => partition_of(hash, partition_count), partition_count)
   found = of_solutions(solutions, keys.size, salt, bucket_count, proof_only(bounds))
-  prove is_built_by(found, solutions, keys, salt)
   tables = try found
 
   // Two keys of one partition were parted by its search, and no two partitions share a slot.
   prove every j in 0..keys.size {
     every i in 0..j { tables.slot(keys[i]) != tables.slot(keys[j]) }
   } by {
+    // Each key's slot is its partition's first, plus the one that the search gave it.
     slot_is_the_solutions(tables, solutions, bounds, keys[i])
     slot_is_the_solutions(tables, solutions, bounds, keys[j])
     number = partition_of(hashes[i], partition_count)
@@ -134,11 +134,6 @@ fn of_solutions(
     invariant first_slot == bounds[done]
       and partitions.size == done
       and pilots.size == done * bucket_count
-    invariant pilots == all_pilots(solutions[..done])
-    invariant every partition in partitions { partition.first_slot + partition.size <= size }
-    invariant every number in 0..done {
-      stores(partitions[number], pilots, number * bucket_count, solutions[number], bounds[number])
-    }
 
     solution = try found
     partitions.push(Partition { first_slot, size: solution.size, retry: solution.retry })

@@ -5,6 +5,9 @@
 // batch. The parts are gathered into their places from the front, in waves. Before a wave
 // overwrites a batch, the batch's remaining pieces are moved out. If the parts are well mixed, as
 // they are by a hash, under a third of the list is ever outside.
+//
+// A generic function with a `proved require` has to be `internal`. If it were `pub`, each of the
+// package's users would have to prove its callers again.
 
 import parallel
 import ./groups {
@@ -98,20 +101,12 @@ internal fn Deck.make_room(self, wave: Int, items: [T], edit moved: Moved<T>) {
   claim never panics
 
   if wave > 0 {
-    for b in 0..moved.size {
-      invariant moved.size == old moved.size and @has_moved(wave, moved)
-
-      moved[b][wave - 1] = []
-    }
+    for b in 0..moved.size { moved[b][wave - 1] = [] }
   }
 
   end = @wave_start(wave + 1)
   var count = moved.size
-  while @bounds[count] < end {
-    invariant moved.size <= count <= batch_count
-
-    count += 1
-  }
+  while @bounds[count] < end { count += 1 }
 
   first = moved.size
   moved.append(parallel.filled_by(count - first, k => @copy_pieces(first + k, wave, items)))
@@ -235,9 +230,6 @@ simd fn sort_batch<T: Plain>(
 
   sorted = group(batch, part_count, part_of)
   batch.copy_from(sorted.items)
-  prove every p in 0..part_count {
-    identical(batch[sorted.starts[p]..sorted.starts[p + 1]], sorted.at(p))
-  }
 
   sorted.starts
 }

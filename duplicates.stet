@@ -49,17 +49,6 @@ proof fn sorting_joins_duplicates(sorted: [u64], value: u64) {
 pub proof fn distinct_has_no_duplicate(values: [u64]) {
   require values.all_distinct(value => value)
   claim has_no_duplicate(values)
-
-  prove every value in values { not is_duplicate(values, value) } by {
-    is_there_once(values, value)
-  }
-}
-
-proof fn is_there_once(values: [u64], value: u64) {
-  require values.all_distinct(each => each)
-  claim not is_duplicate(values, value)
-
-  if values.size > 0 { is_there_once(values[..values.size - 1], value) }
 }
 
 pub proof fn order_keeps_duplicates<T: Exact>(items: [T], given: [T], key_of: fn(T) -> u64) {
@@ -71,7 +60,6 @@ pub proof fn order_keeps_duplicates<T: Exact>(items: [T], given: [T], key_of: fn
     }
   }
 
-  permutation_map(items, given, key_of)
   same_duplicates(items.map(key_of), given.map(key_of))
 }
 

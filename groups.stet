@@ -49,7 +49,6 @@ internal inline fn group<T: Plain>(
     identical(result.at(g), items.filter(item => group_of(item) == g))
   }
 
-  prove identical(items.map(item => item), items)
   group_mapped(items, item => item, group_count, group_of)
 }
 
@@ -171,7 +170,6 @@ pub fn Groups.largest_first(self) -> List<Int> {
   proof permutation_distinct(sorted.items, sizes, entry => entry.number)
   proof permutation_has_same_items(sorted.items, sizes)
   order = sorted.items.map(entry => entry.number)
-  proof pigeonhole_in_range(order, g => g, 0, order.size)
   prove sizes.map(each => Int(each.size)) == @lists().map(list => list.size)
   proof sorts_by_size(sizes, sorted, largest, largest + 1)
   order

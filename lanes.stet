@@ -11,45 +11,21 @@ pub inline fn first_open<n>(blocked: [u64; n]) -> Int? {
   claim every shift in 0..(result else (64 * n)) { is_blocked(blocked, shift) }
 
   var open_lanes: u32 = 0
-  proof zero_has_no_bits()
   for k in 0..n {
     invariant every j in 0..32 {
       has_bit32(open_lanes, j) == (j < k and blocked[j] != u64.max_value())
     }
 
-    proof set_bit_if32(open_lanes, k, blocked[k] != u64.max_value())
     open_lanes |= if blocked[k] != u64.max_value() { u32(1) <<% k } else { 0 }
   }
 
-  proof full_has_all_bits()
   if open_lanes == 0 { return none }
 
   // Indexing `blocked` itself by a variable would keep it in memory throughout the caller's loop.
   lanes = copy blocked
   lane = open_lanes.trailing_zeros()
-  proof lowest_set_bit(open_lanes)
-  prove lane < n and every k in 0..lane {
-    not has_bit32(open_lanes, k) and blocked[k] == u64.max_value()
-  }
 
-  proof lowest_clear_bit(lanes[lane])
   lane * 64 + (~lanes[lane]).trailing_zeros()
-}
-
-proof fn full_has_all_bits() {
-  claim every k in 0..64 { has_bit(u64.max_value(), k) }
-}
-
-proof fn lowest_set_bit(word: u32) {
-  require word != 0
-  claim word.trailing_zeros() < 32 and has_bit32(word, word.trailing_zeros())
-  claim every k in 0..32 { k >= word.trailing_zeros() or not has_bit32(word, k) }
-}
-
-proof fn lowest_clear_bit(word: u64) {
-  require word != u64.max_value()
-  claim (~word).trailing_zeros() < 64 and not has_bit(word, (~word).trailing_zeros())
-  claim every k in 0..64 { k >= (~word).trailing_zeros() or has_bit(word, k) }
 }
 
 pub proof fn bits_of_a_union(a: u64, b: u64) {

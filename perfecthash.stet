@@ -10,7 +10,7 @@ import crc
 import splitmix
 import ./compact { Compact, is_plain_build, tables_ignore_order }
 import ./duplicates {
-  distinct_has_no_duplicate, has_no_duplicate, order_keeps_duplicates, is_smallest_duplicate,
+  distinct_has_no_duplicate, has_no_duplicate, is_smallest_duplicate, order_keeps_duplicates,
   smallest_duplicate,
 }
 import ./quick { Quick, is_plain_quick, quick_ignores_order }
@@ -102,7 +102,6 @@ pub fn build(keys: [u64], seed: u64 = 0) -> PerfectHash fails BuildError uses no
       function = function_of(:compact(tables))
       prove is_built_at(attempt, function, keys, seed)
       proof fills_every_slot(function, keys)
-      proof distinct_has_no_duplicate(keys)
       return function
     }
 
@@ -148,6 +147,7 @@ pub inline fn arrange<T: Plain>(
   var state = seed
   if items.size >= min_quick_size {
     if quick.arrange(edit items, key_of, splitmix.next(edit state)) is some(tables) {
+      // Keys in different slots are different, and so they were in their first order too.
       proof distinct_has_no_duplicate(items.map(key_of))
       proof order_keeps_duplicates(items, old items, key_of)
       return function_of(:quick(tables))
@@ -157,7 +157,6 @@ pub inline fn arrange<T: Plain>(
   // This also finds the duplicate that stopped the quick layout, or has other salts to try.
   proof order_keeps_duplicates(items, old items, key_of)
   keys = items.map(key_of)
-  proof permutation_map(items, old items, key_of)
   proof falling_back_arranges(keys, (old items).map(key_of), seed)
   function = build(keys, seed)
   if function.size > 0 { move_to_slots(edit items, function.slots(keys)) }
@@ -174,11 +173,7 @@ fn move_to_slots<T: Plain>(edit items: [T], slots: [Size]) {
   }
 
   unplaced = copy items
-  for i, slot in slots {
-    invariant every k in 0..i { identical(items[slots[k]], unplaced[k]) }
-
-    items[slot] = unplaced[i]
-  }
+  for i, slot in slots { items[slot] = unplaced[i] }
 
   proof only_reordered(unplaced, slots, items)
 }

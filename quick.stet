@@ -4,10 +4,10 @@
 // 16-bit pilot, which sends its keys to slots that no other bucket uses.
 
 import bytes { Bytes }
-import ./groups {
-  are_bounds, groups_make_the_whole, members, members_ignore_order, members_join, members_of_one,
-}
 import ./dealing { Deck, Moved, wave_count }
+import ./groups {
+  groups_make_the_whole, members, members_ignore_order, members_join, members_of_one,
+}
 import ./quick/hashing { BlockSize, Pilots, block_of, bucket_of, hash_of, rest_of, slot_of }
 import ./quick/search { are_plain_pilots, slot_by, solution_ignores_order }
 import ./reordering { only_reordered }
@@ -157,10 +157,6 @@ simd fn fill_block<T: Plain>(
   prove rests == items.map(item => rest_for(key_of(item), salt, block_count))
   if BlockSize.of(items.size) is some(size) and search.solve(rests, size) is some(pilots) {
     store_in_slots(items, rests, pilots, size, edit slots)
-    prove every i in 0..size { rests[i] == rest_for(key_of(items[i]), salt, block_count) }
-    prove every slot in 0..size {
-      slot_by(pilots, size, rest_for(key_of(slots[slot]), salt, block_count)) == slot
-    }
 
     return Block { first_slot, size, pilots }
   }
@@ -187,10 +183,7 @@ inline fn store_in_slots<T: Plain>(
 
   spec places = rests.map(rest => slot_by(pilots, size, rest))
   for i, rest in rests {
-    invariant every k in 0..i { identical(slots[places[k]], items[k]) }
-
     slot = slot_of(rest, pilots[bucket_of(rest)], size)
-    prove slot == places[i]
     slots[slot] = items[i]
   }
 

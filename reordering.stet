@@ -17,8 +17,6 @@ pub proof fn only_reordered<T: Exact>(items: [T], places: [Int], placed: [T]) {
   in_order = range_list(0, placed.size)
   prove every place in in_order + places { in_order.count_of(place) == places.count_of(place) } by {
     prove 0 <= place < placed.size and in_order[place] == place
-    is_counted_once(places, place)
-    is_counted_once(in_order, place)
   }
 
   if items.first() is some(spare) {
@@ -26,11 +24,4 @@ pub proof fn only_reordered<T: Exact>(items: [T], places: [Int], placed: [T]) {
     prove identical(in_order.map(place => placed.get(place) else spare), placed)
     prove identical(places.map(place => placed.get(place) else spare), items)
   }
-}
-
-proof fn is_counted_once(places: [Int], place: Int) {
-  require places.all_distinct(each => each)
-  claim places.count_of(place) == Int(places.has(place))
-
-  if places.size > 0 { is_counted_once(places[..places.size - 1], place) }
 }

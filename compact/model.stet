@@ -124,9 +124,6 @@ pub proof fn try_ignores_order(a: [[u64]], b: [[u64]], retry: u8, size: Partitio
   require a.size == b.size, every g in 0..a.size { is_permutation(a[g], b[g]) }
   claim plain_try(a, retry, size) == plain_try(b, retry, size)
 
-  prove every g in 0..a.size { a[g].size == b[g].size } by { permutation_size(a[g], b[g]) }
-  prove a.map(bucket => bucket.size) == b.map(bucket => bucket.size)
-
   order = by_size(a.map(bucket => bucket.size))
   pilots_ignore_order(
     0,
@@ -159,9 +156,7 @@ proof fn pilots_ignore_order(
     pilot_ignores_order(taken, a[g], b[g], retry, size, 0)
     if plain_pilot(taken, a[g], retry, size, 0) is some(pilot) {
       now_taken = taken_after(taken, a[g], pilot, retry, size)
-      prove now_taken == taken_after(taken, b[g], pilot, retry, size) by {
-        permutation_has_same_items(a[g], b[g])
-      }
+      prove now_taken == taken_after(taken, b[g], pilot, retry, size)
 
       pilots_ignore_order(
         done + 1,
@@ -207,13 +202,5 @@ proof fn shift_ignores_order(
 
   prove every shift: u8 {
     is_free(taken, a, multiplier, shift, size) == is_free(taken, b, multiplier, shift, size)
-  } by {
-    permutation_has_same_items(a, b)
-  }
-
-  prove first_free(taken, a, multiplier, size, 0) == first_free(taken, b, multiplier, size, 0)
-
-  if first_free(taken, a, multiplier, size, 0) is some(shift) {
-    permutation_distinct(a, b, hash => landing(hash, multiplier, shift, size))
   }
 }

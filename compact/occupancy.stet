@@ -1,8 +1,8 @@
 // Tracks which of a partition's slots are taken, and finds where a bucket fits among them.
 
 import ../lanes { bits_of_a_union, first_open, is_blocked }
-import ./model { first_free, is_free, plain_shift }
 import ./hashing { PartitionSize, home_of, landing, max_partition_size, shift_count, shifted }
+import ./model { first_free, is_free, plain_shift }
 
 // The words that hold a bit for each shift.
 const lane_count = shift_count / 64
@@ -67,10 +67,6 @@ pub inline fn Occupancy.place(edit self, hashes: [u64], multiplier: u64) -> u8? 
 
   shift = try @first_free_shift(hashes, multiplier)
   for placed, hash in hashes {
-    invariant every slot in 0..@size {
-      if (old self).holds(slot) { @holds(slot) }
-    }
-
     invariant every j in 0..placed {
       not (old self).holds(landing(hashes[j], multiplier, shift, @size))
         and @holds(landing(hashes[j], multiplier, shift, @size))
@@ -92,10 +88,6 @@ pub inline fn Occupancy.place(edit self, hashes: [u64], multiplier: u64) -> u8? 
     if @is_taken(slot) {
       // The slot was free, so two of these hashes share a home, and no shift would part them.
       for undone, earlier in hashes[..placed] {
-        invariant every other in 0..@size {
-          if (old self).holds(other) { @holds(other) }
-        }
-
         invariant every j in undone..placed { @holds(landing(hashes[j], multiplier, shift, @size)) }
         invariant every other in 0..@size {
           if @holds(other) and not (old self).holds(other) {
@@ -121,7 +113,6 @@ inline fn Occupancy.first_free_shift(self, hashes: [u64], multiplier: u64) -> u8
   claim never panics
 
   var blocked = [u64(0); lane_count]
-  proof zero_has_no_bits()
   for done, hash in hashes {
     invariant every shift: u8 {
       is_blocked(blocked, shift)
@@ -148,15 +139,6 @@ inline fn Occupancy.block_shifts(self, home: Size, edit blocked: [u64; lane_coun
 
   (word, bit) = (home >> 6, home & 63)
   for k in 0..lane_count {
-    invariant every j in 0..lane_count {
-      blocked[j]
-        == if j < k {
-          (old blocked)[j] | window(@words[word + j], @words[word + j + 1], bit)
-        } else {
-          (old blocked)[j]
-        }
-    }
-
     blocked[k] |= window(@words[word + k], @words[word + k + 1], bit)
   }
 
@@ -166,7 +148,6 @@ inline fn Occupancy.block_shifts(self, home: Size, edit blocked: [u64; lane_coun
   } by {
     k = Int(shift) / 64
     bits_of_a_union((old blocked)[k], window(@words[word + k], @words[word + k + 1], bit))
-    bit_of_a_window(@words[word + k], @words[word + k + 1], bit, Int(shift) % 64)
     prove has_bit(window(@words[word + k], @words[word + k + 1], bit), shift % 64)
       == is_set(@words, home + shift)
     prove around(home + shift, @size) == shifted(home, shift, @size)
@@ -195,7 +176,6 @@ inline fn Occupancy.flip(edit self, slot: Size) {
   }
 
   flip_bit(edit @words, slot)
-  proof next_repeat(slot, @size)
   prove every bit in 0..@size { around(bit, @size) == bit }
   var repeat = slot + @size
   while repeat < @size + shift_count {
@@ -224,12 +204,6 @@ proof fn next_repeat(bit: Size, size: PartitionSize) {
   claim every other in bit + 1..bit + size { around(other, size) != around(bit, size) }
 }
 
-proof fn bit_of_a_window(lower: u64, upper: u64, bit: Size, k: Size) {
-  require bit < 64, k < 64
-  claim has_bit(window(lower, upper, bit), k)
-    == if bit + k < 64 { has_bit(lower, bit + k) } else { has_bit(upper, bit + k - 64) } by bits
-}
-
 spec fn is_set(words: Words, bit: Int) -> Bool {
   opaque
 
@@ -242,13 +216,5 @@ inline fn flip_bit(edit words: Words, bit: Size) {
     is_set(words, other) == (is_set(old words, other) != (other == bit))
   }
 
-  proof flips_one_bit(words[bit >> 6], bit & 63)
   words[bit >> 6] ^= u64(1) << (bit & 63)
-}
-
-proof fn flips_one_bit(word: u64, bit: Int) {
-  require 0 <= bit < 64
-  claim every k in 0..64 {
-    has_bit(word ^ (u64(1) <<% bit), k) == (has_bit(word, k) != (k == bit))
-  }
 }

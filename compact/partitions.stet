@@ -97,11 +97,7 @@ pub fn Partitions.hashes_at(self, partition: Int) -> List<u64> {
 
   var hashes = List<u64>()
   hashes.reserve(@batches.sum(batch => batch.size_at(partition)))
-  for b, batch in @batches {
-    invariant hashes == @batches[..b].flat_map(earlier => piece_of(earlier, partition))
-
-    hashes.extend(batch.at(partition))
-  }
+  for batch in @batches { hashes.extend(batch.at(partition)) }
 
   hashes
 }

@@ -1,15 +1,12 @@
 // Searches for one partition's pilots.
 
-import ../duplicates {
-  distinct_has_no_duplicate, has_no_duplicate, same_duplicates, smallest_duplicate,
-}
+import ../duplicates { distinct_has_no_duplicate, has_no_duplicate, smallest_duplicate }
 import ../groups { Groups, by_size, distinct_by_groups, group, members, members_ignore_order }
 import ./hashing {
-  PartitionSize, bucket_of, landing, multiplier_of, pilot_keeps_the_landing, pilot_of, round_count,
-  sent_to,
+  PartitionSize, bucket_of, landing, multiplier_of, pilot_of, round_count, sent_to,
 }
-import ./occupancy { Occupancy }
 import ./model { pilots_from, plain_pilot, plain_try, taken_after, try_ignores_order }
+import ./occupancy { Occupancy }
 
 part proofs/search
 
@@ -121,11 +118,9 @@ simd fn find_pilots(
   }
 
   var occupancy = Occupancy.new(size), pilots = List.filled(order.size, u16(0))
-  prove pilots == order.map(_ => u16(0))
   for done, bucket in order {
     invariant pilots_from(done, buckets.lists(), order, occupancy.taken(), pilots, retry, size)
       == plain_try(buckets.lists(), retry, size)
-    invariant occupancy.size == size and pilots.size == order.size
     invariant every j in 0..done {
       is_spread(buckets.at(order[j]), pilots[order[j]], retry, size)
     }
@@ -178,16 +173,11 @@ inline fn place_bucket(edit occupancy: Occupancy, hashes: [u64], retry: u8) -> u
     invariant occupancy.size == old occupancy.size and occupancy.taken() == (old occupancy).taken()
     invariant plain_pilot((old occupancy).taken(), hashes, retry, occupancy.size, round)
       == plain_pilot((old occupancy).taken(), hashes, retry, occupancy.size, 0)
-    invariant every slot in 0..occupancy.size {
-      if (old occupancy).holds(slot) { occupancy.holds(slot) }
-    }
 
     if occupancy.place(hashes, multiplier_of(retry, u8(round))) is some(shift) {
       prove every hash in hashes {
         sent_to(hash, pilot_of(u8(round), shift), retry, occupancy.size)
           == landing(hash, multiplier_of(retry, u8(round)), shift, occupancy.size)
-      } by {
-        pilot_keeps_the_landing(hash, retry, u8(round), shift, occupancy.size)
       }
 
       return pilot_of(u8(round), shift)

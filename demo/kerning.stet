@@ -48,8 +48,6 @@ pub fn KerningTable.new(take kerns: List<Kern>) -> KerningTable fails perfecthas
   claim never panics
 
   function = perfecthash.arrange(edit kerns, kern => kern.pair.key)
-  proof permutation_has_same_items(kerns, old kerns)
-  proof permutation_distinct(kerns, old kerns, kern => kern.pair)
   KerningTable { function, kerns }
 }
 

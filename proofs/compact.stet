@@ -46,14 +46,6 @@ proof fn slot_is_the_solutions(tables: Compact, solutions: [Solution?], bounds: 
     and solutions[number] is some(solution)
     and tables.slot(key)
       == bounds[number] + solution.slot(hash, tables.partitions.size, tables.bucket_count)
-
-  prove stores(
-    tables.partitions[number],
-    tables.pilots,
-    number * tables.bucket_count,
-    solutions[number],
-    bounds[number],
-  )
 }
 
 // It's put together from the plain search's solutions.
@@ -136,8 +128,6 @@ proof fn builds_agree(
   bucket_count = buckets_for(a.size / max(count, 1))
   in_a = a.map(key => hash_of(key, salt))
   in_b = b.map(key => hash_of(key, salt))
-  permutation_map(a, b, key => hash_of(key, salt))
-  prove are_plain_solutions(for_a, a, salt, count, bucket_count)
   prove are_plain_solutions(for_b, b, salt, count, bucket_count)
   prove every p in 0..count { for_a[p] == for_b[p] } by {
     members_ignore_order(in_a, in_b, hash => partition_of(hash, count), p)

@@ -166,8 +166,6 @@ proof fn filling_ends<T: Exact>(
   claim every g in 0..bounds.size - 1 {
     identical(items[starts[g]..starts[g + 1]], members(given, group_of, g))
   }
-
-  prove starts == bounds
 }
 
 proof fn filling_step<T: Exact>(
@@ -237,9 +235,6 @@ proof fn count_in_first_groups<T: Exact>(
 
   if end > 0 {
     count_in_first_groups(items, given, group_of, bounds, item, end - 1)
-    last = items[bounds[end - 1]..bounds[end]]
-    prove identical(items[..bounds[end]], items[..bounds[end - 1]] + last)
-    permutation_count_of(last, members(given, group_of, end - 1), item)
     count_in_group(given, group_of, end - 1, item)
   }
 }
@@ -288,9 +283,7 @@ pub proof fn distinct_in_group<T: Exact>(
   g = group_of(items[i])
   place_in_group(items, group_of, g, i)
   place_in_group(items, group_of, g, j)
-  prove rank(items, group_of, g, i) < rank(items, group_of, g, j) by {
-    places_are_ranks(items, group_of, g, j)
-  }
+  prove rank(items, group_of, g, i) < rank(items, group_of, g, j)
 }
 
 // A list can be sorted a batch at a time. Group g is then a piece from each batch.
@@ -313,14 +306,6 @@ pub proof fn pieces_make_the_group<T: Exact, B: Exact>(
   last = batches.size - 1
   if last >= 0 {
     pieces_make_the_group(items, bounds, batches[..last], piece_of, group_of, g)
-    prove identical(
-      batches.flat_map(piece_of),
-      batches[..last].flat_map(piece_of) + piece_of(batches[last]),
-    )
-    prove identical(
-      items[..bounds[last + 1]],
-      items[..bounds[last]] + items[bounds[last]..bounds[last + 1]],
-    )
     members_join(items[..bounds[last]], items[bounds[last]..bounds[last + 1]], group_of, g)
   }
 }
@@ -367,9 +352,6 @@ proof fn sorts_by_size(sizes: [GroupSize], sorted: Groups<GroupSize>, largest: S
   if count > 0 {
     sorts_by_size(sizes, sorted, largest, count - 1)
     finds_one_size(sizes, largest, count - 1, sizes.size)
-    prove sorted.items[..sorted.starts[count]]
-      == sorted.items[..sorted.starts[count - 1]] + sorted.at(count - 1)
-    map_join(sorted.items[..sorted.starts[count - 1]], sorted.at(count - 1), entry => entry.number)
   }
 }
 
@@ -379,10 +361,7 @@ proof fn finds_one_size(sizes: [GroupSize], largest: Size, g: Int, end: Int) {
   claim sizes[..end].filter(entry => largest - entry.size == g).map(entry => entry.number)
     == of_size(sizes.map(entry => Int(entry.size)), largest - g, end)
 
-  if end > 0 {
-    finds_one_size(sizes, largest, g, end - 1)
-    prove sizes[..end] == sizes[..end - 1] + [sizes[end - 1]]
-  }
+  if end > 0 { finds_one_size(sizes, largest, g, end - 1) }
 }
 
 pub proof fn members_ignore_order<T: Exact>(a: [T], b: [T], group_of: fn(T) -> Int, g: Int) {
@@ -395,6 +374,4 @@ pub proof fn members_ignore_order<T: Exact>(a: [T], b: [T], group_of: fn(T) -> I
 pub proof fn bounds_ignore_order<T: Exact>(a: [T], b: [T], group_of: fn(T) -> Int, count: Int) {
   require is_permutation(a, b)
   claim bounds_of(a, group_of, count) == bounds_of(b, group_of, count)
-
-  prove every g in 0..count + 1 { count_before(a, group_of, g) == count_before(b, group_of, g) }
 }

@@ -63,18 +63,21 @@ internal proof fn first_builds_agree(
   claim not is_stuck_until(salt_count, b, seed)
   claim if is_first_build(of_b, b, seed) { of_a == of_b }
 
+  // The salt that works for one order isn't stuck for the other.
   prove every i in 0..salt_count {
     if is_built_at(i, of_a, a, seed) { not is_plain_build(none, b, salt_at(seed, i)) }
   } by {
     if of_a.layout is :compact(tables) { tables_ignore_order(tables, none, a, b, salt_at(seed, i)) }
   }
 
+  // That goes both ways, so they stop at the same salt.
   prove every i in 0..salt_count {
     if is_built_at(i, of_b, b, seed) { not is_plain_build(none, a, salt_at(seed, i)) }
   } by {
     if of_b.layout is :compact(tables) { tables_ignore_order(none, tables, a, b, salt_at(seed, i)) }
   }
 
+  // With that salt they make the same tables.
   prove every i in 0..salt_count {
     if is_built_at(i, of_a, a, seed) and is_built_at(i, of_b, b, seed) { of_a == of_b }
   } by {
@@ -125,7 +128,6 @@ internal proof fn arrange_ignores_order(
   require is_permutation(a, b), is_arrangement(of_a, a, seed)
   claim if is_arrangement(of_b, b, seed) { of_a == of_b }
 
-  permutation_size(a, b)
   if a.size >= min_quick_size and is_arrangement(of_b, b, seed) {
     quick_ignores_order(quick_of(of_a), quick_of(of_b), a, b, salt_at(seed, 0) | 1)
   }
@@ -140,8 +142,6 @@ internal proof fn arrange_ignores_order(
       }
     }
   } by {
-    permutation_transitive(c, a, b)
-    permutation_transitive(c, b, d)
     if of_a is some(function) { first_builds_agree(c, d, seed, function, of_b else function) }
     if of_b is some(function) { first_builds_agree(d, c, seed, function, function) }
   }

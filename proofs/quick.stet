@@ -93,14 +93,6 @@ proof fn blocks_keep_the_items<T: Plain>(
     if each is some(block) { block.first_slot + block.size <= items.size }
   }
 
-  prove every p in 0..block_count {
-    is_permutation(items[deck.starts[p]..deck.starts[p + 1]], deck.part(p))
-      and (found[p] is none
-        or found[p] is some(block) and block.first_slot + block.size <= items.size)
-  } by {
-    prove is_finished(deck, p, found[p], items, key_of, salt, block_count)
-  }
-
   groups_make_the_whole(
     items,
     given,
@@ -187,10 +179,7 @@ proof fn rests_go_by_keys<T: Plain>(
       .map(item => rest_for(key_of(item), salt, count))
     == rests_in(p, items.map(key_of), salt, count)
 
-  in_block = members(items, item => block_of(hash_of(key_of(item), salt), count), p)
   members_go_by_keys(p, items, key_of, salt, count)
-  prove in_block.map(item => rest_for(key_of(item), salt, count))
-    == in_block.map(key_of).map(key => rest_for(key, salt, count))
 }
 
 proof fn members_go_by_keys<T: Plain>(
@@ -206,8 +195,6 @@ proof fn members_go_by_keys<T: Plain>(
 
   if items.last() is some(last) {
     front = items[..items.size - 1]
-    in_front = members(front, item => block_of(hash_of(key_of(item), salt), count), p)
-    in_last = members([last], item => block_of(hash_of(key_of(item), salt), count), p)
     members_go_by_keys(p, front, key_of, salt, count)
     prove identical(items, front + [last])
       and items.map(key_of) == front.map(key_of) + [key_of(last)]
@@ -215,8 +202,6 @@ proof fn members_go_by_keys<T: Plain>(
     members_join(front.map(key_of), [key_of(last)], key => block_of(hash_of(key, salt), count), p)
     members_of_one(last, item => block_of(hash_of(key_of(item), salt), count), p)
     members_of_one(key_of(last), key => block_of(hash_of(key, salt), count), p)
-    prove in_last.map(key_of) == keys_in(p, [key_of(last)], salt, count)
-    map_join(in_front, in_last, key_of)
   }
 }
 
@@ -255,7 +240,6 @@ proof fn blocks_are_plain<T: Plain>(
       and (found[p] is none
         or found[p] is some(block) and block.size == deck.starts[p + 1] - deck.starts[p])
   } by {
-    prove is_finished(deck, p, found[p], items, key_of, salt, count)
     rests_go_by_keys(p, given, key_of, salt, count)
   }
 }
@@ -278,22 +262,16 @@ proof fn plain_blocks_make_it(
   }
 
   claim is_plain_quick(made, keys, salt)
-
-  if made is some(tables) {
-    prove every p in 0..found.size { end_of(tables.blocks, p - 1) == starts[p] }
-  }
 }
 
 pub proof fn quick_ignores_order(of_a: Quick?, of_b: Quick?, a: [u64], b: [u64], salt: u64) {
   require is_permutation(a, b), is_plain_quick(of_a, a, salt), is_plain_quick(of_b, b, salt)
   claim of_a == of_b
 
-  permutation_size(a, b)
   count = blocks_for(a)
   if of_a is some(tables) { no_block_is_stuck(tables, a, b, salt) }
   if of_b is some(tables) { no_block_is_stuck(tables, b, a, salt) }
   if of_a is some(first) and of_b is some(second) {
-    prove first.blocks.size == count and second.blocks.size == count
     prove every p in 0..count {
       first.blocks[p].size == second.blocks[p].size
         and first.blocks[p].pilots == second.blocks[p].pilots
@@ -301,13 +279,7 @@ pub proof fn quick_ignores_order(of_a: Quick?, of_b: Quick?, a: [u64], b: [u64],
       block_ignores_order(first.blocks[p].pilots, second.blocks[p].pilots, p, a, b, salt, count)
     }
 
-    prove every p in 0..count {
-      first.blocks[p].first_slot == end_of(first.blocks, p - 1)
-        and second.blocks[p].first_slot == end_of(second.blocks, p - 1)
-    }
-
     prove every p in 0..count { first.blocks[p].first_slot == second.blocks[p].first_slot }
-    prove first.blocks == second.blocks
   }
 }
 
@@ -315,9 +287,7 @@ proof fn no_block_is_stuck(tables: Quick, a: [u64], b: [u64], salt: u64) {
   require is_permutation(a, b), is_plain_quick(tables, a, salt)
   claim not is_plain_quick(none, b, salt)
 
-  permutation_size(a, b)
   count = blocks_for(a)
-  prove tables.blocks.size == count
   prove every p in 0..count { not are_plain_pilots(none, rests_in(p, b, salt, count)) } by {
     block_ignores_order(tables.blocks[p].pilots, none, p, a, b, salt, count)
   }
@@ -341,11 +311,5 @@ proof fn block_ignores_order(
   claim if are_plain_pilots(of_a, in_a) and are_plain_pilots(of_b, in_b) { of_a == of_b }
 
   members_ignore_order(a, b, key => block_of(hash_of(key, salt), count), p)
-  permutation_map(
-    keys_in(p, a, salt, count),
-    keys_in(p, b, salt, count),
-    key => rest_for(key, salt, count),
-  )
-  permutation_size(in_a, in_b)
   solution_ignores_order(of_a, of_b, in_a, in_b)
 }

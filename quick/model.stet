@@ -116,9 +116,6 @@ pub proof fn try_ignores_order(a: [[u64]], b: [[u64]], first: Round, size: Block
   require a.size == b.size, every g in 0..a.size { is_permutation(a[g], b[g]) }
   claim plain_try(a, first, size) == plain_try(b, first, size)
 
-  prove every g in 0..a.size { a[g].size == b[g].size } by { permutation_size(a[g], b[g]) }
-  prove a.map(bucket => bucket.size) == b.map(bucket => bucket.size)
-
   order = by_size(a.map(bucket => bucket.size))
   none_taken = range_list(0, size).map(_ => false)
   pilots_ignore_order(0, a, b, order, none_taken, order.map(_ => u16(0)), first, size)
@@ -143,9 +140,7 @@ proof fn pilots_ignore_order(
     pilot_ignores_order(taken, a[g], b[g], first, size, first)
     if plain_pilot(taken, a[g], first, size, first) is some(pilot) {
       now = taken_after(taken, a[g], pilot, size)
-      prove now == taken_after(taken, b[g], pilot, size) by {
-        permutation_has_same_items(a[g], b[g])
-      }
+      prove now == taken_after(taken, b[g], pilot, size)
 
       pilots_ignore_order(done + 1, a, b, order, now, pilots.with_item_at(g, pilot), first, size)
     }
@@ -175,18 +170,5 @@ proof fn round_ignores_order(taken: [Bool], a: [u64], b: [u64], round: Round, si
 
   prove every pilot: u16 {
     is_free(taken, a, pilot, size) == is_free(taken, b, pilot, size)
-  } by {
-    permutation_has_same_items(a, b)
-  }
-
-  prove every shift in 0..shift_count {
-    is_open(shift, taken, a, round, size) == is_open(shift, taken, b, round, size)
-  }
-
-  prove first_free(taken, a, round, size, 0) == first_free(taken, b, round, size, 0)
-
-  if first_free(taken, a, round, size, 0) is some(shift) {
-    pilot = pilot_of(round, shift)
-    permutation_distinct(a, b, rest => sent_to(rest, pilot, size))
   }
 }

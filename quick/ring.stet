@@ -1,11 +1,10 @@
 // Tracks which of a block's cells belong to taken slots, and finds where a bucket fits among them.
 
 import ../lanes { bits_of_a_union, first_open, is_blocked }
-import ./model { first_free, is_free, is_open, is_spread, pilot_in_round, taken_after }
 import ./hashing {
-  BlockSize, Cell, Round, shift_moves_the_cell, cell_count, cell_of, pilot_of, round_count, sent_to,
-  shift_count, slot_at,
+  BlockSize, Cell, Round, cell_count, cell_of, pilot_of, round_count, sent_to, shift_count, slot_at,
 }
+import ./model { first_free, is_free, is_open, is_spread, pilot_in_round, taken_after }
 
 part proofs/ring
 
@@ -38,11 +37,7 @@ pub inline fn Ring.new(size: BlockSize) -> Ring {
   claim result.size == size and result.taken == range_list(0, size).map(_ => false)
 
   var marks = [u16(0); cell_count]
-  for cell in 0..cell_count {
-    invariant every earlier in 0..cell { is_mark(marks[earlier], earlier, size) }
-
-    marks[cell] = mark_of(cell, size)
-  }
+  for cell in 0..cell_count { marks[cell] = mark_of(cell, size) }
 
   Ring {
     bits: [0; 2 * lap_size + 1],
@@ -57,10 +52,8 @@ inline fn mark_of(cell: Cell, size: BlockSize) -> u16 {
 
   // A cell's slot is cell * size / cell_count, and this is the remainder.
   offset = (u16(cell) *% u16(size)) % cell_count
-  prove offset == offset_of(cell, size)
   shares_with_last = u32(offset >= u16(size))
   shares_with_next = u32(offset + u16(size) < cell_count)
-  proof bits_of_a_mark(shares_with_last, shares_with_next, cell & 7)
   u16((shares_with_last | 2 | (shares_with_next << 2)) << (cell & 7))
 }
 
@@ -120,7 +113,6 @@ inline fn Ring.flip_all(edit self, rests: [u64], pilot: u16) -> u16 {
 
   var clashes = u16(0)
   for i, rest in rests {
-    invariant @size == old @size
     invariant every slot in 0..@size {
       @taken[slot] == ((old @taken)[slot] != is_flipped(slot, rests, i, pilot, @size))
     }
@@ -153,7 +145,6 @@ inline fn Ring.first_free_shift(self, rests: [u64], round: Round) -> Int? {
   claim never panics
 
   var blocked = [skipped_shifts; lane_count]
-  proof top_byte_is_skipped()
   for done, rest in rests {
     invariant every shift in 0..shift_count {
       is_blocked(blocked, shift)
@@ -165,11 +156,6 @@ inline fn Ring.first_free_shift(self, rests: [u64], round: Round) -> Int? {
 
   prove every shift in 0..shift_count {
     is_blocked(blocked, shift) != is_open(shift, @taken, rests, round, @size)
-  } by {
-    prove every j in 0..rests.size {
-      is_hit(@taken, rests[j], round, shift, @size)
-        == @taken[sent_to(rests[j], pilot_of(round, shift), @size)]
-    }
   }
 
   first_open(blocked)
@@ -186,13 +172,7 @@ inline fn Ring.block_shifts(self, rest: u64, round: Round, edit blocked: [u64; l
   }
 
   bit = cell_of(rest, pilot_of(round, 0)) + 1
-  for k in 0..lane_count {
-    invariant every j in 0..lane_count {
-      blocked[j] == if j < k { (old blocked)[j] | window(@bits, bit, j) } else { (old blocked)[j] }
-    }
-
-    blocked[k] |= window(@bits, bit, k)
-  }
+  for k in 0..lane_count { blocked[k] |= window(@bits, bit, k) }
 
   prove every shift in 0..shift_count {
     if is_blocked(old blocked, shift) {
@@ -222,9 +202,7 @@ inline fn Ring.flip(edit self, cell: Cell) -> u16 {
   claim (result == 0) == not (old @taken)[slot]
 
   (at, mark) = (cell >> 3, @marks[cell])
-  prove is_mark(mark, cell, @size)
   prove has_bit(mark, (cell & 7) + 1) and is_set(@bits, 8 * at + (cell & 7) + 1) == @taken[slot]
-  proof mark_covers_one_slot(@bits, @taken, mark, cell, @size)
   clashes = flip_bits(edit @bits, at, mark)
   _ = flip_bits(edit @bits, at + lap_size, mark)
   proof mark_flips_one_slot(old @bits, @bits, old @taken, mark, cell, @size)
@@ -249,20 +227,8 @@ inline fn flip_bits(edit bits: Bits, at: Size, mark: u16) -> u16 {
 
   before = bits.load_le16(at)
   proof bits_of_a_load(bits, at)
-  proof bits_of_a_flip(before, mark)
-  spec lowest = (before & mark).trailing_zeros()
-  prove if (before & mark) != 0 {
-    lowest < 16 and has_bit(mark, lowest) and is_set(bits, 8 * at + lowest)
-  } by {
-    lowest_shared_bit(before, mark)
-  }
 
   bits.store_le16(at, before ^ mark)
-  proof bits_of_a_load(bits, at)
-  prove bits.load_le16(at) == before ^ mark
-  prove every bit in 8 * at..8 * at + 16 {
-    is_set(bits, bit) == (is_set(old bits, bit) != has_bit(mark, bit - 8 * at))
-  }
 
   before & mark
 }

@@ -1,8 +1,6 @@
 // Searches for one block's pilots.
 
-import ../duplicates {
-  distinct_has_no_duplicate, has_no_duplicate, same_duplicates, smallest_duplicate,
-}
+import ../duplicates { distinct_has_no_duplicate, has_no_duplicate, smallest_duplicate }
 import ../groups { Groups, by_size, distinct_by_groups, group, members, members_ignore_order }
 import ./hashing { BlockSize, Pilots, Round, bucket_count, bucket_of, round_count, sent_to }
 import ./model { is_spread, pilots_from, plain_pilot, plain_try, taken_after, try_ignores_order }
@@ -102,11 +100,9 @@ simd fn find_pilots(
   }
 
   var ring = Ring.new(size), pilots = [u16(0); bucket_count]
-  prove pilots[..] == order.map(_ => u16(0))
   for done, bucket in order {
     invariant pilots_from(done, buckets.lists(), order, ring.taken, pilots, first_round, size)
       == plain_try(buckets.lists(), first_round, size)
-    invariant ring.size == size
     invariant every j in 0..done { is_spread(buckets.at(order[j]), pilots[order[j]], size) }
     invariant every j in 0..done {
       every rest in buckets.at(order[j]) { ring.taken[sent_to(rest, pilots[order[j]], size)] }

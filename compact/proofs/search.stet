@@ -49,8 +49,6 @@ pub proof fn solution_ignores_order(
   require is_plain_solution(of_b, b, partition_count, bucket_count)
   claim of_a == of_b
 
-  permutation_size(a, b)
-  prove has_no_duplicate(a) == has_no_duplicate(b) by { same_duplicates(a, b) }
   in_a = buckets_of(a, partition_count, bucket_count)
   in_b = buckets_of(b, partition_count, bucket_count)
   prove every g in 0..bucket_count { is_permutation(in_a[g], in_b[g]) } by {

@@ -31,8 +31,6 @@ pub proof fn solution_ignores_order(of_a: Pilots?, of_b: Pilots?, a: [u64], b: [
   require is_permutation(a, b)
   claim if are_plain_pilots(of_a, a) and are_plain_pilots(of_b, b) { of_a == of_b }
 
-  permutation_size(a, b)
-  prove has_no_duplicate(a) == has_no_duplicate(b) by { same_duplicates(a, b) }
   prove every g in 0..bucket_count { is_permutation(buckets_of(a)[g], buckets_of(b)[g]) } by {
     members_ignore_order(a, b, rest => bucket_of(rest), g)
   }
