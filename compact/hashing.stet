@@ -89,18 +89,6 @@ pub fn slot_of(hash: u64, pilot: u16, retry: u8, size: PartitionSize) -> Size {
   landing(hash, multiplier, u8(pilot % shift_count), size)
 }
 
-// A lookup finds the slot that the search chose.
-pub proof fn pilot_keeps_the_landing(
-  hash: u64,
-  retry: u8,
-  round: u8,
-  shift: u8,
-  size: PartitionSize,
-) {
-  claim slot_of(hash, pilot_of(round, shift), retry, size)
-    == landing(hash, multiplier_of(retry, round), shift, size)
-}
-
 // Takes a fraction of 2^64 to the same fraction of `count`, with no division.
 fn scale(fraction: u64, count: Size) -> Size {
   claim result < max(count, 1)

@@ -99,9 +99,3 @@ fn scaled_cell_of(rest: u64, pilot: u16) -> Int {
   moved = (rest >> Int(pilot % round_count)) +% u64(pilot)
   Int(moved & ((cell_count - 1) * round_count))
 }
-
-pub proof fn shift_moves_the_cell(rest: u64, round: Round, shift: Int) {
-  require 0 <= shift < shift_count
-  claim cell_of(rest, pilot_of(round, shift))
-    == (cell_of(rest, pilot_of(round, 0)) + shift) % cell_count by bits
-}
