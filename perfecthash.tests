@@ -131,6 +131,11 @@ test "looking up many keys gives the same slots as looking up each" {
   expect function.slots(keys) == keys.map(key => function.slot(key))
 }
 
+test "looking up all the keys of an empty set gives no slots" {
+  keys = List<u64>()
+  expect build(keys).slots(keys) == []
+}
+
 fn with_checksum(take body: List<u8>) -> List<u8> {
   body.put_le32(crc.crc32c(0, body))
   body
