@@ -13,6 +13,21 @@ pub fn answers_alike_after_loading(function: PerfectHash, key: u64) -> Bool {
   loaded == function and (function.size == 0 or loaded.slot(key) == function.slot(key))
 }
 
+// Whatever set a function was built for, a caller can look up all of it, either way, with no case
+// to check for first.
+pub fn answers_for_its_own_keys(keys: [u64], seed: u64) -> Bool {
+  claim result
+  claim never panics
+
+  function = build(keys, seed) catch _ { return true }
+  slots = function.slots(keys)
+  for i, key in keys {
+    if slots[i] != function.slot(key) { return false }
+  }
+
+  slots.size == keys.size
+}
+
 // If some keys build, then in any other order they build too, and give the same function.
 pub fn builds_alike_in_any_order(a: [u64], b: [u64], seed: u64) -> Bool {
   proved require is_permutation(a, b)
