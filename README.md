@@ -30,7 +30,7 @@ Add it to a program with `stet add PATH/TO/THIS/FOLDER fonts/perfecthash`.
 | `arrange(edit items, key_of, seed = 0)` | Returns a function for the items' keys, and moves each item to its key's slot. It fails as `build` does, and may then have reordered the items. They have to be plain values, with no Text or List inside. |
 | `function.size` | The number of keys, and of slots. It may be 0. |
 | `function.slot(key)` | Returns the key's slot. A function with no keys has no slots, so asking it panics. |
-| `function.slots(keys)` | The same for many keys. It's faster once the function has outgrown the cache, and shares a long list among the cores. |
+| `function.slots(keys)` | The same for many keys. An empty list gets an empty answer, even from a function with no keys. It's faster once the function has outgrown the cache, and shares a long list among the cores. |
 | `function.save()` | Returns bytes that are the same on every machine. |
 | `load(saved)` | Reads them back. It fails with `:damaged` or `:not_a_function`. |
 

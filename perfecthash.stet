@@ -159,7 +159,7 @@ pub inline fn arrange<T: Plain>(
   keys = items.map(key_of)
   proof falling_back_arranges(keys, (old items).map(key_of), seed)
   function = build(keys, seed)
-  if function.size > 0 { move_to_slots(edit items, function.slots(keys)) }
+  move_to_slots(edit items, function.slots(keys))
   function
 }
 
@@ -195,9 +195,11 @@ pub inline fn PerfectHash.slot(self, key: u64) -> Size {
 // `slot` for each key, since it waits for a batch of pilots at once. A long list is shared among
 // the cores.
 pub fn PerfectHash.slots(self, keys: [u64]) -> List<Size> {
-  require @size > 0
+  require @size > 0 or keys.is_empty()
   claim result.size == keys.size and every i in 0..keys.size { result[i] == @slot(keys[i]) }
   claim never panics
+
+  if keys.is_empty() { return [] }
 
   var slots = List<Size>.filled(keys.size, 0)
   if keys.size <= lookup_part_size {
