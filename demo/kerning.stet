@@ -44,7 +44,10 @@ pub fn KerningTable.new(take kerns: List<Kern>) -> KerningTable fails perfecthas
     }
   }
 
-  claim if succeeds { (old kerns).all_distinct(kern => kern.pair) }
+  // A pair that's given twice is always refused as such, and the pair that's named is one of those.
+  claim if fails :duplicate(key) { (old kerns).count(kern => u64(kern.pair.key) == key) >= 2 }
+  claim if succeeds or fails :stuck { (old kerns).all_distinct(kern => kern.pair) }
+
   claim never panics
 
   function = perfecthash.arrange(edit kerns, kern => kern.pair.key)

@@ -7,8 +7,9 @@ test "the table agrees with a plain list" (drawn: List<(u8, u8, i16)>) {
     adjustment,
   })
 
-  if Set.of(kerns.map(kern => kern.pair)).size < kerns.size {
-    expect KerningTable.new(kerns) fails :duplicate(_)
+  repeated = kerns.filter(kern => kerns.count(other => other.pair == kern.pair) > 1)
+  if repeated.map(kern => u64(kern.pair.key)).min() is some(key) {
+    expect KerningTable.new(kerns) fails :duplicate(key_found) and key_found == key
     return
   }
 
