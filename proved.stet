@@ -43,18 +43,21 @@ pub fn builds_alike_in_any_order(a: [u64], b: [u64], seed: u64) -> Bool {
 
 pub data Item { key: u64, value: Int }
 
+// The demo and the benchmark pass closures, so this has `arrange` proved for a named function too.
+fn key_of(item: Item) -> u64 { item.key }
+
 // The same goes for `arrange`, whatever else the items hold.
 pub fn arranges_alike_in_any_order(edit a: [Item], edit b: [Item], seed: u64) -> Bool {
-  spec keys_a = (old a).map(item => item.key)
-  spec keys_b = (old b).map(item => item.key)
+  spec keys_a = (old a).map(key_of)
+  spec keys_b = (old b).map(key_of)
 
   proved require is_permutation(keys_a, keys_b)
   claim result
 
-  first = arrange(edit a, item => item.key, seed) catch _ { return true }
+  first = arrange(edit a, key_of, seed) catch _ { return true }
   proof same_duplicates(keys_a, keys_b)
   proof arrange_ignores_order(first, none, keys_a, keys_b, seed)
-  second = arrange(edit b, item => item.key, seed) catch _ { return false }
+  second = arrange(edit b, key_of, seed) catch _ { return false }
   proof arrange_ignores_order(first, second, keys_a, keys_b, seed)
   first == second
 }
