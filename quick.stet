@@ -50,6 +50,12 @@ pub inline fn arrange<T: Plain>(edit items: [T], key_of: pure fn(T) -> u64, seed
       deck.part(p),
       members(old items, item => block_of(hash_of(key_of(item), salt), block_count), p),
     )
+  } by {
+    // This step is only needed where `key_of` is a named function.
+    prove identical(
+      deck.part(p),
+      (old items).filter(item => block_of(hash_of(key_of(item), salt), block_count) == p),
+    )
   }
 
   var found = List<Block?>(), moved = Moved<T>()
