@@ -60,6 +60,7 @@ pub proof fn order_keeps_duplicates<T: Exact>(items: [T], given: [T], key_of: fn
     }
   }
 
+  // Reordering the items only reorders their keys.
   same_duplicates(items.map(key_of), given.map(key_of))
 }
 

@@ -147,8 +147,10 @@ pub inline fn arrange<T: Plain>(
   var state = seed
   if items.size >= min_quick_size {
     if quick.arrange(edit items, key_of, splitmix.next(edit state)) is some(tables) {
-      // Keys in different slots are different, and so they were in their first order too.
+      // Keys in different slots are different.
       proof distinct_has_no_duplicate(items.map(key_of))
+
+      // So they were in their first order too.
       proof order_keeps_duplicates(items, old items, key_of)
       return function_of(:quick(tables))
     }

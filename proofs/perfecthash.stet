@@ -74,6 +74,7 @@ internal proof fn first_builds_agree(
   prove every i in 0..salt_count {
     if is_built_at(i, of_b, b, seed) { not is_plain_build(none, a, salt_at(seed, i)) }
   } by {
+    // One salt can't give tables for b and none for a.
     if of_b.layout is :compact(tables) { tables_ignore_order(none, tables, a, b, salt_at(seed, i)) }
   }
 
@@ -81,6 +82,7 @@ internal proof fn first_builds_agree(
   prove every i in 0..salt_count {
     if is_built_at(i, of_a, a, seed) and is_built_at(i, of_b, b, seed) { of_a == of_b }
   } by {
+    // A function is just its tables, and those ignore the keys' order.
     if of_a.layout is :compact(first) and of_b.layout is :compact(second) {
       tables_ignore_order(first, second, a, b, salt_at(seed, i))
     }
