@@ -7,6 +7,9 @@
 - **Must `build` give the slots that it did in earlier versions?** SPEC.md leaves the hashing to the
   builder, but a caller may have kept a table in slot order, so it does. That's why the faster
   hashing is only `arrange`'s. If it needn't, `build` could use it for large sets too.
+- **Can a font or a saved function come from an attacker?** SPEC.md doesn't say, so only accidents
+  are guarded against. REVIEWS.md shows what an attacker could do.
+- **Must code under `must not panic` be able to build a function?** Today it can't (REVIEWS.md).
 
 ## What must always hold
 1. Every key of mine gets a different slot, and no slot is left empty.
