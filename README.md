@@ -42,7 +42,7 @@ demo/kerning.stet is a kerning table to start from. demo/main.stet fills it with
     stet build demo/main.stet -o tmp/demo && tmp/demo
 
 ## How it works
-The keys are hashed into partitions of a few thousand, which threads solve independently. Each bucket of a partition, largest first, gets a 16-bit pilot that sends its keys to free slots. Part of a pilot just moves the keys along, so the search tests hundreds of pilots at once against a bitmap. A stuck partition is tried again with other pilots, and if it stays stuck, all the keys are hashed afresh.
+The keys are hashed into partitions of a few thousand, which threads solve independently. Each bucket of a partition, largest first, gets a 16-bit pilot that sends its keys to free slots. Part of a pilot just moves the keys along, so the search tests hundreds of pilots at once against a bitmap. A stuck partition is tried again with other pilots, and if it stays stuck, all the keys are hashed afresh. Each fast search is proved to give the same pilots as a plain one (compact/model.stet and quick/model.stet).
 
 A function has one of two layouts.
 - **Compact** (compact.stet) is what `build` makes. It has 6.5 keys to a bucket, and suits a set of any size.
@@ -80,19 +80,21 @@ That times the function alone.
 
 ## What's proved
 **Of `build` and `arrange`:**
-- **Every key gets a different slot, and none is left empty.** The proof follows the real searches down to their bitmaps, and needs no check at run time.
+- **Every key gets a different slot, and none is left empty.**
 - `arrange` puts each item in its key's slot. It only reorders the items, even if it fails.
 - Keys with a duplicate always fail with `:duplicate`, which names the smallest repeated key. No other keys fail that way.
-- If some keys and a seed give a function, they give the same one in any other order. For `arrange`, nothing else in the items matters. Each search is proved to give the pilots of a plain one (compact/model.stet and quick/model.stet).
-- Neither call can ask how many cores there are, so the function doesn't depend on that, given what Stet promises of its parallel loops.
+- If some keys and a seed give a function, they give the same one in any other order. For `arrange`, nothing else in the items matters.
+- Neither call can ask how many cores there are, so the function is the same on any number of them.
 - Both calls end, and neither can panic.
 
 **Of a function:**
-- Any key, known or not, lands on one of its slots. If it has any, `slot` and `slots` can't panic, and they give the same answers. That rests on its tables fitting together, which is proved of one that's built, and checked when one is loaded.
+- Any key, known or not, lands on one of its slots, even if the function was loaded from forged bytes.
+- `slot` and `slots` give the same answers. They only panic if you look a key up in a function that has no keys.
 - Whatever is saved can be loaded, and gives every key the slot that it had. No bytes can make `load` panic.
 
 **Of the demo's table:**
-- It holds exactly the kerns that it was given, and isn't made if a pair is given twice.
+- It holds exactly the kerns that it was given.
+- If a pair is given twice, making it fails with `:duplicate`. That only ever names a repeated pair.
 - Each of those pairs gets its own adjustment, and any other pair gets none.
 - `adjustments` gives each pair of a line what `adjustment` does, with 0 for none.
 - Making it and looking pairs up can't panic.
@@ -101,12 +103,12 @@ That times the function alone.
 - `arrange` is generic, and Stet proves it only for the items and key functions that the demo, the benchmark and proved.stet pass. A `key_of` of yours that panics will make it panic.
 - They don't rule out `:stuck` for keys with no duplicate, or running out of memory.
 - They take Stet's own library as given, including that a parallel loop does what a plain one would.
-- `stet add` still counts some unproved guards, since its quick check doesn't use these proofs. They're proved never to fail in the calls above. `must not panic` would clear the count, but every user would then have to run these proofs.
+- Your program's checks don't use the proofs that `build` and `arrange` can't panic. So `stet add` counts some unproved guards, and code under `must not panic` can't call those two. It can load a function and look keys up.
 
 ## What's only tested
 - An ordinary set without a duplicate always builds. This is tested on generated sets, every size up to 300, patterned and hostile keys, and five million keys.
 - Real threads keep Stet's promise: one, two, three and eight give the same bytes (test/threads.sh).
 - Another program can add the package, and use `arrange` on its own types (test/user.sh).
 - `build` and `arrange` give the same slots and saved bytes as their first versions did.
-- Damaged bytes are refused. The checksum catches accidents, but someone could forge a function whose keys collide.
+- Damaged bytes are refused. The checksum catches accidents, but someone could forge a function whose keys collide, or whose `size` is huge. So compare `size` with your table's.
 - The size, and that five million keys build in seconds. A lookup's time is only measured.
