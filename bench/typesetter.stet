@@ -7,7 +7,9 @@
 
 import perfecthash { PerfectHash }
 import splitmix
-import ../demo/kerning { Glyph, Kern, KerningTable, Pair }
+import ../kerning/pairs { Kern, Pair, PairTable }
+
+type Glyph = u16
 
 const font_count = 20
 const glyph_count = 3000
@@ -60,7 +62,7 @@ fn main() -> u8 {
 
 // Returns the sum of the text's adjustments.
 fn set_with_demo(take kerns: List<Kern>, text: [Glyph], edit watch: Stopwatch) -> Int {
-  kerning = KerningTable.new(kerns) catch _ { panic("the table wasn't built") }
+  kerning = PairTable.new(kerns) catch _ { panic("the table wasn't built") }
   watch.end_step(0)
 
   if reloaded(kerning.function) != kerning.function { panic("loading gave another function") }

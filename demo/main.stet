@@ -1,7 +1,9 @@
 // Makes up a script with millions of kerning pairs, builds its table, and sets a word in it.
 
 import splitmix
-import ./kerning { Glyph, Kern, KerningTable, Pair }
+import ../kerning/pairs { Kern, Pair, PairTable }
+
+type Glyph = u16
 
 fn main() { show_script(3000) }
 
@@ -16,7 +18,7 @@ fn show_script(glyph_count: Glyph) {
   )
 
   start = Clock.monotonic()
-  kerning = KerningTable.new(kerns)
+  kerning = PairTable.new(kerns)
   Console.print("Its table took {(Clock.monotonic() - start).ms()} ms to build.")
 
   bits = F64(kerning.function.save().size * 8) / F64(kerning.kerns.size)
@@ -32,7 +34,7 @@ fn show_script(glyph_count: Glyph) {
   print_word(kerning, [7, 31, 12, 12, 25, 3])
 }
 
-fn print_word(kerning: KerningTable, word: [Glyph]) {
+fn print_word(kerning: PairTable, word: [Glyph]) {
   for i in 1..word.size {
     pair = Pair(word[i - 1], word[i])
     answer = if kerning.adjustment(pair) is some(units) { "{units} units" } else { "not kerned" }

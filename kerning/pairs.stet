@@ -1,33 +1,32 @@
-// A kerning table: how much to adjust the space between two glyphs.
+// Holds the rules of one kind, as an adjustment for each pair of glyph or class numbers.
 
-import perfecthash { PerfectHash }
+import ../perfecthash { PerfectHash }
 
-pub type Glyph = u16
-
-// The glyphs are kept in one number, so that checking a pair is one comparison and not two. That
-// makes a lookup a tenth faster.
+// The two numbers are kept in one, so that checking a pair is one comparison and not two. That
+// makes a lookup a tenth faster. Keys sort by the left number, and then by the right.
 pub data Pair { key: u32 }
 
-pub fn Pair.new(left: Glyph, right: Glyph) -> Pair {
-  // So no two pairs of glyphs have the same key.
+pub fn Pair.new(left: u16, right: u16) -> Pair {
+  // So no two pairs have the same key.
   claim result.left() == left and result.right() == right
 
-  Pair { key: (u32(right) << 16) | u32(left) }
+  Pair { key: (u32(left) << 16) | u32(right) }
 }
 
-pub fn Pair.left(self) -> Glyph { u16(@key & 0xffff) }
-pub fn Pair.right(self) -> Glyph { u16(@key >> 16) }
+pub fn Pair.left(self) -> u16 { u16(@key >> 16) }
+pub fn Pair.right(self) -> u16 { u16(@key & 0xffff) }
 
 // The adjustment is in font units, and a negative one brings the glyphs closer.
 pub data Kern { pair: Pair, adjustment: i16 }
 
 // Each kern is in its pair's slot. It keeps its pair because an unknown pair lands on a slot too.
-pub type KerningTable { pub readonly function: PerfectHash, pub readonly kerns: List<Kern> }
+pub type PairTable { pub readonly function: PerfectHash, pub readonly kerns: List<Kern> }
   where kerns.size == function.size
   claim every slot, kern in @kerns { @function.slot(kern.pair.key) == slot }
 
 // Fails if a pair is given twice. The table keeps the list, and only changes its order.
-pub fn KerningTable.new(take kerns: List<Kern>) -> KerningTable fails perfecthash.BuildError {
+pub fn PairTable.new(take kerns: List<Kern>, seed: u64 = 0) -> PairTable
+    fails perfecthash.BuildError {
   claim if succeeds { is_permutation(result.kerns, old kerns) }
   claim if succeeds {
     every kern in result.kerns { (old kerns).has(kern) }
@@ -50,12 +49,12 @@ pub fn KerningTable.new(take kerns: List<Kern>) -> KerningTable fails perfecthas
 
   claim never panics
 
-  function = perfecthash.arrange(edit kerns, kern => kern.pair.key)
-  KerningTable { function, kerns }
+  function = perfecthash.arrange(edit kerns, kern => kern.pair.key, seed)
+  PairTable { function, kerns }
 }
 
 // Returns none for a pair that isn't kerned.
-pub fn KerningTable.adjustment(self, pair: Pair) -> i16? {
+pub fn PairTable.adjustment(self, pair: Pair) -> i16? {
   claim if result is some(adjustment) { @kerns.has(Kern { pair, adjustment }) }
   claim never panics
 
@@ -66,7 +65,7 @@ pub fn KerningTable.adjustment(self, pair: Pair) -> i16? {
 
 // Returns the adjustment between each glyph of a line and the next, which is 0 if they aren't
 // kerned.
-pub fn KerningTable.adjustments(self, line: [Glyph]) -> List<i16> {
+pub fn PairTable.adjustments(self, line: [u16]) -> List<i16> {
   claim result.size == max(line.size - 1, 0)
   claim every i in 0..result.size {
     result[i] == (@adjustment(Pair(line[i], line[i + 1])) else 0)
