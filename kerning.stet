@@ -1,0 +1,83 @@
+// A kerning table: how much to adjust the space between two glyphs, by rules on glyphs and classes.
+//
+//     left = [Member { glyph: 65, class: 1 }]
+//     rules = [Rule { left: :class(1), right: :glyph(86), adjustment: -80 }]
+//     KerningTable.new(left, [], rules).adjustment(65, 86)   // This is -80.
+
+pub module
+
+import ./kerning/classes { Classes }
+import ./kerning/rules as rule_book { Rules }
+
+pub type Glyph = classes.Glyph
+pub type Class = classes.Class
+pub type Member = classes.Member
+pub type End = rule_book.End
+pub type Rule = rule_book.Rule
+
+// Each side of a pair has classes of its own.
+pub type Side = left | right
+
+pub type KerningTable { left: Classes, right: Classes, rules: Rules }
+
+pub KerningTable is Equal
+
+// Only the first of these that applies is reported.
+pub type FontError =
+  | duplicate_member(Side, Glyph)  // The left side comes first, and then the smallest glyph.
+  | duplicate_rule(End, End)  // These are the first such ends, in the order that rules are listed.
+  | stuck  // It takes rules that were chosen against the seed.
+
+FontError is Shown {
+  fn text(self) -> Text {
+    match self {
+      :duplicate_member(side, glyph) => "glyph {glyph} is listed more than once on the {side.name}"
+      :duplicate_rule(left, right) =>
+        "there's more than one rule for left {left} with right {right}"
+      :stuck => "this font's rules can't be placed with this seed, so try another"
+    }
+  }
+}
+
+// Makes a table, on all cores. Neither the order of the lists nor the number of threads matters.
+pub fn KerningTable.new(
+  left_members: [Member],
+  right_members: [Member],
+  rules: [Rule],
+  seed: u64 = 0,
+) -> KerningTable fails FontError uses nothing {
+  left = Classes.new(left_members) catch e { fail :duplicate_member(:left, e.glyph) }
+  right = Classes.new(right_members) catch e { fail :duplicate_member(:right, e.glyph) }
+  placed = Rules.new(rules, seed) catch e { fail :duplicate_rule(e.left, e.right) }
+  KerningTable { left, right, rules: placed else fail :stuck }
+}
+
+// Returns the adjustment of the first rule that matches, in constant time, or none if the pair
+// isn't kerned. The order is glyph and glyph, glyph and class, class and glyph, and then class and
+// class.
+pub fn KerningTable.adjustment(self, left: Glyph, right: Glyph) -> i16? {
+  @rules.adjustment(:glyph(left), :glyph(right)) else @class_adjustment(left, right)
+}
+
+// This only tries the rules that name a class.
+fn KerningTable.class_adjustment(self, left: Glyph, right: Glyph) -> i16? {
+  right_class = @right.class_of(right)
+  if right_class is some(class) and @rules.adjustment(:glyph(left), :class(class)) is some(found) {
+    return found
+  }
+
+  left_class = try @left.class_of(left)
+  @rules.adjustment(:class(left_class), :glyph(right))
+    else @rules.adjustment(:class(left_class), :class(try right_class))
+}
+
+// Lists a side's members, by glyph.
+pub fn KerningTable.members(self, side: Side) -> List<Member> {
+  match side {
+    :left => @left.members()
+    :right => @right.members()
+  }
+}
+
+// Lists the rules by kind, in the order that they're tried, then by left number and right number.
+pub fn KerningTable.rules(self) -> List<Rule> { @rules.list() }

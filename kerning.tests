@@ -1,0 +1,189 @@
+import splitmix
+import ./compact/hashing { hash_of }
+
+data Font { left: List<Member> = [], right: List<Member> = [], rules: List<Rule> = [] }
+
+fn Font.table(self, seed: u64 = 0) -> KerningTable { KerningTable.new(@left, @right, @rules, seed) }
+
+fn Font.refusal(self) -> FontError? {
+  _ = @table() catch e { return e }
+  none
+}
+
+fn rule(left: End, right: End, adjustment: i16) -> Rule { Rule { left, right, adjustment } }
+
+fn in_class(class: Class, glyphs: [Glyph]) -> List<Member> {
+  glyphs.map(glyph => Member { glyph, class })
+}
+
+fn font_f() -> Font {
+  Font {
+    left: in_class(1, [196, 65, 193]),
+    right: in_class(1, [86, 89, 87]),
+    rules: [
+      rule(:class(1), :class(1), -80),
+      rule(:class(1), :glyph(87), -60),
+      rule(:glyph(193), :class(1), -40),
+      rule(:glyph(193), :glyph(89), 0),
+      rule(:glyph(1), :glyph(1), 7),
+    ],
+  }
+}
+
+test "a pair gets the adjustment of the first kind of rule that matches" {
+  kerning = font_f().table()
+  expect kerning.adjustment(65, 86) == -80
+  expect kerning.adjustment(65, 87) == -60
+  expect kerning.adjustment(193, 86) == -40 and kerning.adjustment(193, 87) == -40
+  expect kerning.adjustment(193, 89) == 0
+  expect kerning.adjustment(1, 1) == 7
+  expect kerning.adjustment(86, 65) is none
+  expect kerning.adjustment(1, 86) is none and kerning.adjustment(65, 1) is none
+}
+
+test "a table lists its members by glyph, and its rules by kind and numbers" {
+  kerning = font_f().table()
+  expect kerning.members(:left) == in_class(1, [65, 193, 196])
+  expect kerning.members(:right) == in_class(1, [86, 87, 89])
+  expect kerning.rules() == font_f().rules.reversed()
+}
+
+test "numbers and adjustments can be at their limits, and a class can be empty" {
+  kerning = Font {
+    left: in_class(0, [65_535]),
+    right: in_class(65_535, [0]),
+    rules: [
+      rule(:class(0), :class(65_535), -32_768),
+      rule(:glyph(65_535), :glyph(65_535), 32_767),
+      rule(:class(9), :glyph(0), 5),
+    ],
+  }.table()
+
+  expect kerning.adjustment(65_535, 0) == -32_768
+  expect kerning.adjustment(65_535, 65_535) == 32_767
+  expect kerning.adjustment(0, 0) is none and kerning.adjustment(9, 0) is none
+  expect kerning.adjustment(0, 65_535) is none
+}
+
+test "a font with no rules kerns nothing" {
+  kerning = each(Font {}, Font { ..font_f(), rules: [] }).table()
+  expect kerning.adjustment(65, 86) is none and kerning.adjustment(0, 0) is none
+  expect kerning.rules() == []
+}
+
+test "only the first thing that's wrong with a font is reported" {
+  var font = font_f()
+  font.rules += [rule(:class(1), :glyph(87), -60), rule(:glyph(193), :class(1), 5)]
+  expect font.refusal() == :duplicate_rule(:glyph(193), :class(1))
+
+  if each(false, true) {
+    font.rules += [rule(:glyph(200), :glyph(2), 1), rule(:glyph(200), :glyph(2), 1)]
+    expect font.refusal() == :duplicate_rule(:glyph(200), :glyph(2))
+  }
+
+  font.right += in_class(2, [86])
+  expect font.refusal() == :duplicate_member(:right, 86)
+  font.left += in_class(1, [196])
+  expect font.refusal() == :duplicate_member(:left, 196)
+}
+
+expect "{FontError.duplicate_member(:left, 196)}"
+  == "glyph 196 is listed more than once on the left"
+
+expect "{FontError.duplicate_rule(:glyph(193), :class(1))}"
+  == "there's more than one rule for left glyph 193 with right class 1"
+
+// For each of the 16 salts of seed 0, these have 500 pairs that crowd one bucket.
+fn hostile_rules() -> List<Rule> {
+  var keys = Set<u64>(), state = u64(0)
+  for _ in 0..16 {
+    salt = splitmix.next(edit state)
+    var found = 0, key = u64(0)
+    while found < 500 {
+      if hash_of(key, salt) < 1 << 56 {
+        keys.add(key)
+        found += 1
+      }
+
+      key += 1
+    }
+  }
+
+  keys.keys().map(key => rule(:glyph(u16(key >> 16)), :glyph(u16(key & 0xffff)), 1))
+}
+
+test "a font that was chosen against the seed is refused, and another seed takes it" {
+  set_time_limit(120s)
+
+  font = Font { rules: hostile_rules() }
+  expect font.refusal() == :stuck
+  expect font.table(1).rules().size == font.rules.size
+}
+
+test "a repeated rule of a later kind is still reported first" {
+  set_time_limit(120s)
+
+  font = Font { rules: hostile_rules() + List.filled(2, rule(:class(1), :class(2), 0)) }
+  expect font.refusal() == :duplicate_rule(:class(1), :class(2))
+}
+
+// Glyphs and classes share these few numbers, so that generated rules often compete for a pair.
+const numbers: [u16] = [0, 1, 256, 0xffff]
+
+fn drawn_end(drawn: u8) -> End {
+  if drawn % 8 < 4 { :glyph(numbers[drawn % 4]) } else { :class(numbers[drawn % 4]) }
+}
+
+fn drawn_members(classes: [u8; 4]) -> List<Member> {
+  var members = List<Member>()
+  for i, class in classes {
+    if class % 5 < 4 {
+      members.push(Member { glyph: numbers[i], class: numbers[class % 5] })
+    }
+  }
+
+  members
+}
+
+// This stands for a font with nothing repeated.
+data Drawn { left: [u8; 4], right: [u8; 4], rules: List<(u8, u8, i16)> }
+
+fn Drawn.font(self) -> Font {
+  rules =
+    @rules.map(((left, right, adjustment)) => rule(drawn_end(left), drawn_end(right), adjustment))
+  Font {
+    left: drawn_members(@left),
+    right: drawn_members(@right),
+    rules: Map.of(rules, each_rule => ((each_rule.left, each_rule.right), each_rule)).values(),
+  }
+}
+
+// This is the slow model, which only searches the font's lists.
+fn Font.adjustment(self, left: Glyph, right: Glyph) -> i16? {
+  for left_end in ends_of(left, @left) {
+    for right_end in ends_of(right, @right) {
+      for found in @rules {
+        if found.left == left_end and found.right == right_end { return found.adjustment }
+      }
+    }
+  }
+
+  none
+}
+
+fn ends_of(glyph: Glyph, members: [Member]) -> List<End> {
+  [End.glyph(glyph)]
+    + members.filter(member => member.glyph == glyph).map(member => End.class(member.class))
+}
+
+fn expect_answers_of(font: Font, kerning: KerningTable) {
+  for left in numbers {
+    for right in numbers {
+      expect kerning.adjustment(left, right) == font.adjustment(left, right)
+    }
+  }
+}
+
+test "the table agrees with the slow model" (drawn: Drawn, seed: u64) {
+  expect_answers_of(drawn.font(), drawn.font().table(seed))
+}
