@@ -56,8 +56,19 @@ pub fn KerningTable.new(
 // isn't kerned. The order is glyph and glyph, glyph and class, class and glyph, and then class and
 // class.
 pub fn KerningTable.adjustment(self, left: Glyph, right: Glyph) -> i16? {
-  @rules.adjustment(:glyph(left), :glyph(right)) else @class_adjustment(left, right)
+  found = @rules.adjustment(:glyph(left), :glyph(right))
+  if @has_classes() { found else @class_adjustment(left, right) } else { found }
 }
+
+// Returns the adjustment between each glyph of a line and the next, which is 0 if they aren't
+// kerned.
+pub fn KerningTable.adjustments(self, line: [Glyph]) -> List<i16> {
+  if not @has_classes() { return @rules.glyph_adjustments(line, (_, _) => 0) }
+  @rules.glyph_adjustments(line, (left, right) => @class_adjustment(left, right) else 0)
+}
+
+// Lookups ask this first, since a branch on whether a pair was found is often mispredicted.
+fn KerningTable.has_classes(self) -> Bool { not (@left.is_empty() and @right.is_empty()) }
 
 // This only tries the rules that name a class.
 fn KerningTable.class_adjustment(self, left: Glyph, right: Glyph) -> i16? {

@@ -39,6 +39,7 @@ test "a pair gets the adjustment of the first kind of rule that matches" {
   expect kerning.adjustment(1, 1) == 7
   expect kerning.adjustment(86, 65) is none
   expect kerning.adjustment(1, 86) is none and kerning.adjustment(65, 1) is none
+  expect kerning.adjustments([65, 86, 193, 87, 1, 1]) == [-80, 0, -40, 0, 7]
 }
 
 test "a table lists its members by glyph, and its rules by kind and numbers" {
@@ -68,6 +69,8 @@ test "numbers and adjustments can be at their limits, and a class can be empty" 
 test "a font with no rules kerns nothing" {
   kerning = each(Font {}, Font { ..font_f(), rules: [] }).table()
   expect kerning.adjustment(65, 86) is none and kerning.adjustment(0, 0) is none
+  expect kerning.adjustments([1, 2, 3]) == [0, 0]
+  expect kerning.adjustments([1]) == [] and kerning.adjustments([]) == []
   expect kerning.rules() == []
 }
 
@@ -182,8 +185,15 @@ fn expect_answers_of(font: Font, kerning: KerningTable) {
       expect kerning.adjustment(left, right) == font.adjustment(left, right)
     }
   }
+
+  line = numbers.flat_map(left => numbers.flat_map(right => [left, right]))
+  expect kerning.adjustments(line)
+    == List.filled_by(line.size - 1, i => font.adjustment(line[i], line[i + 1]) else 0)
 }
 
 test "the table agrees with the slow model" (drawn: Drawn, seed: u64) {
-  expect_answers_of(drawn.font(), drawn.font().table(seed))
+  var font = drawn.font()
+  if each(false, true) { font.left = [] }
+  if each(false, true) { font.right = [] }
+  expect_answers_of(font, font.table(seed))
 }

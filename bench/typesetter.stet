@@ -76,7 +76,7 @@ fn set_with_demo(take kerns: List<Kern>, text: [Glyph], edit watch: Stopwatch) -
   watch.end_step(2)
 
   for start in pair_count / 2..pair_count by line_size {
-    for adjustment in kerning.adjustments(line_at(text, start)) { total += adjustment }
+    for adjustment in kerning.adjustments(line_at(text, start), (_, _) => 0) { total += adjustment }
   }
 
   watch.end_step(3)

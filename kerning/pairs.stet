@@ -63,18 +63,24 @@ pub fn PairTable.adjustment(self, pair: Pair) -> i16? {
   if kern.pair == pair { kern.adjustment } else { none }
 }
 
-// Returns the adjustment between each glyph of a line and the next, which is 0 if they aren't
-// kerned.
-pub fn PairTable.adjustments(self, line: [u16]) -> List<i16> {
+// Returns the adjustment between each number of a line and the next. For a pair that the table
+// doesn't hold, it's what `otherwise` gives.
+pub inline fn PairTable.adjustments(
+  self,
+  line: [u16],
+  otherwise: pure fn(u16, u16) -> i16,
+) -> List<i16> {
   claim result.size == max(line.size - 1, 0)
   claim every i in 0..result.size {
-    result[i] == (@adjustment(Pair(line[i], line[i + 1])) else 0)
+    result[i] == (@adjustment(Pair(line[i], line[i + 1])) else otherwise(line[i], line[i + 1]))
   }
 
   claim never panics
 
   count = max(line.size - 1, 0)
-  if @function.size == 0 { return List.filled(count, 0) }
+  if @function.size == 0 {
+    return List.filled_by(count, i => otherwise(line[i], line[i + 1]))
+  }
 
   // Asking for all the kerns before reading any lets them come from memory at the same time.
   keys = List.filled_by(count, i => u64(Pair(line[i], line[i + 1]).key))
@@ -82,6 +88,6 @@ pub fn PairTable.adjustments(self, line: [u16]) -> List<i16> {
   for slot in slots { @kerns.prefetch(slot) }
   List.filled_by(count, i => {
     kern = @kerns[slots[i]]
-    if kern.pair.key == keys[i] { kern.adjustment } else { 0 }
+    if kern.pair.key == keys[i] { kern.adjustment } else { otherwise(line[i], line[i + 1]) }
   })
 }

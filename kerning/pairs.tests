@@ -29,9 +29,10 @@ test "a line gets the adjustments of its pairs" (drawn: List<u8>) {
   }))
 
   line = drawn.map(number => glyphs[number % 4])
-  expect kerning.adjustments(line) == List.filled_by(max(line.size - 1, 0), i => {
-    kerning.adjustment(Pair(line[i], line[i + 1])) else 0
-  })
+  expect kerning.adjustments(line, (left, right) => i16.wrap(left -% right))
+    == List.filled_by(max(line.size - 1, 0), i => {
+      kerning.adjustment(Pair(line[i], line[i + 1])) else i16.wrap(line[i] -% line[i + 1])
+    })
 }
 
 test "an unknown pair doesn't get the adjustment in its slot" {

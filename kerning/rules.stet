@@ -61,6 +61,16 @@ pub inline fn Rules.adjustment(self, left: End, right: End) -> i16? {
   @by_kind[Int(kind_of(left, right))].adjustment(Pair(left.number(), right.number()))
 }
 
+// Returns the adjustment between each glyph of a line and the next, by the rules between two
+// glyphs. For a pair that has no such rule, it's what `otherwise` gives.
+pub inline fn Rules.glyph_adjustments(
+  self,
+  line: [Glyph],
+  otherwise: pure fn(Glyph, Glyph) -> i16,
+) -> List<i16> {
+  @by_kind[Int(Kind.glyph_glyph)].adjustments(line, otherwise)
+}
+
 // Lists them by kind, then by left number, and then by right number.
 pub fn Rules.list(self) -> List<Rule> {
   Kind.all.flat_map(kind => {
