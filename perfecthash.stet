@@ -6,8 +6,8 @@
 pub module
 
 import bytes
-import crc
 import splitmix
+import ./checksum
 import ./compact { Compact, is_plain_build, tables_ignore_order }
 import ./duplicates {
   distinct_has_no_duplicate, has_no_duplicate, is_smallest_duplicate, order_keeps_duplicates,
@@ -227,7 +227,7 @@ pub fn PerfectHash.save(self) -> List<u8> {
     }
   }
 
-  saved.put_le32(crc.crc32c(0, saved))
+  checksum.append(edit saved)
   saved
 }
 
@@ -235,10 +235,8 @@ pub fn PerfectHash.save(self) -> List<u8> {
 pub fn load(saved: [u8]) -> PerfectHash fails LoadError {
   claim never panics
 
-  end = saved.size - 4
-  checksum = saved.le32(end) else fail :damaged
-  if crc.crc32c(0, saved[..end]) != checksum { fail :damaged }
-  function_of(decode_layout(saved[..end]) else fail :not_a_function)
+  encoded = checksum.checked(saved) else fail :damaged
+  function_of(decode_layout(encoded) else fail :not_a_function)
 }
 
 fn decode_layout(encoded: [u8]) -> Layout? {

@@ -1,5 +1,6 @@
 import bytes { Bytes }
 import codec
+import crc
 import random
 import ./compact/hashing { hash_of, partition_of }
 import ./quick/hashing as quick_hashing
