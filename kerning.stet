@@ -6,8 +6,13 @@
 
 pub module
 
+import bytes { Bytes }
+import ./checksum
 import ./kerning/classes { Classes }
 import ./kerning/rules as rule_book { Rules }
+
+// A saved table begins with this byte, which std/bytes reserves, and no saved function begins with.
+const table_tag: u8 = 0xfe
 
 pub type Glyph = classes.Glyph
 pub type Class = classes.Class
@@ -21,6 +26,7 @@ pub type Side = left | right
 pub type KerningTable { left: Classes, right: Classes, rules: Rules }
 
 pub KerningTable is Equal
+KerningTable is Bytes { is_saved = true }
 
 // Only the first of these that applies is reported.
 pub type FontError =
@@ -35,6 +41,19 @@ FontError is Shown {
       :duplicate_rule(left, right) =>
         "there's more than one rule for left {left} with right {right}"
       :stuck => "this font's rules can't be placed with this seed, so try another"
+    }
+  }
+}
+
+pub type LoadError =
+  | damaged      // The bytes don't match their checksum.
+  | not_a_table  // They do, but they hold something else.
+
+LoadError is Shown {
+  fn text(self) -> Text {
+    match self {
+      :damaged => "the saved table is damaged or cut short"
+      :not_a_table => "the bytes aren't a kerning table that this version can read"
     }
   }
 }
@@ -92,3 +111,18 @@ pub fn KerningTable.members(self, side: Side) -> List<Member> {
 
 // Lists the rules by kind, in the order that they're tried, then by left number and right number.
 pub fn KerningTable.rules(self) -> List<Rule> { @rules.list() }
+
+// Returns bytes for `load`, which are the same on every machine.
+pub fn KerningTable.save(self) -> List<u8> {
+  var saved: List<u8> = [table_tag]
+  bytes.encode_to(self, edit saved)
+  checksum.append(edit saved)
+  saved
+}
+
+// Reads what `save` wrote. It never builds a function, so forged bytes can't make it search.
+pub fn load(saved: [u8]) -> KerningTable fails LoadError {
+  encoded = checksum.checked(saved) else fail :damaged
+  if encoded.first() != table_tag { fail :not_a_table }
+  bytes.try_decode<KerningTable>(encoded[1..]) else fail :not_a_table
+}

@@ -1,5 +1,8 @@
+import codec
+import random
 import splitmix
 import ./compact/hashing { hash_of }
+import ./perfecthash
 
 data Font { left: List<Member> = [], right: List<Member> = [], rules: List<Rule> = [] }
 
@@ -8,6 +11,11 @@ fn Font.table(self, seed: u64 = 0) -> KerningTable { KerningTable.new(@left, @ri
 fn Font.refusal(self) -> FontError? {
   _ = @table() catch e { return e }
   none
+}
+
+// Gives the table as it was made, and then as it is after saving and loading.
+fn Font.each_table(self, seed: u64 = 0) -> KerningTable {
+  if each(false, true) { load(@table(seed).save()) } else { @table(seed) }
 }
 
 fn rule(left: End, right: End, adjustment: i16) -> Rule { Rule { left, right, adjustment } }
@@ -31,7 +39,7 @@ fn font_f() -> Font {
 }
 
 test "a pair gets the adjustment of the first kind of rule that matches" {
-  kerning = font_f().table()
+  kerning = font_f().each_table()
   expect kerning.adjustment(65, 86) == -80
   expect kerning.adjustment(65, 87) == -60
   expect kerning.adjustment(193, 86) == -40 and kerning.adjustment(193, 87) == -40
@@ -43,7 +51,7 @@ test "a pair gets the adjustment of the first kind of rule that matches" {
 }
 
 test "a table lists its members by glyph, and its rules by kind and numbers" {
-  kerning = font_f().table()
+  kerning = font_f().each_table()
   expect kerning.members(:left) == in_class(1, [65, 193, 196])
   expect kerning.members(:right) == in_class(1, [86, 87, 89])
   expect kerning.rules() == font_f().rules.reversed()
@@ -58,7 +66,7 @@ test "numbers and adjustments can be at their limits, and a class can be empty" 
       rule(:glyph(65_535), :glyph(65_535), 32_767),
       rule(:class(9), :glyph(0), 5),
     ],
-  }.table()
+  }.each_table()
 
   expect kerning.adjustment(65_535, 0) == -32_768
   expect kerning.adjustment(65_535, 65_535) == 32_767
@@ -67,7 +75,7 @@ test "numbers and adjustments can be at their limits, and a class can be empty" 
 }
 
 test "a font with no rules kerns nothing" {
-  kerning = each(Font {}, Font { ..font_f(), rules: [] }).table()
+  kerning = each(Font {}, Font { ..font_f(), rules: [] }).each_table()
   expect kerning.adjustment(65, 86) is none and kerning.adjustment(0, 0) is none
   expect kerning.adjustments([1, 2, 3]) == [0, 0]
   expect kerning.adjustments([1]) == [] and kerning.adjustments([]) == []
@@ -195,5 +203,69 @@ test "the table agrees with the slow model" (drawn: Drawn, seed: u64) {
   var font = drawn.font()
   if each(false, true) { font.left = [] }
   if each(false, true) { font.right = [] }
-  expect_answers_of(font, font.table(seed))
+  expect_answers_of(font, font.each_table(seed))
+}
+
+fn listed(kerning: KerningTable) -> Font {
+  Font { left: kerning.members(:left), right: kerning.members(:right), rules: kerning.rules() }
+}
+
+test "the order of the lists makes no difference to the bytes" (
+  drawn: Drawn,
+  seed: u64,
+  order: u64,
+) {
+  var font = each(drawn.font(), font_f()), rng = random.new(order)
+  saved = font.table(seed).save()
+  expect listed(load(saved)).table(seed).save() == saved
+
+  rng.shuffle(edit font.left)
+  rng.shuffle(edit font.right)
+  rng.shuffle(edit font.rules)
+  expect font.table(seed).save() == saved
+}
+
+test "a table takes at most 8 bytes for each rule or member, plus 1 KB" {
+  set_time_limit(120s)
+
+  // These are the widest numbers, and the last size is the first to get the quick layout.
+  count = each(0, 1, 1000, 32_768)
+  members = List.filled_by(count, i => Member { glyph: u16(0xffff - i), class: 0xffff })
+  rules = members.map(member => rule(:glyph(member.glyph), :class(0xffff), -32_768))
+  expect Font { rules }.table().save().size <= 8 * count + 1000
+  expect Font { left: members, right: members }.table().save().size <= 8 * 2 * count + 1000
+}
+
+test "any flipped bit, missing end or extra byte is refused" {
+  saved = font_f().table().save()
+  for size in 0..saved.size { expect load(saved[..size]) fails :damaged }
+  expect load(saved + [0]) fails :damaged
+  for bit in 0..saved.size * 8 {
+    var flipped = copy saved
+    flipped[bit / 8] ^= u8(1) << (bit % 8)
+    expect load(flipped) fails :damaged
+  }
+}
+
+test "a saved function isn't a table, nor the reverse" {
+  var keys = List.filled_by(each(0, 5, 32_768), i => u64(i))
+  expect load(perfecthash.arrange(edit keys, key => key).save()) fails :not_a_table
+  expect perfecthash.load(each(Font {}, font_f()).table().save()) fails :not_a_function
+}
+
+const first_saved_f: [Str] = [
+  "fe832f2706553afe81e0616483bc399fdc87f1420007582985cf0f57a28fb5a1dffcfa43000000031fafcd1d7b39",
+  "a820e2a103c070c3cbfcfa0000020268a0ba10ea025900c1000100010083bc399fdc87f1ec01d8582985cf0f57a2",
+  "8fb5a1dffcfa43000000031fafcd1d7b39a820e2a103c070c3cbfcfa0000010105fb0d37ea010100c10083bc399f",
+  "dc87f1ec01c4582985cf0f57a28fb5a1dffcfa43000000031fafcd1d7b39a820e2a103c070c3cbfcfa0000010105",
+  "fb0d37ea015700010083bc399fdc87f1ec01b0582985cf0f57a28fb5a1dffcfa43000000031fafcd1d7b39a820e2",
+  "a103c070c3cbfcfa0000010105fb0d37ea0101000100a302c1a081c9011856011857011859a302c1a081c9011841",
+  "0118c10118c410a6556d",
+]
+
+// A round trip would still pass if the format changed. If this fails, the change needs a new saved
+// version.
+test "a table that the first version saved still loads" {
+  saved = codec.from_hex(first_saved_f.join("")) else panic("that isn't hex")
+  expect load(saved) == font_f().table()
 }

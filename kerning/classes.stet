@@ -11,6 +11,14 @@ pub type Classes { by_glyph: List<Class?> } where by_glyph.size <= 1 << 16
 
 pub Classes is Equal
 
+pub Classes is StandIn {
+  fn stand_in(self) -> List<Member> { @members() }
+
+  fn from_stand_in(take members: List<Member>) -> Classes? {
+    Classes.new(members) catch _ { none }
+  }
+}
+
 // This is the smallest glyph that was listed more than once.
 pub data Repeated { glyph: Glyph }
 

@@ -24,6 +24,36 @@ pub type PairTable { pub readonly function: PerfectHash, pub readonly kerns: Lis
   where kerns.size == function.size
   claim every slot, kern in @kerns { @function.slot(kern.pair.key) == slot }
 
+// The kerns are in slot order. As two lists, they take six bytes each.
+pub data SavedPairs { function: List<u8>, keys: List<u32>, adjustments: List<i16> }
+
+pub PairTable is StandIn {
+  fn stand_in(self) -> SavedPairs {
+    SavedPairs {
+      function: @function.save(),
+      keys: @kerns.map(kern => kern.pair.key),
+      adjustments: @kerns.map(kern => kern.adjustment),
+    }
+  }
+
+  fn from_stand_in(take saved: SavedPairs) -> PairTable? {
+    function = perfecthash.load(saved.function) catch _ { return none }
+    if saved.keys.size != function.size or saved.adjustments.size != function.size { return none }
+
+    // A forged kern outside its slot would be listed, but never found. This rules out repeats too.
+    for slot, key in saved.keys {
+      if function.slot(key) != slot { return none }
+    }
+
+    kerns = List.filled_by(function.size, i => Kern {
+      pair: Pair { key: saved.keys[i] },
+      adjustment: saved.adjustments[i],
+    })
+
+    PairTable { function, kerns }
+  }
+}
+
 // Fails if a pair is given twice. The table keeps the list, and only changes its order.
 pub fn PairTable.new(take kerns: List<Kern>, seed: u64 = 0) -> PairTable
     fails perfecthash.BuildError {

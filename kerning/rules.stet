@@ -1,5 +1,6 @@
 // Holds a font's rules, with a perfect hash for each kind, and finds one by its ends.
 
+import bytes { Bytes }
 import ./classes { Class, Glyph }
 import ./pairs { Kern, Pair, PairTable }
 
@@ -28,6 +29,7 @@ table Kind    | has_left_class: Bool | has_right_class: Bool {
 pub type Rules { by_kind: [PairTable; 4] }
 
 pub Rules is Equal
+pub Rules is Bytes
 
 // More than one rule has these ends.
 pub data RepeatedEnds { left: End, right: End }
