@@ -1,15 +1,15 @@
 // Times a typesetter's work on a family of fonts. For each font it builds a kerning table, saves
-// and loads the function, and looks up a text's neighboring pairs, half singly and half by the
+// and loads it, and looks up a text's neighboring pairs, half singly and half by the
 // line.
 //
-// Each font is timed twice: with the demo's table, and with a table that a caller makes by hand
-// from `build`, `slot` and `slots`. To time just one of them, pass `demo` or `by-hand`.
+// Each font is timed twice: with the package's table, and with a table that a caller makes by hand
+// from `build`, `slot` and `slots`, of which only the function is saved. To time just one of them,
+// pass `table` or `by-hand`.
 
+import kerning { Glyph, KerningTable, Rule }
 import perfecthash { PerfectHash }
 import splitmix
-import ../kerning/pairs { Kern, Pair, PairTable }
-
-type Glyph = u16
+import ../kerning/pairs { Kern, Pair }
 
 const font_count = 20
 const glyph_count = 3000
@@ -29,11 +29,11 @@ fn Stopwatch.end_step(edit self, step: Int) {
 
 fn main() -> u8 {
   tables: List<Str> = match Env.args() {
-    [] => ["demo", "by-hand"]
-    ["demo"] => ["demo"]
+    [] => ["table", "by-hand"]
+    ["table"] => ["table"]
     ["by-hand"] => ["by-hand"]
     else => {
-      Log.line("usage: typesetter [demo | by-hand]")
+      Log.line("usage: typesetter [table | by-hand]")
       return 2
     }
   }
@@ -42,12 +42,10 @@ fn main() -> u8 {
   for name in tables {
     var watch = Stopwatch { last: Clock.monotonic() }
     for font in 0..font_count {
-      kerns = made_up_kerns(font)
-      watch.last = Clock.monotonic()
-      total = if name == "demo" {
-        set_with_demo(kerns, text, edit watch)
+      total = if name == "table" {
+        set_with_table(made_up_kerns(font).map(rule_of), text, edit watch)
       } else {
-        set_by_hand(kerns, text, edit watch)
+        set_by_hand(made_up_kerns(font), text, edit watch)
       }
 
       if total != expected_total(font, text) { panic("the table has a wrong answer") }
@@ -61,22 +59,21 @@ fn main() -> u8 {
 }
 
 // Returns the sum of the text's adjustments.
-fn set_with_demo(take kerns: List<Kern>, text: [Glyph], edit watch: Stopwatch) -> Int {
-  kerning = PairTable.new(kerns) catch _ { panic("the table wasn't built") }
+fn set_with_table(rules: [Rule], text: [Glyph], edit watch: Stopwatch) -> Int {
+  watch.last = Clock.monotonic()
+  built = KerningTable.new([], [], rules) catch _ { panic("the table wasn't built") }
   watch.end_step(0)
 
-  if reloaded(kerning.function) != kerning.function { panic("loading gave another function") }
+  table = kerning.load(built.save()) catch _ { panic("the table wasn't loaded") }
   watch.end_step(1)
 
   var total = 0
-  for i in 0..pair_count / 2 {
-    total += kerning.adjustment(Pair(text[i], text[i + 1])) else 0
-  }
+  for i in 0..pair_count / 2 { total += table.adjustment(text[i], text[i + 1]) else 0 }
 
   watch.end_step(2)
 
   for start in pair_count / 2..pair_count by line_size {
-    for adjustment in kerning.adjustments(line_at(text, start), (_, _) => 0) { total += adjustment }
+    for adjustment in table.adjustments(line_at(text, start)) { total += adjustment }
   }
 
   watch.end_step(3)
@@ -84,6 +81,7 @@ fn set_with_demo(take kerns: List<Kern>, text: [Glyph], edit watch: Stopwatch) -
 }
 
 fn set_by_hand(kerns: [Kern], text: [Glyph], edit watch: Stopwatch) -> Int {
+  watch.last = Clock.monotonic()
   keys = kerns.map(kern => key_of(kern.pair.left(), kern.pair.right()))
   built = perfecthash.build(keys) catch _ { panic("the function wasn't built") }
   var in_slots = copy kerns
@@ -112,6 +110,14 @@ fn set_by_hand(kerns: [Kern], text: [Glyph], edit watch: Stopwatch) -> Int {
 
   watch.end_step(3)
   total
+}
+
+fn rule_of(kern: Kern) -> Rule {
+  Rule {
+    left: :glyph(kern.pair.left()),
+    right: :glyph(kern.pair.right()),
+    adjustment: kern.adjustment,
+  }
 }
 
 fn key_of(left: Glyph, right: Glyph) -> u64 { (u64(left) << 16) | u64(right) }

@@ -12,6 +12,8 @@ test "so is one that's large enough for the quick layout" {
   var stdout = FakeStdout.new()
   with Console = edit stdout { show_script(250) }
   printed = stdout.out.utf8_lossy()
-  expect printed.contains("The hash function takes 2.7")
+
+  // That's four for the glyphs, one for so small an adjustment, and 2.8 bits for the hashes.
+  expect printed.contains("It saves to 5.35 bytes a pair.")
   expect printed.contains("Every pair of glyphs, kerned or not, gets the right answer.\n")
 }
