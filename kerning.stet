@@ -7,6 +7,7 @@
 pub module
 
 import bytes { Bytes }
+import hint
 import ./checksum
 import ./kerning/classes { Classes }
 import ./kerning/rules as rule_book { Rules }
@@ -75,19 +76,29 @@ pub fn KerningTable.new(
 // isn't kerned. The order is glyph and glyph, glyph and class, class and glyph, and then class and
 // class.
 pub fn KerningTable.adjustment(self, left: Glyph, right: Glyph) -> i16? {
-  found = @rules.adjustment(:glyph(left), :glyph(right))
-  if @has_classes() { found else @class_adjustment(left, right) } else { found }
+  if @is_plain() { return @rules.glyph_adjustment(left, right) }
+  @any_adjustment(left, right)
 }
 
 // Returns the adjustment between each glyph of a line and the next, which is 0 if they aren't
 // kerned.
 pub fn KerningTable.adjustments(self, line: [Glyph]) -> List<i16> {
-  if not @has_classes() { return @rules.glyph_adjustments(line, (_, _) => 0) }
+  if @is_plain() { return @rules.glyph_adjustments(line, (_, _) => 0) }
   @rules.glyph_adjustments(line, (left, right) => @class_adjustment(left, right) else 0)
 }
 
-// Lookups ask this first, since a branch on whether a pair was found is often mispredicted.
-fn KerningTable.has_classes(self) -> Bool { not (@left.is_empty() and @right.is_empty()) }
+// A font without classes needs no branch on whether a pair was found, which is often mispredicted.
+// With `&`, this is one test, which the compiler moves out of a caller's loop. With `and`, a lookup
+// takes nearly twice as long.
+fn KerningTable.is_plain(self) -> Bool {
+  @left.is_empty() & @right.is_empty() & @rules.has_glyph_rules()
+}
+
+fn KerningTable.any_adjustment(self, left: Glyph, right: Glyph) -> i16? {
+  // This keeps a caller's loop small enough to have a copy made for plain fonts.
+  hint.no_inline()
+  @rules.adjustment(:glyph(left), :glyph(right)) else @class_adjustment(left, right)
+}
 
 // This only tries the rules that name a class.
 fn KerningTable.class_adjustment(self, left: Glyph, right: Glyph) -> i16? {

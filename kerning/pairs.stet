@@ -88,7 +88,12 @@ pub fn PairTable.adjustment(self, pair: Pair) -> i16? {
   claim if result is some(adjustment) { @kerns.has(Kern { pair, adjustment }) }
   claim never panics
 
-  if @function.size == 0 { return none }
+  if @function.size == 0 { none } else { @adjustment_in_slot(pair) }
+}
+
+pub inline fn PairTable.adjustment_in_slot(self, pair: Pair) -> i16? {
+  require @function.size > 0
+
   kern = @kerns[@function.slot(pair.key)]
   if kern.pair == pair { kern.adjustment } else { none }
 }

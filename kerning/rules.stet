@@ -63,6 +63,15 @@ pub inline fn Rules.adjustment(self, left: End, right: End) -> i16? {
   @by_kind[Int(kind_of(left, right))].adjustment(Pair(left.number(), right.number()))
 }
 
+pub fn Rules.has_glyph_rules(self) -> Bool { @by_kind[Int(Kind.glyph_glyph)].function.size > 0 }
+
+// This is `adjustment` for two glyphs, with one test fewer.
+pub inline fn Rules.glyph_adjustment(self, left: Glyph, right: Glyph) -> i16? {
+  require @has_glyph_rules()
+
+  @by_kind[Int(Kind.glyph_glyph)].adjustment_in_slot(Pair(left, right))
+}
+
 // Returns the adjustment between each glyph of a line and the next, by the rules between two
 // glyphs. For a pair that has no such rule, it's what `otherwise` gives.
 pub inline fn Rules.glyph_adjustments(
