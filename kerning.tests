@@ -329,6 +329,15 @@ test "a function that claims a huge size is refused before anything is allocated
   expect with_pairs(SavedPairs { function, keys: [1], adjustments: [5] }).load() fails :not_a_table
 }
 
+test "a huge count anywhere is refused" {
+  saved = font_f().table().save()
+  for at in 0..saved.size - 4 {
+    // This keeps the kind of value that begins here, and gives it a number of seven bytes.
+    huge = [(saved[at] & 0xe0) | 30] + List.filled(7, u8(0x7f))
+    expect load_forged(saved[..at] + huge + saved[at + 1..saved.size - 4]) fails :not_a_table
+  }
+}
+
 test "with any byte forged, a table is refused or its answers follow from what it lists" {
   set_time_limit(120s)
 
@@ -347,7 +356,7 @@ test "with any byte forged, a table is refused or its answers follow from what i
   expect accepted > 100
 }
 
-test "so it is with a forged function, whose own checksum is good too" (
+test "a forged function with a good checksum of its own can't break that either" (
   at: u8,
   change: u8,
   keys: (u8, u8),
