@@ -9,8 +9,13 @@ pub module
 import bytes { Bytes }
 import hint
 import ./checksum
-import ./kerning/classes { Classes }
-import ./kerning/rules as rule_book { Rules }
+import ./kerning/classes { Classes, has_no_repeat, is_smallest_repeat }
+import ./kerning/model { Lists }
+import ./kerning/rules as rule_book {
+  Rules, are_repeated, has_no_repeat_below, has_no_repeated_ends, is_in_order, rank,
+}
+
+part proofs/kerning
 
 // A saved table begins with this byte, which std/bytes reserves, and no saved function begins with.
 const table_tag: u8 = 0xfe
@@ -66,6 +71,29 @@ pub fn KerningTable.new(
   rules: [Rule],
   seed: u64 = 0,
 ) -> KerningTable fails FontError uses nothing {
+  claim if succeeds {
+    result.holds(Lists { left: left_members, right: right_members, rules })
+  }
+
+  // Anything that's repeated is refused as such, and the first of those is named.
+  claim if fails :duplicate_member(:left, glyph) { is_smallest_repeat(left_members, glyph) }
+  claim if fails :duplicate_member(:right, glyph) {
+    has_no_repeat(left_members) and is_smallest_repeat(right_members, glyph)
+  }
+
+  claim if fails :duplicate_rule(left_end, right_end) {
+    has_no_repeat(left_members)
+      and has_no_repeat(right_members)
+      and are_repeated(rules, left_end, right_end)
+      and has_no_repeat_below(rules, rank(left_end, right_end))
+  }
+
+  claim if succeeds or fails :stuck {
+    has_no_repeat(left_members) and has_no_repeat(right_members) and has_no_repeated_ends(rules)
+  }
+
+  claim never panics
+
   left = Classes.new(left_members) catch e { fail :duplicate_member(:left, e.glyph) }
   right = Classes.new(right_members) catch e { fail :duplicate_member(:right, e.glyph) }
   placed = Rules.new(rules, seed) catch e { fail :duplicate_rule(e.left, e.right) }
@@ -76,6 +104,8 @@ pub fn KerningTable.new(
 // isn't kerned. The order is glyph and glyph, glyph and class, class and glyph, and then class and
 // class.
 pub fn KerningTable.adjustment(self, left: Glyph, right: Glyph) -> i16? {
+  claim never panics
+
   if @is_plain() { return @rules.glyph_adjustment(left, right) }
   @any_adjustment(left, right)
 }
@@ -83,6 +113,10 @@ pub fn KerningTable.adjustment(self, left: Glyph, right: Glyph) -> i16? {
 // Returns the adjustment between each glyph of a line and the next, which is 0 if they aren't
 // kerned.
 pub fn KerningTable.adjustments(self, line: [Glyph]) -> List<i16> {
+  claim result.size == max(line.size - 1, 0)
+  claim every i in 0..result.size { result[i] == (@adjustment(line[i], line[i + 1]) else 0) }
+  claim never panics
+
   if @is_plain() { return @rules.glyph_adjustments(line, (_, _) => 0) }
   @rules.glyph_adjustments(line, (left, right) => @class_adjustment(left, right) else 0)
 }
@@ -114,6 +148,10 @@ fn KerningTable.class_adjustment(self, left: Glyph, right: Glyph) -> i16? {
 
 // Lists a side's members, by glyph.
 pub fn KerningTable.members(self, side: Side) -> List<Member> {
+  claim if side == :left { @left.holds(result) } else { @right.holds(result) }
+  claim result.strictly_sorted((a, b) => a.glyph < b.glyph)
+  claim never panics
+
   match side {
     :left => @left.members()
     :right => @right.members()
@@ -121,7 +159,12 @@ pub fn KerningTable.members(self, side: Side) -> List<Member> {
 }
 
 // Lists the rules by kind, in the order that they're tried, then by left number and right number.
-pub fn KerningTable.rules(self) -> List<Rule> { @rules.list() }
+pub fn KerningTable.rules(self) -> List<Rule> {
+  claim @rules.holds(result) and is_in_order(result)
+  claim never panics
+
+  @rules.list()
+}
 
 // Returns bytes for `load`, which are the same on every machine.
 pub fn KerningTable.save(self) -> List<u8> {
@@ -133,6 +176,8 @@ pub fn KerningTable.save(self) -> List<u8> {
 
 // Reads what `save` wrote. It never builds a function, so forged bytes can't make it search.
 pub fn load(saved: [u8]) -> KerningTable fails LoadError {
+  claim never panics
+
   encoded = checksum.checked(saved) else fail :damaged
   if encoded.first() != table_tag { fail :not_a_table }
   bytes.try_decode<KerningTable>(encoded[1..]) else fail :not_a_table

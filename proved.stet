@@ -1,6 +1,8 @@
 // This file is only here for its proofs. The package's users can't import it.
 
 import ./duplicates { same_duplicates }
+import ./kerning { Glyph, KerningTable, Member, Rule, answers_follow }
+import ./kerning/model { Lists }
 import ./perfecthash {
   PerfectHash, arrange, arrange_ignores_order, build, first_builds_agree, load,
 }
@@ -60,4 +62,53 @@ pub fn arranges_alike_in_any_order(edit a: [Item], edit b: [Item], seed: u64) ->
   second = arrange(edit b, key_of, seed) catch _ { return false }
   proof arrange_ignores_order(first, second, keys_a, keys_b, seed)
   first == second
+}
+
+// Every pair gets the adjustment of its first matching rule, or none if none matches.
+pub fn kerns_by_the_first_match(
+  left_members: [Member],
+  right_members: [Member],
+  rules: [Rule],
+  seed: u64,
+  left: Glyph,
+  right: Glyph,
+) -> ProofOnly<Bool> {
+  claim if succeeds { result }
+
+  table = KerningTable.new(left_members, right_members, rules, seed)
+  spec given = Lists { left: left_members, right: right_members, rules }
+  proof answers_follow(table, given, left, right)
+  proof_only(given.is_answer(table.adjustment(left, right), left, right))
+}
+
+// Any table's answers follow from what it lists, even if it was loaded from forged bytes.
+pub fn answers_follow_from_its_lists(
+  table: KerningTable,
+  left: Glyph,
+  right: Glyph,
+) -> ProofOnly<Bool> {
+  claim result
+
+  (left_members, right_members, rules) =
+    (table.members(:left), table.members(:right), table.rules())
+  spec listed = Lists { left: left_members, right: right_members, rules }
+  proof answers_follow(table, listed, left, right)
+  proof_only(listed.is_answer(table.adjustment(left, right), left, right))
+}
+
+// A table lists a member or a rule just if it was given.
+pub fn lists_what_it_was_given(
+  left: [Member],
+  right: [Member],
+  rules: [Rule],
+  seed: u64,
+  member: Member,
+  rule: Rule,
+) -> Bool {
+  claim if succeeds { result }
+
+  table = KerningTable.new(left, right, rules, seed)
+  table.members(:left).has(member) == left.has(member)
+    and table.members(:right).has(member) == right.has(member)
+    and table.rules().has(rule) == rules.has(rule)
 }

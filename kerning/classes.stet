@@ -8,6 +8,7 @@ pub data Member { glyph: Glyph, class: Class }
 // A glyph's number is its slot, so there's no hashing to do, and none to get stuck. The list ends
 // with the last glyph that has a class, and takes 256 KB at most.
 pub type Classes { by_glyph: List<Class?> } where by_glyph.size <= 1 << 16
+  claim @by_glyph.is_empty() or @by_glyph[@by_glyph.size - 1] is not none
 
 pub Classes is Equal
 
@@ -22,12 +23,61 @@ pub Classes is StandIn {
 // This is the smallest glyph that was listed more than once.
 pub data Repeated { glyph: Glyph }
 
+pub spec fn is_repeated(members: [Member], glyph: Glyph) -> Bool {
+  members.count(member => member.glyph == glyph) >= 2
+}
+
+pub spec fn has_no_repeat(members: [Member]) -> Bool {
+  every glyph: Glyph { not is_repeated(members, glyph) }
+}
+
+pub spec fn is_smallest_repeat(members: [Member], glyph: Glyph) -> Bool {
+  is_repeated(members, glyph) and every other: Glyph {
+    if other < glyph { not is_repeated(members, other) }
+  }
+}
+
+// Says that a glyph is in a class just if the list puts it there.
+pub spec fn Classes.holds(self, members: [Member]) -> Bool {
+  every member: Member {
+    members.has(member) == (@class_of(member.glyph) == member.class)
+  }
+}
+
 pub fn Classes.new(members: [Member]) -> Classes fails Repeated {
+  claim if succeeds { result.holds(members) and has_no_repeat(members) }
+  claim if fails Repeated { glyph } { is_smallest_repeat(members, glyph) }
+  claim never panics
+
   var size = 0
-  for member in members { size = max(size, Int(member.glyph) + 1) }
+  for done, member in members {
+    invariant size <= 1 << 16 and every seen in members[..done] { seen.glyph < size }
+    invariant size == 0 or any seen in members[..done] { seen.glyph == size - 1 }
+
+    size = max(size, Int(member.glyph) + 1)
+  }
 
   var by_glyph = List<Class?>.filled(size, none), smallest: Glyph? = none
-  for member in members {
+  for done, member in members {
+    invariant by_glyph.size == size
+    invariant every glyph in 0..size {
+      (by_glyph[glyph] is not none) == (members[..done].count(seen => seen.glyph == glyph) >= 1)
+    }
+
+    invariant every glyph in 0..size {
+      if by_glyph[glyph] is some(class) { members[..done].has(Member { glyph: u16(glyph), class }) }
+    }
+
+    invariant if smallest is some(glyph) {
+      is_smallest_repeat(members[..done], glyph)
+    } else {
+      has_no_repeat(members[..done])
+    }
+
+    invariant if smallest is none {
+      every seen in members[..done] { by_glyph[seen.glyph] == seen.class }
+    }
+
     glyph = member.glyph
     if by_glyph[glyph] is not none { smallest = min(glyph, smallest else glyph) }
     by_glyph[glyph] = member.class
@@ -43,8 +93,17 @@ pub fn Classes.class_of(self, glyph: Glyph) -> Class? { try @by_glyph.get(glyph)
 
 // Lists them by glyph.
 pub fn Classes.members(self) -> List<Member> {
+  claim @holds(result) and result.strictly_sorted((a, b) => a.glyph < b.glyph)
+  claim never panics
+
   var members = List<Member>()
   for glyph, found in @by_glyph {
+    invariant members.size <= glyph
+    invariant members.strictly_sorted((a, b) => a.glyph < b.glyph)
+    invariant every member: Member {
+      members.has(member) == (member.glyph < glyph and @class_of(member.glyph) == member.class)
+    }
+
     if found is some(class) { members.push(Member { glyph: u16(glyph), class }) }
   }
 

@@ -73,9 +73,18 @@ pub fn PairTable.new(take kerns: List<Kern>, seed: u64 = 0) -> PairTable
     }
   }
 
-  // A pair that's given twice is always refused as such, and the pair that's named is one of those.
+  // A pair that's given twice is always refused as such, and the smallest of those is named.
   claim if fails :duplicate(key) { (old kerns).count(kern => u64(kern.pair.key) == key) >= 2 }
+  claim if fails :duplicate(key) {
+    every pair: Pair {
+      if pair.key < key { (old kerns).count(kern => kern.pair == pair) < 2 }
+    }
+  }
+
   claim if succeeds or fails :stuck { (old kerns).all_distinct(kern => kern.pair) }
+  claim if succeeds or fails :stuck {
+    every pair: Pair { (old kerns).count(kern => kern.pair == pair) < 2 }
+  }
 
   claim never panics
 
@@ -85,7 +94,10 @@ pub fn PairTable.new(take kerns: List<Kern>, seed: u64 = 0) -> PairTable
 
 // Returns none for a pair that isn't kerned.
 pub fn PairTable.adjustment(self, pair: Pair) -> i16? {
-  claim if result is some(adjustment) { @kerns.has(Kern { pair, adjustment }) }
+  claim every adjustment: i16 {
+    (result == adjustment) == @kerns.has(Kern { pair, adjustment })
+  }
+
   claim never panics
 
   if @function.size == 0 { none } else { @adjustment_in_slot(pair) }
@@ -125,4 +137,16 @@ pub inline fn PairTable.adjustments(
     kern = @kerns[slots[i]]
     if kern.pair.key == keys[i] { kern.adjustment } else { otherwise(line[i], line[i + 1]) }
   })
+}
+
+// Lists the kerns by left number, and then by right number.
+pub fn PairTable.list(self) -> List<Kern> {
+  claim is_permutation(result, @kerns)
+  claim result.strictly_sorted((a, b) => a.pair.key < b.pair.key)
+  claim never panics
+
+  var kerns = copy @kerns
+  kerns.sort_by_int(kern => Int(kern.pair.key))
+  proof permutation_distinct(kerns, @kerns, kern => kern.pair.key)
+  kerns
 }

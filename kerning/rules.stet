@@ -34,28 +34,147 @@ pub Rules is Bytes
 // More than one rule has these ends.
 pub data RepeatedEnds { left: End, right: End }
 
+// Returns 0 for a rule between two glyphs, and so on to 3 for one between two classes.
+pub spec fn kind_number(left: End, right: End) -> Int {
+  (if left is :class(_) { 2 } else { 0 }) + (if right is :class(_) { 1 } else { 0 })
+}
+
+// Ends are ordered by kind, then by left number, and then by right number.
+pub spec fn rank(left: End, right: End) -> Int {
+  (kind_number(left, right) * 65_536 + left.number()) * 65_536 + right.number()
+}
+
+pub spec fn is_in_order(rules: [Rule]) -> Bool {
+  every j in 0..rules.size {
+    every i in 0..j {
+      rank(rules[i].left, rules[i].right) < rank(rules[j].left, rules[j].right)
+    }
+  }
+}
+
+pub spec fn are_repeated(rules: [Rule], left: End, right: End) -> Bool {
+  rules.count(rule => rule.left == left and rule.right == right) >= 2
+}
+
+pub spec fn has_no_repeat_below(rules: [Rule], limit: Int) -> Bool {
+  every left: End {
+    every right: End {
+      if rank(left, right) < limit { not are_repeated(rules, left, right) }
+    }
+  }
+}
+
+pub spec fn has_no_repeated_ends(rules: [Rule]) -> Bool {
+  every left: End {
+    every right: End { not are_repeated(rules, left, right) }
+  }
+}
+
+// Says that a rule is found by its ends just if it's in the list.
+pub spec fn Rules.holds(self, rules: [Rule]) -> Bool {
+  every rule: Rule {
+    rules.has(rule) == (@adjustment(rule.left, rule.right) == rule.adjustment)
+  }
+}
+
 // Returns none if the rules were chosen against the seed.
 pub fn Rules.new(rules: [Rule], seed: u64) -> Rules? fails RepeatedEnds {
+  claim if succeeds and result is some(placed) { placed.holds(rules) }
+  claim if succeeds { has_no_repeated_ends(rules) }
+  claim if fails RepeatedEnds { left, right } {
+    are_repeated(rules, left, right) and has_no_repeat_below(rules, rank(left, right))
+  }
+
+  claim never panics
+
   // A kind that's stuck mustn't hide a repeat in a later one, so all four are tried first.
   first = table_of(rules, :glyph_glyph, seed)
   second = table_of(rules, :glyph_class, seed)
   third = table_of(rules, :class_glyph, seed)
   fourth = table_of(rules, :class_class, seed)
-  Rules { by_kind: [try first, try second, try third, try fourth] }
+  placed = Rules { by_kind: [try first, try second, try third, try fourth] }
+  prove every rule: Rule {
+    rules.has(rule) == (placed.adjustment(rule.left, rule.right) == rule.adjustment)
+  } by {
+    kern_keeps_rule(rule)
+    finds_by_kern(placed, rule)
+    cases kind_of(rule.left, rule.right)
+  }
+
+  placed
 }
 
 fn table_of(rules: [Rule], kind: Kind, seed: u64) -> PairTable? fails RepeatedEnds {
-  kerns = rules.filter_map(rule => if kind_of(rule.left, rule.right) == kind {
-    rule.kern()
-  } else {
-    none
-  })
+  claim if succeeds and result is some(table) {
+    every kern: Kern { table.kerns.has(kern) == rules.has(kind.rule(kern)) }
+  }
+
+  claim if succeeds {
+    every left: End {
+      every right: End {
+        if kind_of(left, right) == kind { not are_repeated(rules, left, right) }
+      }
+    }
+  }
+
+  claim if fails RepeatedEnds { left, right } {
+    kind_of(left, right) == kind and are_repeated(rules, left, right)
+  }
+
+  claim if fails RepeatedEnds { left, right } {
+    every a: End {
+      every b: End {
+        if kind_of(a, b) == kind and rank(a, b) < rank(left, right) {
+          not are_repeated(rules, a, b)
+        }
+      }
+    }
+  }
+
+  claim never panics
+
+  kerns = kerns_of(rules, kind)
+  prove every left: End {
+    every right: End {
+      if kind_of(left, right) == kind {
+        are_repeated(rules, left, right)
+          == (kerns.count(kern => kern.pair == Pair(left.number(), right.number())) >= 2)
+      }
+    }
+  } by {
+    kern_keeps_rule(Rule { left, right, adjustment: 0 })
+  }
 
   PairTable.new(kerns, seed) catch e {
     :duplicate(key) = e else return none
     pair = Pair { key: u32(key) }
     fail RepeatedEnds { left: kind.left(pair), right: kind.right(pair) }
   }
+}
+
+fn kerns_of(rules: [Rule], kind: Kind) -> List<Kern> {
+  claim every kern: Kern { result.has(kern) == rules.has(kind.rule(kern)) }
+  claim every pair: Pair {
+    result.count(kern => kern.pair == pair)
+      == rules.count(rule => rule.left == kind.left(pair) and rule.right == kind.right(pair))
+  }
+
+  claim never panics
+
+  var kerns = List<Kern>()
+  for done, rule in rules {
+    invariant kerns.size <= done
+    invariant every kern: Kern { kerns.has(kern) == rules[..done].has(kind.rule(kern)) }
+    invariant every pair: Pair {
+      kerns.count(kern => kern.pair == pair) == rules[..done].count(
+        seen => seen.left == kind.left(pair) and seen.right == kind.right(pair)
+      )
+    }
+
+    if kind_of(rule.left, rule.right) == kind { kerns.push(rule.kern()) }
+  }
+
+  kerns
 }
 
 // Returns the adjustment of the rule with just these ends, if there is one.
@@ -84,11 +203,21 @@ pub inline fn Rules.glyph_adjustments(
 
 // Lists them by kind, then by left number, and then by right number.
 pub fn Rules.list(self) -> List<Rule> {
-  Kind.all.flat_map(kind => {
-    var kerns = copy @by_kind[Int(kind)].kerns
-    kerns.sort_by_int(kern => Int(kern.pair.key))
-    kerns.map(kern => kind.rule(kern))
-  })
+  claim @holds(result) and is_in_order(result)
+  claim never panics
+
+  @list_of(:glyph_glyph) + @list_of(:glyph_class) + @list_of(:class_glyph) + @list_of(:class_class)
+}
+
+fn Rules.list_of(self, kind: Kind) -> List<Rule> {
+  claim is_in_order(result)
+  claim every rule: Rule {
+    result.has(rule)
+      == (kind_of(rule.left, rule.right) == kind
+        and @adjustment(rule.left, rule.right) == rule.adjustment)
+  }
+
+  @by_kind[Int(kind)].list().map(kern => kind.rule(kern))
 }
 
 table kind_of(left: End, right: End) -> Kind {
@@ -118,4 +247,13 @@ fn Kind.left(self, pair: Pair) -> End {
 
 fn Kind.right(self, pair: Pair) -> End {
   if @has_right_class { :class(pair.right()) } else { :glyph(pair.right()) }
+}
+
+proof fn kern_keeps_rule(rule: Rule) {
+  claim kind_of(rule.left, rule.right).rule(rule.kern()) == rule
+}
+
+proof fn finds_by_kern(placed: Rules, rule: Rule) {
+  claim (placed.adjustment(rule.left, rule.right) == rule.adjustment)
+    == placed.by_kind[Int(kind_of(rule.left, rule.right))].kerns.has(rule.kern())
 }

@@ -1,0 +1,34 @@
+// Says what a font's lists mean, for the table's claims. It doesn't follow the table's steps: any
+// rule may match, and the earliest kind wins.
+
+import ./classes { Glyph, Member }
+import ./rules as rule_book { End, Rule, kind_number }
+
+pub spec data Lists { left: List<Member>, right: List<Member>, rules: List<Rule> }
+
+spec fn covers(end: End, members: [Member], glyph: Glyph) -> Bool {
+  match end {
+    :glyph(named) => named == glyph
+    :class(class) => members.has(Member { glyph, class })
+  }
+}
+
+pub spec fn Lists.matches(self, rule: Rule, left: Glyph, right: Glyph) -> Bool {
+  covers(rule.left, @left, left) and covers(rule.right, @right, right)
+}
+
+pub spec fn Lists.is_first_match(self, rule: Rule, left: Glyph, right: Glyph) -> Bool {
+  @rules.has(rule) and @matches(rule, left, right) and every other in @rules {
+    if @matches(other, left, right) {
+      kind_number(rule.left, rule.right) <= kind_number(other.left, other.right)
+    }
+  }
+}
+
+// It's the adjustment of the first matching rule, or none if no rule matches.
+pub spec fn Lists.is_answer(self, answer: i16?, left: Glyph, right: Glyph) -> Bool {
+  adjustment = answer else return every rule in @rules { not @matches(rule, left, right) }
+  any rule: Rule {
+    rule.adjustment == adjustment and @is_first_match(rule, left, right)
+  }
+}

@@ -1,0 +1,55 @@
+part of kerning
+
+// Says that the table has just these members and rules.
+internal spec fn KerningTable.holds(self, lists: Lists) -> Bool {
+  @left.holds(lists.left) and @right.holds(lists.right) and @rules.holds(lists.rules)
+}
+
+internal proof fn answers_follow(table: KerningTable, lists: Lists, left: Glyph, right: Glyph) {
+  require table.holds(lists)
+  claim lists.is_answer(table.adjustment(left, right), left, right)
+
+  // A rule that matches is found by one of the four lookups.
+  prove every rule in lists.rules {
+    if lists.matches(rule, left, right) {
+      table.rules.adjustment(rule.left, rule.right) == rule.adjustment
+        and (rule.left == :glyph(left)
+          or rule.left is :class(class) and table.left.class_of(left) == class)
+        and (rule.right == :glyph(right)
+          or rule.right is :class(class) and table.right.class_of(right) == class)
+    }
+  }
+
+  found_rule_matches(table, lists, :glyph(left), :glyph(right), left, right)
+  if table.right.class_of(right) is some(right_class) {
+    found_rule_matches(table, lists, :glyph(left), :class(right_class), left, right)
+  }
+
+  if table.left.class_of(left) is some(left_class) {
+    found_rule_matches(table, lists, :class(left_class), :glyph(right), left, right)
+    if table.right.class_of(right) is some(right_class) {
+      found_rule_matches(table, lists, :class(left_class), :class(right_class), left, right)
+    }
+  }
+}
+
+proof fn found_rule_matches(
+  table: KerningTable,
+  lists: Lists,
+  left_end: End,
+  right_end: End,
+  left: Glyph,
+  right: Glyph,
+) {
+  require table.holds(lists)
+  require left_end == :glyph(left)
+    or left_end is :class(class) and table.left.class_of(left) == class
+  require right_end == :glyph(right)
+    or right_end is :class(class) and table.right.class_of(right) == class
+  claim if table.rules.adjustment(left_end, right_end) is some(adjustment) {
+    rule = Rule { left: left_end, right: right_end, adjustment }
+    lists.rules.has(rule)
+      and lists.matches(rule, left, right)
+      and if lists.is_first_match(rule, left, right) { lists.is_answer(adjustment, left, right) }
+  }
+}
