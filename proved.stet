@@ -112,3 +112,10 @@ pub fn lists_what_it_was_given(
     and table.members(:right).has(member) == right.has(member)
     and table.rules().has(rule) == rules.has(rule)
 }
+
+// Whatever table is saved can be loaded, and is the same table, with the same answers and lists.
+pub fn is_the_same_after_loading(table: KerningTable) -> Bool {
+  claim succeeds and result
+
+  kerning.load(table.save()) == table
+}

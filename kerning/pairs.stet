@@ -29,6 +29,16 @@ pub data SavedPairs { function: List<u8>, keys: List<u32>, adjustments: List<i16
 
 pub PairTable is StandIn {
   fn stand_in(self) -> SavedPairs {
+    claim PairTable.from_stand_in(result) == self by {
+      prove perfecthash.load(result.function) == @function
+      prove every i in 0..@kerns.size { @function.slot(result.keys[i]) == i }
+      prove every i in 0..@kerns.size {
+        Kern { pair: Pair { key: result.keys[i] }, adjustment: result.adjustments[i] } == @kerns[i]
+      }
+
+      prove PairTable.from_stand_in(result) is not none
+    }
+
     SavedPairs {
       function: @function.save(),
       keys: @kerns.map(kern => kern.pair.key),
