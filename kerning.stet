@@ -9,10 +9,11 @@ pub module
 import bytes { Bytes }
 import hint
 import ./checksum
-import ./kerning/classes { Classes, has_no_repeat, is_smallest_repeat }
+import ./kerning/classes { Classes, has_no_repeat, is_smallest_repeat, same_members_same_classes }
 import ./kerning/model { Lists }
 import ./kerning/rules as rule_book {
-  Rules, are_repeated, has_no_repeat_below, has_no_repeated_ends, is_in_order, rank,
+  Rules, are_repeated, are_rules_of, has_no_repeat_below, has_no_repeated_ends, is_in_order, rank,
+  rules_ignore_order,
 }
 
 part proofs/kerning
@@ -90,6 +91,15 @@ pub fn KerningTable.new(
 
   claim if succeeds or fails :stuck {
     has_no_repeat(left_members) and has_no_repeat(right_members) and has_no_repeated_ends(rules)
+  }
+
+  // It's what the plain searches make of the rules, which ignore their order.
+  claim if succeeds {
+    is_table_of(result, Lists { left: left_members, right: right_members, rules }, seed)
+  }
+
+  claim if fails :stuck {
+    is_table_of(none, Lists { left: left_members, right: right_members, rules }, seed)
   }
 
   claim never panics

@@ -1,8 +1,12 @@
 // This file is only here for its proofs. The package's users can't import it.
 
 import ./duplicates { same_duplicates }
-import ./kerning { Glyph, KerningTable, Member, Rule, answers_follow }
+import ./kerning {
+  End, FontError, Glyph, KerningTable, Member, Rule, answers_follow, table_ignores_order,
+}
+import ./kerning/classes { is_repeated }
 import ./kerning/model { Lists }
+import ./kerning/rules as rule_book { are_repeated }
 import ./perfecthash {
   PerfectHash, arrange, arrange_ignores_order, build, first_builds_agree, load,
 }
@@ -118,4 +122,36 @@ pub fn is_the_same_after_loading(table: KerningTable) -> Bool {
   claim succeeds and result
 
   kerning.load(table.save()) == table
+}
+
+pub data Font { left: List<Member>, right: List<Member>, rules: List<Rule> }
+
+type Outcome = made(KerningTable) | refused(FontError)
+
+fn Font.outcome(self, seed: u64) -> Outcome {
+  :made(KerningTable.new(@left, @right, @rules, seed) catch e { return :refused(e) })
+}
+
+spec fn Font.lists(self) -> Lists { Lists { left: @left, right: @right, rules: @rules } }
+
+spec fn Outcome.table(self) -> KerningTable? {
+  if self is :made(table) { table } else { none }
+}
+
+// The same members, rules and seed give the same table, or the same refusal, in any order.
+pub fn is_alike_in_any_order(a: Font, b: Font, seed: u64) -> Bool {
+  proved require a.lists().is_reordering_of(b.lists())
+  claim result
+
+  prove every glyph: Glyph { is_repeated(a.left, glyph) == is_repeated(b.left, glyph) }
+  prove every glyph: Glyph { is_repeated(a.right, glyph) == is_repeated(b.right, glyph) }
+  prove every left: End {
+    every right: End {
+      are_repeated(a.rules, left, right) == are_repeated(b.rules, left, right)
+    }
+  }
+
+  (first, second) = (a.outcome(seed), b.outcome(seed))
+  proof table_ignores_order(first.table(), second.table(), a.lists(), b.lists(), seed)
+  first == second
 }

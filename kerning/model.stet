@@ -32,3 +32,9 @@ pub spec fn Lists.is_answer(self, answer: i16?, left: Glyph, right: Glyph) -> Bo
     rule.adjustment == adjustment and @is_first_match(rule, left, right)
   }
 }
+
+pub spec fn Lists.is_reordering_of(self, other: Lists) -> Bool {
+  is_permutation(@left, other.left)
+    and is_permutation(@right, other.right)
+    and is_permutation(@rules, other.rules)
+}

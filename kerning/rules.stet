@@ -2,7 +2,7 @@
 
 import bytes { Bytes }
 import ./classes { Class, Glyph }
-import ./pairs { Kern, Pair, PairTable }
+import ./pairs { Kern, Pair, PairTable, is_table_of, table_ignores_order }
 
 pub type End = glyph(Glyph) | class(Class)
 
@@ -80,7 +80,10 @@ pub spec fn Rules.holds(self, rules: [Rule]) -> Bool {
 // Returns none if the rules were chosen against the seed.
 pub fn Rules.new(rules: [Rule], seed: u64) -> Rules? fails RepeatedEnds {
   claim if succeeds and result is some(placed) { placed.holds(rules) }
-  claim if succeeds { has_no_repeated_ends(rules) }
+  claim if succeeds {
+    has_no_repeated_ends(rules) and are_rules_of(result, rules, seed)
+  }
+
   claim if fails RepeatedEnds { left, right } {
     are_repeated(rules, left, right) and has_no_repeat_below(rules, rank(left, right))
   }
@@ -105,6 +108,7 @@ pub fn Rules.new(rules: [Rule], seed: u64) -> Rules? fails RepeatedEnds {
 }
 
 fn table_of(rules: [Rule], kind: Kind, seed: u64) -> PairTable? fails RepeatedEnds {
+  claim if succeeds { is_table_of(result, plain_kerns(rules, kind), seed) }
   claim if succeeds and result is some(table) {
     every kern: Kern { table.kerns.has(kern) == rules.has(kind.rule(kern)) }
   }
@@ -153,6 +157,7 @@ fn table_of(rules: [Rule], kind: Kind, seed: u64) -> PairTable? fails RepeatedEn
 }
 
 fn kerns_of(rules: [Rule], kind: Kind) -> List<Kern> {
+  claim result == plain_kerns(rules, kind)
   claim every kern: Kern { result.has(kern) == rules.has(kind.rule(kern)) }
   claim every pair: Pair {
     result.count(kern => kern.pair == pair)
@@ -163,7 +168,7 @@ fn kerns_of(rules: [Rule], kind: Kind) -> List<Kern> {
 
   var kerns = List<Kern>()
   for done, rule in rules {
-    invariant kerns.size <= done
+    invariant kerns.size <= done and kerns == plain_kerns(rules[..done], kind)
     invariant every kern: Kern { kerns.has(kern) == rules[..done].has(kind.rule(kern)) }
     invariant every pair: Pair {
       kerns.count(kern => kern.pair == pair) == rules[..done].count(
@@ -256,4 +261,65 @@ proof fn kern_keeps_rule(rule: Rule) {
 proof fn finds_by_kern(placed: Rules, rule: Rule) {
   claim (placed.adjustment(rule.left, rule.right) == rule.adjustment)
     == placed.by_kind[Int(kind_of(rule.left, rule.right))].kerns.has(rule.kern())
+}
+
+spec fn plain_kerns(rules: [Rule], kind: Kind) -> [Kern] {
+  rules.filter(rule => kind_of(rule.left, rule.right) == kind).map(rule => rule.kern())
+}
+
+// It's what `Rules.new` makes of the list, where none stands for rules that are stuck.
+pub spec fn are_rules_of(found: Rules?, rules: [Rule], seed: u64) -> Bool {
+  opaque
+
+  if found is none {
+    return any kind: Kind { is_table_of(none, plain_kerns(rules, kind), seed) }
+  }
+
+  every kind: Kind {
+    is_table_of(table_in(found, kind), plain_kerns(rules, kind), seed)
+  }
+}
+
+pub proof fn rules_ignore_order(of_a: Rules?, of_b: Rules?, a: [Rule], b: [Rule], seed: u64) {
+  require is_permutation(a, b), are_rules_of(of_a, a, seed), are_rules_of(of_b, b, seed)
+  claim of_a == of_b
+
+  prove every kind: Kind {
+    if is_table_of(table_in(of_a, kind), plain_kerns(a, kind), seed)
+        and is_table_of(table_in(of_b, kind), plain_kerns(b, kind), seed) {
+      table_in(of_a, kind) == table_in(of_b, kind)
+    }
+  } by {
+    kerns_are_reordered(a, b, kind)
+    table_ignores_order(
+      table_in(of_a, kind),
+      table_in(of_b, kind),
+      plain_kerns(a, kind),
+      plain_kerns(b, kind),
+      seed,
+    )
+  }
+
+  if of_a is some(first) and of_b is some(second) {
+    prove every kind: Kind { table_in(of_a, kind) == table_in(of_b, kind) }
+    prove every i in 0..4 { first.by_kind[i] == second.by_kind[i] } by {
+      prove table_in(of_a, Kind.all[i]) == table_in(of_b, Kind.all[i])
+    }
+  }
+}
+
+spec fn table_in(found: Rules?, kind: Kind) -> PairTable? {
+  if found is some(placed) { placed.by_kind[Int(kind)] } else { none }
+}
+
+proof fn kerns_are_reordered(a: [Rule], b: [Rule], kind: Kind) {
+  require is_permutation(a, b)
+  claim is_permutation(plain_kerns(a, kind), plain_kerns(b, kind))
+
+  permutation_filter(a, b, rule => kind_of(rule.left, rule.right) == kind)
+  permutation_map(
+    a.filter(rule => kind_of(rule.left, rule.right) == kind),
+    b.filter(rule => kind_of(rule.left, rule.right) == kind),
+    rule => rule.kern(),
+  )
 }

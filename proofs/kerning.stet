@@ -53,3 +53,29 @@ proof fn found_rule_matches(
       and if lists.is_first_match(rule, left, right) { lists.is_answer(adjustment, left, right) }
   }
 }
+
+// None stands for `:stuck`.
+internal spec fn is_table_of(found: KerningTable?, lists: Lists, seed: u64) -> Bool {
+  are_rules_of(found?.rules, lists.rules, seed) and if found is some(table) { table.holds(lists) }
+}
+
+internal proof fn table_ignores_order(
+  of_a: KerningTable?,
+  of_b: KerningTable?,
+  a: Lists,
+  b: Lists,
+  seed: u64,
+) {
+  require a.is_reordering_of(b)
+  claim if is_table_of(of_a, a, seed) and is_table_of(of_b, b, seed) { of_a == of_b }
+
+  if is_table_of(of_a, a, seed) and is_table_of(of_b, b, seed) {
+    rules_ignore_order(of_a?.rules, of_b?.rules, a.rules, b.rules, seed)
+    if of_a is some(first) and of_b is some(second) {
+      prove every member: Member { a.left.has(member) == b.left.has(member) }
+      prove every member: Member { a.right.has(member) == b.right.has(member) }
+      same_members_same_classes(first.left, second.left, a.left)
+      same_members_same_classes(first.right, second.right, a.right)
+    }
+  }
+}

@@ -91,7 +91,7 @@ internal proof fn first_builds_agree(
 
 // It's the quick layout if that works, and otherwise what `build` makes of the keys in some order.
 // None stands for `:stuck`.
-spec fn is_arrangement(found: PerfectHash?, keys: [u64], seed: u64) -> Bool {
+internal spec fn is_arrangement(found: PerfectHash?, keys: [u64], seed: u64) -> Bool {
   opaque
 
   if found is some(function) and function.layout is :quick(tables) {
