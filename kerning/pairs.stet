@@ -2,6 +2,8 @@
 
 import ../perfecthash { PerfectHash, arrange_ignores_order, is_arrangement }
 
+part proofs/pairs
+
 // The two numbers are kept in one, so that checking a pair is one comparison and not two. That
 // makes a lookup a tenth faster. Keys sort by the left number, and then by the right.
 pub data Pair { key: u32 }
@@ -162,40 +164,4 @@ pub fn PairTable.list(self) -> List<Kern> {
   kerns.sort_by_int(kern => Int(kern.pair.key))
   proof permutation_distinct(kerns, @kerns, kern => kern.pair.key)
   kerns
-}
-
-// It's what `PairTable.new` makes of the kerns, where none stands for `:stuck`.
-pub spec fn is_table_of(found: PairTable?, kerns: [Kern], seed: u64) -> Bool {
-  opaque
-
-  is_arrangement(found?.function, kerns.map(kern => u64(kern.pair.key)), seed)
-    and if found is some(table) { is_permutation(table.kerns, kerns) }
-}
-
-pub proof fn table_ignores_order(
-  of_a: PairTable?,
-  of_b: PairTable?,
-  a: [Kern],
-  b: [Kern],
-  seed: u64,
-) {
-  require is_permutation(a, b), is_table_of(of_a, a, seed), is_table_of(of_b, b, seed)
-  claim of_a == of_b
-
-  permutation_map(a, b, kern => u64(kern.pair.key))
-  arrange_ignores_order(
-    of_a?.function,
-    of_b?.function,
-    a.map(kern => u64(kern.pair.key)),
-    b.map(kern => u64(kern.pair.key)),
-    seed,
-  )
-
-  // The same function puts the same kerns in the same slots.
-  if of_a is some(first) and of_b is some(second) {
-    prove is_permutation(first.kerns, second.kerns)
-    prove every i in 0..first.kerns.size { first.kerns[i] == second.kerns[i] } by {
-      prove second.kerns.has(first.kerns[i])
-    }
-  }
 }

@@ -4,6 +4,8 @@ import bytes { Bytes }
 import ./classes { Class, Glyph }
 import ./pairs { Kern, Pair, PairTable, is_table_of, table_ignores_order }
 
+part proofs/rules
+
 pub type End = glyph(Glyph) | class(Class)
 
 pub End is Shown {
@@ -252,74 +254,4 @@ fn Kind.left(self, pair: Pair) -> End {
 
 fn Kind.right(self, pair: Pair) -> End {
   if @has_right_class { :class(pair.right()) } else { :glyph(pair.right()) }
-}
-
-proof fn kern_keeps_rule(rule: Rule) {
-  claim kind_of(rule.left, rule.right).rule(rule.kern()) == rule
-}
-
-proof fn finds_by_kern(placed: Rules, rule: Rule) {
-  claim (placed.adjustment(rule.left, rule.right) == rule.adjustment)
-    == placed.by_kind[Int(kind_of(rule.left, rule.right))].kerns.has(rule.kern())
-}
-
-spec fn plain_kerns(rules: [Rule], kind: Kind) -> [Kern] {
-  rules.filter(rule => kind_of(rule.left, rule.right) == kind).map(rule => rule.kern())
-}
-
-// It's what `Rules.new` makes of the list, where none stands for rules that are stuck.
-pub spec fn are_rules_of(found: Rules?, rules: [Rule], seed: u64) -> Bool {
-  opaque
-
-  if found is none {
-    return any kind: Kind { is_table_of(none, plain_kerns(rules, kind), seed) }
-  }
-
-  every kind: Kind {
-    is_table_of(table_in(found, kind), plain_kerns(rules, kind), seed)
-  }
-}
-
-pub proof fn rules_ignore_order(of_a: Rules?, of_b: Rules?, a: [Rule], b: [Rule], seed: u64) {
-  require is_permutation(a, b), are_rules_of(of_a, a, seed), are_rules_of(of_b, b, seed)
-  claim of_a == of_b
-
-  prove every kind: Kind {
-    if is_table_of(table_in(of_a, kind), plain_kerns(a, kind), seed)
-        and is_table_of(table_in(of_b, kind), plain_kerns(b, kind), seed) {
-      table_in(of_a, kind) == table_in(of_b, kind)
-    }
-  } by {
-    kerns_are_reordered(a, b, kind)
-    table_ignores_order(
-      table_in(of_a, kind),
-      table_in(of_b, kind),
-      plain_kerns(a, kind),
-      plain_kerns(b, kind),
-      seed,
-    )
-  }
-
-  if of_a is some(first) and of_b is some(second) {
-    prove every kind: Kind { table_in(of_a, kind) == table_in(of_b, kind) }
-    prove every i in 0..4 { first.by_kind[i] == second.by_kind[i] } by {
-      prove table_in(of_a, Kind.all[i]) == table_in(of_b, Kind.all[i])
-    }
-  }
-}
-
-spec fn table_in(found: Rules?, kind: Kind) -> PairTable? {
-  if found is some(placed) { placed.by_kind[Int(kind)] } else { none }
-}
-
-proof fn kerns_are_reordered(a: [Rule], b: [Rule], kind: Kind) {
-  require is_permutation(a, b)
-  claim is_permutation(plain_kerns(a, kind), plain_kerns(b, kind))
-
-  permutation_filter(a, b, rule => kind_of(rule.left, rule.right) == kind)
-  permutation_map(
-    a.filter(rule => kind_of(rule.left, rule.right) == kind),
-    b.filter(rule => kind_of(rule.left, rule.right) == kind),
-    rule => rule.kern(),
-  )
 }
