@@ -2,11 +2,10 @@
 
 import ./duplicates { same_duplicates }
 import ./kerning {
-  End, FontError, Glyph, KerningTable, Member, Rule, answers_follow, table_ignores_order,
+  FontError, Glyph, KerningTable, Member, Rule, answers_follow, table_ignores_order,
 }
 import ./kerning/classes { is_repeated }
 import ./kerning/model { Lists }
-import ./kerning/rules as rule_book { are_repeated }
 import ./perfecthash {
   PerfectHash, arrange, arrange_ignores_order, build, first_builds_agree, load,
 }
@@ -145,11 +144,6 @@ pub fn is_alike_in_any_order(a: Font, b: Font, seed: u64) -> Bool {
 
   prove every glyph: Glyph { is_repeated(a.left, glyph) == is_repeated(b.left, glyph) }
   prove every glyph: Glyph { is_repeated(a.right, glyph) == is_repeated(b.right, glyph) }
-  prove every left: End {
-    every right: End {
-      are_repeated(a.rules, left, right) == are_repeated(b.rules, left, right)
-    }
-  }
 
   (first, second) = (a.outcome(seed), b.outcome(seed))
   proof table_ignores_order(first.table(), second.table(), a.lists(), b.lists(), seed)

@@ -57,7 +57,6 @@ pub fn Classes.new(members: [Member]) -> Classes fails Repeated {
 
   var size = 0
   for done, member in members {
-    invariant size <= 1 << 16 and every seen in members[..done] { seen.glyph < size }
     invariant size == 0 or any seen in members[..done] { seen.glyph == size - 1 }
 
     size = max(size, Int(member.glyph) + 1)
@@ -65,13 +64,8 @@ pub fn Classes.new(members: [Member]) -> Classes fails Repeated {
 
   var by_glyph = List<Class?>.filled(size, none), smallest: Glyph? = none
   for done, member in members {
-    invariant by_glyph.size == size
     invariant every glyph in 0..size {
       (by_glyph[glyph] is not none) == (members[..done].count(seen => seen.glyph == glyph) >= 1)
-    }
-
-    invariant every glyph in 0..size {
-      if by_glyph[glyph] is some(class) { members[..done].has(Member { glyph: u16(glyph), class }) }
     }
 
     invariant if smallest is some(glyph) {
@@ -104,8 +98,7 @@ pub fn Classes.members(self) -> List<Member> {
 
   var members = List<Member>()
   for glyph, found in @by_glyph {
-    invariant members.size <= glyph
-    invariant members.strictly_sorted((a, b) => a.glyph < b.glyph)
+    // So far, the list has just the members whose glyphs come before this one.
     invariant every member: Member {
       members.has(member) == (member.glyph < glyph and @class_of(member.glyph) == member.class)
     }

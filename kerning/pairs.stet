@@ -162,6 +162,5 @@ pub fn PairTable.list(self) -> List<Kern> {
 
   var kerns = copy @kerns
   kerns.sort_by_int(kern => Int(kern.pair.key))
-  proof permutation_distinct(kerns, @kerns, kern => kern.pair.key)
   kerns
 }

@@ -102,8 +102,6 @@ pub fn Rules.new(rules: [Rule], seed: u64) -> Rules? fails RepeatedEnds {
     rules.has(rule) == (placed.adjustment(rule.left, rule.right) == rule.adjustment)
   } by {
     kern_keeps_rule(rule)
-    finds_by_kern(placed, rule)
-    cases kind_of(rule.left, rule.right)
   }
 
   placed
@@ -170,8 +168,6 @@ fn kerns_of(rules: [Rule], kind: Kind) -> List<Kern> {
 
   var kerns = List<Kern>()
   for done, rule in rules {
-    invariant kerns.size <= done and kerns == plain_kerns(rules[..done], kind)
-    invariant every kern: Kern { kerns.has(kern) == rules[..done].has(kind.rule(kern)) }
     invariant every pair: Pair {
       kerns.count(kern => kern.pair == pair) == rules[..done].count(
         seen => seen.left == kind.left(pair) and seen.right == kind.right(pair)

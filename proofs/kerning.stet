@@ -72,8 +72,6 @@ internal proof fn table_ignores_order(
   if is_table_of(of_a, a, seed) and is_table_of(of_b, b, seed) {
     rules_ignore_order(of_a?.rules, of_b?.rules, a.rules, b.rules, seed)
     if of_a is some(first) and of_b is some(second) {
-      prove every member: Member { a.left.has(member) == b.left.has(member) }
-      prove every member: Member { a.right.has(member) == b.right.has(member) }
       same_members_same_classes(first.left, second.left, a.left)
       same_members_same_classes(first.right, second.right, a.right)
     }

@@ -9,13 +9,6 @@ pub proof fn same_members_same_classes(a: Classes, b: Classes, members: [Member]
     if a.class_of(glyph) is some(class) { prove members.has(Member { glyph, class }) }
     if b.class_of(glyph) is some(class) { prove members.has(Member { glyph, class }) }
   }
-
-  if not a.is_empty() { prove a.class_of(u16(a.by_glyph.size - 1)) is not none }
-  if not b.is_empty() { prove b.class_of(u16(b.by_glyph.size - 1)) is not none }
-  prove a.by_glyph.size == b.by_glyph.size
-  prove every i in 0..a.by_glyph.size { a.by_glyph[i] == b.by_glyph[i] } by {
-    prove a.class_of(u16(i)) == b.class_of(u16(i))
-  }
 }
 
 proof fn reads_back(classes: Classes, members: [Member]) {
@@ -26,6 +19,4 @@ proof fn reads_back(classes: Classes, members: [Member]) {
   } by {
     same_members_same_classes(other, classes, members)
   }
-
-  prove members.all_distinct(member => member.glyph)
 }

@@ -18,6 +18,7 @@ pub proof fn table_ignores_order(
   require is_permutation(a, b), is_table_of(of_a, a, seed), is_table_of(of_b, b, seed)
   claim of_a == of_b
 
+  // Reordering the kerns only reorders their keys.
   permutation_map(a, b, kern => u64(kern.pair.key))
   arrange_ignores_order(
     of_a?.function,

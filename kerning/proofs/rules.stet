@@ -4,11 +4,6 @@ proof fn kern_keeps_rule(rule: Rule) {
   claim kind_of(rule.left, rule.right).rule(rule.kern()) == rule
 }
 
-proof fn finds_by_kern(placed: Rules, rule: Rule) {
-  claim (placed.adjustment(rule.left, rule.right) == rule.adjustment)
-    == placed.by_kind[Int(kind_of(rule.left, rule.right))].kerns.has(rule.kern())
-}
-
 spec fn plain_kerns(rules: [Rule], kind: Kind) -> [Kern] {
   rules.filter(rule => kind_of(rule.left, rule.right) == kind).map(rule => rule.kern())
 }
@@ -36,7 +31,6 @@ pub proof fn rules_ignore_order(of_a: Rules?, of_b: Rules?, a: [Rule], b: [Rule]
       table_in(of_a, kind) == table_in(of_b, kind)
     }
   } by {
-    kerns_are_reordered(a, b, kind)
     table_ignores_order(
       table_in(of_a, kind),
       table_in(of_b, kind),
@@ -45,27 +39,8 @@ pub proof fn rules_ignore_order(of_a: Rules?, of_b: Rules?, a: [Rule], b: [Rule]
       seed,
     )
   }
-
-  if of_a is some(first) and of_b is some(second) {
-    prove every kind: Kind { table_in(of_a, kind) == table_in(of_b, kind) }
-    prove every i in 0..4 { first.by_kind[i] == second.by_kind[i] } by {
-      prove table_in(of_a, Kind.all[i]) == table_in(of_b, Kind.all[i])
-    }
-  }
 }
 
 spec fn table_in(found: Rules?, kind: Kind) -> PairTable? {
   if found is some(placed) { placed.by_kind[Int(kind)] } else { none }
-}
-
-proof fn kerns_are_reordered(a: [Rule], b: [Rule], kind: Kind) {
-  require is_permutation(a, b)
-  claim is_permutation(plain_kerns(a, kind), plain_kerns(b, kind))
-
-  permutation_filter(a, b, rule => kind_of(rule.left, rule.right) == kind)
-  permutation_map(
-    a.filter(rule => kind_of(rule.left, rule.right) == kind),
-    b.filter(rule => kind_of(rule.left, rule.right) == kind),
-    rule => rule.kern(),
-  )
 }
