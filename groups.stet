@@ -28,7 +28,10 @@ pub fn even_bounds(size: Size, count: Size) -> List<Int> {
 pub spec fn members<T: Exact>(items: [T], group_of: fn(T) -> Int, g: Int) -> [T] {
   opaque
 
-  claim every item in result { group_of(item) == g and items.has(item) }
+  claim every item in result {
+    group_of(item) == g and any given in items { identical(given, item) }
+  }
+
   claim every item in items { group_of(item) != g or result.has(item) }
   claim result.size <= items.size
 
