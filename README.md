@@ -1,5 +1,5 @@
 # perfecthash
-Builds a minimal perfect hash for a fixed set of 64-bit keys: a function that gives each of n keys its own slot in 0..n. It builds on all cores, takes 2.5 to 3 bits a key, and answers in constant time.
+Builds a minimal perfect hash for a fixed set of 64-bit keys: a function that gives each of n keys its own slot in 0..n. It builds on all cores, takes 2.5 to 3 bits a key, and answers in constant time. The package also offers a kerning table that's built on it.
 
 Add it to a program with `stet add PATH/TO/THIS/FOLDER fonts/perfecthash`.
 
@@ -36,8 +36,46 @@ Add it to a program with `stet add PATH/TO/THIS/FOLDER fonts/perfecthash`.
 
 **To fill a table, use `arrange`.** On a large set it's several times as fast as placing the items yourself, and its function is quicker to look up. That function's slots differ from `build`'s, and it's 8% larger.
 
-## The demo
-demo/kerning.stet is a kerning table to start from. demo/main.stet fills it with five million made-up pairs, checks every answer, and sets a word.
+## The kerning table
+It holds a font's rules on glyphs and classes, and never expands a class into pairs.
+
+    import fonts/perfecthash/kerning { KerningTable, Member, Rule }
+
+    fn main() {
+      left = [Member { glyph: 65, class: 1 }, Member { glyph: 193, class: 1 }]  // A and Á
+      right = [Member { glyph: 86, class: 1 }, Member { glyph: 89, class: 1 }]  // V and Y
+      rules = [
+        Rule { left: :class(1), right: :class(1), adjustment: -80 },
+        Rule { left: :glyph(193), right: :glyph(89), adjustment: 0 },  // an exception
+      ]
+
+      table = kerning.load(KerningTable.new(left, right, rules).save())
+      if table.adjustment(65, 89) is some(units) { Console.print("{units}") }  // -80
+      Console.print("{table.adjustments([65, 86, 193, 89])}")  // [-80, 0, 0]
+    }
+
+Glyphs and classes are numbered 0 to 65,535, and an adjustment is an i16. A glyph has at most one class on each side, and each side's classes are its own. A pair gets the adjustment of the first rule that exists, even if that's 0, in this order of kinds:
+1. left glyph, right glyph
+2. left glyph, right glyph's class
+3. left glyph's class, right glyph
+4. left glyph's class, right glyph's class
+
+| Call | What it does |
+|-|-|
+| `KerningTable.new(left_members, right_members, rules, seed = 0)` | Returns the table. Any of the lists may be empty. |
+| `table.adjustment(left, right)` | Returns the pair's adjustment in constant time, or none if it isn't kerned. |
+| `table.adjustments(line)` | Returns the adjustment between each glyph and the next, with 0 for a pair that isn't kerned. |
+| `table.members(side)` | Lists the members of `:left` or `:right`, by glyph. |
+| `table.rules()` | Lists the rules by kind, left number and right number. |
+| `table.save()` | Returns the whole table, in at most 8 bytes for each rule or member, plus 1 KB. |
+| `kerning.load(saved)` | Reads it back. It fails with `:damaged` or `:not_a_table`. Forged bytes are refused, or give a table whose answers follow from its lists. |
+
+`KerningTable.new` fails with the first of these that applies, which prints as a message:
+1. `:duplicate_member(side, glyph)`, if a glyph is listed twice on one side. It names the left side before the right, and then the smallest glyph.
+2. `:duplicate_rule(left, right)`, if two rules have the same ends. It names the ends that `rules()` would list first.
+3. `:stuck`, if the font was chosen against the seed. Another seed will do.
+
+demo/main.stet fills a table with five million made-up pairs, checks every answer, and sets a word.
 
     stet build demo/main.stet -o tmp/demo && tmp/demo
 
@@ -48,6 +86,8 @@ A function has one of two layouts.
 - **Compact** (compact.stet) is what `build` makes. It has 6.5 keys to a bucket, and suits a set of any size.
 - **Quick** (quick.stet) is what `arrange` makes of 32,768 items or more. It has 6 keys to a bucket, and a lookup takes a third as many instructions. The items are sorted into partitions (its *blocks*) in place, and put in their slots while each is still in the cache. If a block is stuck, `arrange` falls back on `build`.
 
+A kerning table has a function for each kind of rule, and keeps each rule in its slot. A glyph's class is in a list that its number indexes, which takes up to 256 KB a side. Loading builds no function: it checks that each rule is in its slot.
+
 ## Speed
 These times are from a shared Xeon with four cores, and vary by up to twice from run to run.
 
@@ -55,13 +95,22 @@ These times are from a shared Xeon with four cores, and vary by up to twice from
 
 That takes 20 fonts of five million pairs each, and looks up ten million pairs of a text in each.
 
-| For each font | The demo's table, by `arrange` | A table made by hand, by `build` |
+| For each font | The kerning table | A table made by hand, by `build` |
 |-|-|-|
-| Build it | 45 ms | 250 ms |
-| Save and load the function | 3 ms | 2 ms |
-| Look up and check a pair | 34 ns | 70 ns |
-| The same, a line at a time | 16 ns | 24 ns |
-| Peak memory, with 20 MB of text | 79 MB | 215 MB |
+| Build it | 85 ms | 140 ms |
+| Save and load | 80 ms, for all of it | 2 ms, for just the function |
+| Look up and check a pair | 22 ns | 35 ns |
+| The same, a line at a time | 14 ns | 21 ns |
+| Peak memory, with 20 MB of text | 235 MB, with the rules, the bytes and the loaded table | 215 MB |
+
+    stet build bench/classes.stet -o tmp/classes && tmp/classes 5000000
+
+That puts all 65,536 glyphs in 300 classes on each side, with a rule for each pair of classes.
+
+| Rules between glyphs | Make | Load | Saved size | A pair | A pair in a line |
+|-|-|-|-|-|-|
+| None | 3 ms | 2 ms | 1.2 MB | 21 ns | 18 ns |
+| 5 million | 95 ms | 45 ms | 33 MB | 85 ns | 36 ns |
 
     stet build bench/main.stet -o tmp/bench && tmp/bench 10000000
 
@@ -92,23 +141,27 @@ That times the function alone.
 - `slot` and `slots` give the same answers. They only panic if you look a key up in a function that has no keys.
 - Whatever is saved can be loaded, and gives every key the slot that it had. No bytes can make `load` panic.
 
-**Of the demo's table:**
-- It holds exactly the kerns that it was given.
-- If a pair is given twice, making it fails with `:duplicate`. That only ever names a repeated pair.
-- Each of those pairs gets its own adjustment, and any other pair gets none.
+**Of a kerning table:**
+- **Every pair gets the adjustment of its first matching rule, or none if none matches.**
 - `adjustments` gives each pair of a line what `adjustment` does, with 0 for none.
-- Making it and looking pairs up can't panic.
+- It lists exactly the members and rules that it was given, once each and in order.
+- A font with a repeated member or rule is always refused as such, and the first repeat is named. No other font is refused that way.
+- The same members, rules and seed give the same table, or the same refusal, in any order. Making it can't ask how many cores there are.
+- Whatever is saved can be loaded, and is the same table.
+- Its answers follow from what it lists, even if it was loaded from forged bytes.
+- Making it, looking pairs up and listing can't panic, and no bytes can make `load` panic.
 
 **Where the proofs stop:**
-- `arrange` is generic, and Stet proves it only for the items and key functions that the demo, the benchmark and proved.stet pass. A `key_of` of yours that panics will make it panic.
-- They don't rule out `:stuck` for keys with no duplicate, or running out of memory.
+- `arrange` is generic, and Stet proves it only for the items and key functions that the kerning table, the benchmark and proved.stet pass. A `key_of` of yours that panics will make it panic.
+- They don't rule out `:stuck` for keys or rules with no duplicate, or running out of memory.
 - They take Stet's own library as given, including that a parallel loop does what a plain one would.
-- Your program's checks don't use the proofs that `build` and `arrange` can't panic. So `stet add` counts some unproved guards, and code under `must not panic` can't call those two. It can load a function and look keys up.
+- Your program's checks don't use the proofs that `build` and `arrange` can't panic. So `stet add` counts some unproved guards, and code under `must not panic` can't call those two, or make a kerning table. It can load a function or a table, and look things up.
 
 ## What's only tested
-- An ordinary set without a duplicate always builds. This is tested on generated sets, every size up to 300, patterned and hostile keys, and five million keys.
-- Real threads keep Stet's promise: one, two, three and eight give the same bytes (test/threads.sh).
-- Another program can add the package, and use `arrange` on its own types (test/user.sh).
-- `build` and `arrange` give the same slots and saved bytes as their first versions did.
+- An ordinary set or font without a duplicate always builds. This is tested on generated sets, every size up to 300, patterned and hostile keys, and five million keys.
+- Real threads keep Stet's promise: one, two, three and eight give the same bytes (test/threads.sh), and so do one and eight for a table (test/classes.sh).
+- Another program can add the package, and use `arrange` on its own types (test/user.sh), or load a table under `must not panic` (test/document.sh).
+- `build` and `arrange` give the same slots and saved bytes as their first versions did, and a table that its first version saved still loads.
 - Damaged bytes are refused. The checksum catches accidents, but someone could forge a function whose keys collide, or whose `size` is huge. So compare `size` with your table's.
-- The size, and that five million keys build in seconds. A lookup's time is only measured.
+- A saved function isn't accepted as a table, nor the reverse.
+- The sizes, and that five million keys or rules build in seconds. A lookup's time is only measured, and so are the time and memory of loading forged tables.

@@ -10,6 +10,7 @@ No wrong slot or lost item turned up.
 3. `arrange`'s proof didn't go through if this repository passed `key_of` by name.
 
 ### For the owner to decide
+These have since been settled, and NOTES.md has the rules. The kerning table now takes a seed.
 - **A hostile font can be refused.** 4,854 pairs chosen against the default seed give `:stuck`. Seed 1
   builds them, but the demo's table takes no seed. It could take one, or `build` could draw its later
   salts from the keys, which would change the slots of the few sets that need a second salt.
