@@ -48,7 +48,8 @@ pub fn builds_alike_in_any_order(a: [u64], b: [u64], seed: u64) -> Bool {
 
 pub data Item { key: u64, value: Int }
 
-// The kerning table and the benchmark pass closures, so this has `arrange` proved for a named function too.
+// The kerning table and the benchmark pass closures, so this has `arrange` proved for a named
+// function too.
 fn key_of(item: Item) -> u64 { item.key }
 
 // The same goes for `arrange`, whatever else the items hold.
