@@ -7,7 +7,6 @@
 pub module
 
 import bytes { Bytes }
-import hint
 import ./checksum
 import ./kerning/classes { Classes, has_no_repeat, is_smallest_repeat, same_members_same_classes }
 import ./kerning/model { Lists }
@@ -138,9 +137,9 @@ fn KerningTable.is_plain(self) -> Bool {
   @left.is_empty() & @right.is_empty() & @rules.has_glyph_rules()
 }
 
-fn KerningTable.any_adjustment(self, left: Glyph, right: Glyph) -> i16? {
-  // This keeps a caller's loop small enough to have a copy made for plain fonts.
-  hint.no_inline()
+// A `simd` function is never inlined, which keeps a caller's loop small enough for the compiler to
+// make a copy of it for plain fonts.
+simd fn KerningTable.any_adjustment(self, left: Glyph, right: Glyph) -> i16? {
   @rules.adjustment(:glyph(left), :glyph(right)) else @class_adjustment(left, right)
 }
 
