@@ -1,7 +1,9 @@
 # Notes
 
 ## Open questions
-None.
+- **Which of two equally gentle rules should a merge keep, such as -30 and 30?** The ticket doesn't
+  say, and rule 9 rules out going by their order. It keeps the positive one, since glyphs that are
+  moved apart can't collide.
 
 ## What must always hold
 1. Every key of mine gets a different slot, and no slot is left empty.
@@ -11,18 +13,26 @@ None.
 5. Any key that I look up, even an unknown one, lands inside my table, in constant time.
 6. Every pair of glyphs gets the adjustment of its first matching rule, or none if none matches,
    alone or in a line, before and after saving. The order is glyph and glyph, glyph and class, class
-   and glyph, and then class and class.
+   and glyph, and then class and class. If I merge, that goes by the rules that were kept.
 7. Several million keys build in seconds, into a few bits each.
 8. `arrange` puts each of my items in its key's slot, and loses none even if it fails.
 9. The same members, rules and seed give me the same saved table, or the same refusal, in any order
-   and on any number of threads.
+   and on any number of threads. That holds if I merge, too.
 10. A font is refused for a repeated member first, then for a repeated rule, and only then for being
-    chosen against the seed. I'm never told of a repeat that isn't there.
-11. A table lists exactly the members and rules that I gave it, and saves to at most 8 bytes for
-    each, plus 1 KB. Its classes are never expanded into pairs.
+    chosen against the seed. I'm never told of a repeat that isn't there. If I merge, the only
+    repeat that's refused is a glyph in two different classes on one side.
+11. A table lists exactly the members and rules that I gave it, or that merging kept, and saves to
+    at most 8 bytes for each, plus 1 KB. Its classes are never expanded into pairs.
 12. A damaged table is refused. A forged one is refused, or its answers follow from what it lists.
     Loading never crashes, and takes time and memory in proportion to the bytes, plus a small fixed
     amount.
+13. Repeats are only merged if I ask. Then rules with the same ends become one, with the adjustment
+    that's nearest to 0, and a member that I listed more than once counts once. Millions of rules
+    still take seconds at most.
+14. Merging loses nothing else: every pair that some rule of mine matches is still kerned, and no
+    other pair is.
+15. A merged table saves to the same bytes as the font would with its repeats weeded out, under the
+    same seed. So merging makes no difference to a font without repeats.
 
 ## Other rules
 - A key is a 64-bit number. A caller with text keys has to hash them first, and two that collide are
