@@ -236,6 +236,11 @@ fn End.number(self) -> u16 {
   }
 }
 
+// Two rules have the same key just if they have the same ends.
+internal fn Rule.ends_key(self) -> Int {
+  (Int(kind_of(@left, @right)) * 65_536 + @left.number()) * 65_536 + @right.number()
+}
+
 fn Rule.kern(self) -> Kern {
   Kern { pair: Pair(@left.number(), @right.number()), adjustment: @adjustment }
 }
