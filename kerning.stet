@@ -9,6 +9,7 @@ pub module
 import bytes { Bytes }
 import ./checksum
 import ./kerning/classes { Classes, has_no_repeat, is_smallest_repeat, same_members_same_classes }
+import ./kerning/merging { merge_members, merge_rules }
 import ./kerning/model { Lists }
 import ./kerning/rules as rule_book {
   Rules, are_repeated, are_rules_of, has_no_repeat_below, has_no_repeated_ends, is_in_order, rank,
@@ -65,47 +66,54 @@ LoadError is Shown {
 }
 
 // Makes a table, on all cores. Neither the order of the lists nor the number of threads matters.
+//
+// With `merge_repeats`, a member that's listed more than once counts once, and rules with the same
+// ends become one. Its adjustment is the nearest to 0, or the positive one if two are equally near.
 pub fn KerningTable.new(
   left_members: [Member],
   right_members: [Member],
   rules: [Rule],
   seed: u64 = 0,
+  merge_repeats: Bool = false,
 ) -> KerningTable fails FontError uses nothing {
-  claim if succeeds {
-    result.holds(Lists { left: left_members, right: right_members, rules })
+  spec kept = Lists {
+    left: if merge_repeats { merge_members(left_members) } else { left_members },
+    right: if merge_repeats { merge_members(right_members) } else { right_members },
+    rules: if merge_repeats { merge_rules(rules) } else { rules },
   }
 
-  // Anything that's repeated is refused as such, and the first of those is named.
-  claim if fails :duplicate_member(:left, glyph) { is_smallest_repeat(left_members, glyph) }
+  claim if succeeds { result.holds(kept) }
+
+  // Anything that's still repeated is refused as such, and the first of those is named.
+  claim if fails :duplicate_member(:left, glyph) { is_smallest_repeat(kept.left, glyph) }
   claim if fails :duplicate_member(:right, glyph) {
-    has_no_repeat(left_members) and is_smallest_repeat(right_members, glyph)
+    has_no_repeat(kept.left) and is_smallest_repeat(kept.right, glyph)
   }
 
   claim if fails :duplicate_rule(left_end, right_end) {
-    has_no_repeat(left_members)
-      and has_no_repeat(right_members)
-      and are_repeated(rules, left_end, right_end)
-      and has_no_repeat_below(rules, rank(left_end, right_end))
+    has_no_repeat(kept.left)
+      and has_no_repeat(kept.right)
+      and are_repeated(kept.rules, left_end, right_end)
+      and has_no_repeat_below(kept.rules, rank(left_end, right_end))
   }
 
   claim if succeeds or fails :stuck {
-    has_no_repeat(left_members) and has_no_repeat(right_members) and has_no_repeated_ends(rules)
+    has_no_repeat(kept.left) and has_no_repeat(kept.right) and has_no_repeated_ends(kept.rules)
   }
 
   // It's what the plain searches make of the rules, which ignore their order.
-  claim if succeeds {
-    is_table_of(result, Lists { left: left_members, right: right_members, rules }, seed)
-  }
-
-  claim if fails :stuck {
-    is_table_of(none, Lists { left: left_members, right: right_members, rules }, seed)
-  }
+  claim if succeeds { is_table_of(result, kept, seed) }
+  claim if fails :stuck { is_table_of(none, kept, seed) }
 
   claim never panics
 
-  left = Classes.new(left_members) catch e { fail :duplicate_member(:left, e.glyph) }
-  right = Classes.new(right_members) catch e { fail :duplicate_member(:right, e.glyph) }
-  placed = Rules.new(rules, seed) catch e { fail :duplicate_rule(e.left, e.right) }
+  kept_left: [Member] = if merge_repeats { merge_members(left_members) } else { left_members }
+  kept_right: [Member] = if merge_repeats { merge_members(right_members) } else { right_members }
+  kept_rules: [Rule] = if merge_repeats { merge_rules(rules) } else { rules }
+
+  left = Classes.new(kept_left) catch e { fail :duplicate_member(:left, e.glyph) }
+  right = Classes.new(kept_right) catch e { fail :duplicate_member(:right, e.glyph) }
+  placed = Rules.new(kept_rules, seed) catch e { fail :duplicate_rule(e.left, e.right) }
   KerningTable { left, right, rules: placed else fail :stuck }
 }
 
