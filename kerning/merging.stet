@@ -1,21 +1,48 @@
 // Weeds the repeats out of a font's lists. The order that they came in makes no difference.
 
-import ./classes { Member }
-import ./rules as rule_book { Rule }
+import ./classes { Glyph, Member, is_repeated }
+import ./model { are_weeded_members, are_weeded_rules, have_same_ends, is_in_two_classes }
+import ./rules as rule_book { End, Rule, are_repeated, has_no_repeated_ends }
+
+part proofs/merging
 
 // Keeps one of each member. A glyph that's in two classes stays in both, for the table to refuse.
 pub fn merge_members(members: [Member]) -> List<Member> {
+  claim are_weeded_members(result, members)
+  claim every glyph: Glyph {
+    is_repeated(result, glyph) == is_in_two_classes(members, glyph)
+  }
+
+  claim never panics
+
   var kept = copy members
   kept.sort_by_int(member => Int(member.glyph) * 65_536 + member.class)
   kept.dedup()
+  prove every glyph: Glyph { is_repeated(kept, glyph) == is_in_two_classes(kept, glyph) } by {
+    repeats_are_conflicts(kept, glyph)
+  }
+
   kept
 }
 
 // Of the rules that have the same ends, this keeps the gentlest.
 pub fn merge_rules(rules: [Rule]) -> List<Rule> {
+  claim are_weeded_rules(result, rules) and has_no_repeated_ends(result)
+  claim every rule in rules {
+    any kept in result { have_same_ends(kept, rule) }
+  }
+
+  claim never panics
+
   var kept = copy rules
   kept.sort_by_int(rule => rule.ends_key() * harshness_count + harshness(rule.adjustment))
   kept.dedup_by(rule => rule.ends_key())
+  prove every left: End {
+    every right: End { not are_repeated(kept, left, right) }
+  } by {
+    distinct_ends_are_not_repeated(kept, left, right)
+  }
+
   kept
 }
 

@@ -1,5 +1,3 @@
-import ./rules as rule_book { End }
-
 // With so few numbers, generated members and rules often repeat, or differ only in their kind.
 const numbers: [u16] = [0, 1, 0xffff]
 const adjustments: [i16] = [0, 1, -1, 2, -2, 32_767, -32_767, -32_768]

@@ -33,6 +33,43 @@ pub spec fn Lists.is_answer(self, answer: i16?, left: Glyph, right: Glyph) -> Bo
   }
 }
 
+pub spec fn have_same_ends(a: Rule, b: Rule) -> Bool { a.left == b.left and a.right == b.right }
+
+// No rule with the same ends is nearer to 0, or as near and greater.
+pub spec fn is_gentlest(rules: [Rule], rule: Rule) -> Bool {
+  rules.has(rule) and every other in rules {
+    if have_same_ends(other, rule) {
+      distance(rule) < distance(other)
+        or distance(rule) == distance(other) and rule.adjustment >= other.adjustment
+    }
+  }
+}
+
+pub spec fn distance(rule: Rule) -> Int { Int(rule.adjustment).abs() }
+
+pub spec fn is_in_two_classes(members: [Member], glyph: Glyph) -> Bool {
+  any a in members {
+    any b in members { a.glyph == glyph and b.glyph == glyph and a.class != b.class }
+  }
+}
+
+pub spec fn are_weeded_members(kept: [Member], given: [Member]) -> Bool {
+  kept.all_distinct(member => member)
+    and every member: Member { kept.has(member) == given.has(member) }
+}
+
+pub spec fn are_weeded_rules(kept: [Rule], given: [Rule]) -> Bool {
+  kept.all_distinct(rule => rule)
+    and every rule: Rule { kept.has(rule) == is_gentlest(given, rule) }
+}
+
+// It has one of each member, and one of each gentlest rule, in any order.
+pub spec fn Lists.is_weeded_from(self, given: Lists) -> Bool {
+  are_weeded_members(@left, given.left)
+    and are_weeded_members(@right, given.right)
+    and are_weeded_rules(@rules, given.rules)
+}
+
 pub spec fn Lists.is_reordering_of(self, other: Lists) -> Bool {
   is_permutation(@left, other.left)
     and is_permutation(@right, other.right)
