@@ -4,8 +4,10 @@ import ./duplicates { same_duplicates }
 import ./kerning {
   FontError, Glyph, KerningTable, Member, Rule, answers_follow, table_ignores_order,
 }
-import ./kerning/classes { is_repeated }
-import ./kerning/model { Lists }
+import ./kerning/classes { has_no_repeat, is_repeated }
+import ./kerning/merging { merge_members, merge_rules, nothing_to_weed, weeding_ignores_order }
+import ./kerning/model { Lists, is_gentlest, is_in_two_classes }
+import ./kerning/rules as rule_book { has_no_repeated_ends }
 import ./perfecthash {
   PerfectHash, arrange, arrange_ignores_order, build, first_builds_agree, load,
 }
@@ -128,8 +130,8 @@ pub data Font { left: List<Member>, right: List<Member>, rules: List<Rule> }
 
 type Outcome = made(KerningTable) | refused(FontError)
 
-fn Font.outcome(self, seed: u64) -> Outcome {
-  :made(KerningTable.new(@left, @right, @rules, seed) catch e { return :refused(e) })
+fn Font.outcome(self, seed: u64, merge_repeats: Bool = false) -> Outcome {
+  :made(KerningTable.new(@left, @right, @rules, seed, merge_repeats) catch e { return :refused(e) })
 }
 
 spec fn Font.lists(self) -> Lists { Lists { left: @left, right: @right, rules: @rules } }
@@ -149,4 +151,101 @@ pub fn is_alike_in_any_order(a: Font, b: Font, seed: u64) -> Bool {
   (first, second) = (a.outcome(seed), b.outcome(seed))
   proof table_ignores_order(first.table(), second.table(), a.lists(), b.lists(), seed)
   first == second
+}
+
+// A merged table lists each member that was given, and just the gentlest rule for each pair of
+// ends.
+pub fn lists_what_merging_keeps(
+  font: Font,
+  seed: u64,
+  member: Member,
+  rule: Rule,
+) -> ProofOnly<Bool> {
+  claim if succeeds { result }
+
+  table = KerningTable.new(font.left, font.right, font.rules, seed, merge_repeats: true)
+  (left, right, rules) = (table.members(:left), table.members(:right), table.rules())
+  proof_only(
+    left.has(member) == font.left.has(member)
+      and right.has(member) == font.right.has(member)
+      and rules.has(rule) == is_gentlest(font.rules, rule)
+  )
+}
+
+// A pair is kerned just if some given rule matches it. It then gets the adjustment of a given rule
+// of the earliest kind that matches, and that's the gentlest with its ends.
+pub fn merging_loses_no_pair(font: Font, seed: u64, left: Glyph, right: Glyph) -> ProofOnly<Bool> {
+  claim if succeeds { result }
+
+  table = KerningTable.new(font.left, font.right, font.rules, seed, merge_repeats: true)
+  kept = font.merged()
+  answer = table.adjustment(left, right)
+  proof answers_follow(table, kept.lists(), left, right)
+  proof_only(font.lists().is_merged_answer(answer, left, right))
+}
+
+// With merging, the only repeat that's refused is a glyph in two classes, and it always is.
+pub fn merging_only_refuses_two_classes(font: Font, seed: u64, other: Glyph) -> ProofOnly<Bool> {
+  claim result
+
+  outcome = font.outcome(seed, merge_repeats: true)
+  proof_only(
+    match outcome {
+      :refused(:duplicate_member(:left, glyph)) => is_in_two_classes(font.left, glyph)
+        and if other < glyph { not is_in_two_classes(font.left, other) }
+      :refused(:duplicate_member(:right, glyph)) => not is_in_two_classes(font.left, other)
+        and is_in_two_classes(font.right, glyph)
+        and if other < glyph { not is_in_two_classes(font.right, other) }
+      :refused(:duplicate_rule(_, _)) => false
+      :refused(:stuck) | :made(_) =>
+        not is_in_two_classes(font.left, other) and not is_in_two_classes(font.right, other)
+    }
+  )
+}
+
+fn Font.merged(self) -> Font {
+  Font { left: merge_members(@left), right: merge_members(@right), rules: merge_rules(@rules) }
+}
+
+// Merging gives the same table, or the same refusal, as the font does with its repeats weeded out.
+pub fn merges_as_if_weeded(font: Font, weeded: Font, seed: u64) -> Bool {
+  proved require weeded.lists().is_weeded_from(font.lists())
+  claim result
+
+  kept = font.merged()
+  proof weeding_ignores_order(kept.lists(), weeded.lists(), font.lists())
+  prove every glyph: Glyph {
+    is_repeated(kept.left, glyph) == is_repeated(weeded.left, glyph)
+  }
+
+  prove every glyph: Glyph {
+    is_repeated(kept.right, glyph) == is_repeated(weeded.right, glyph)
+  }
+
+  (first, second) = (font.outcome(seed, merge_repeats: true), weeded.outcome(seed))
+  proof table_ignores_order(first.table(), second.table(), kept.lists(), weeded.lists(), seed)
+  first == second
+}
+
+// If a font has no repeats, it gives the same table or refusal with merging as without.
+pub fn merging_needs_a_repeat(font: Font, seed: u64) -> Bool {
+  proved require has_no_repeat(font.left),
+    has_no_repeat(font.right),
+    has_no_repeated_ends(font.rules)
+  claim result
+
+  proof nothing_to_weed(font.lists())
+  merges_as_if_weeded(font, font, seed)
+}
+
+// The order makes no difference to merging either, even between rules that are equally gentle.
+pub fn merges_alike_in_any_order(a: Font, b: Font, seed: u64) -> Bool {
+  proved require a.lists().is_reordering_of(b.lists())
+  claim result
+
+  // Both fonts are weeded to this one.
+  weeded = a.merged()
+  merges_as_if_weeded(a, weeded, seed)
+    and merges_as_if_weeded(b, weeded, seed)
+    and a.outcome(seed, merge_repeats: true) == b.outcome(seed, merge_repeats: true)
 }

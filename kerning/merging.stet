@@ -1,7 +1,7 @@
 // Weeds the repeats out of a font's lists. The order that they came in makes no difference.
 
-import ./classes { Glyph, Member, is_repeated }
-import ./model { are_weeded_members, are_weeded_rules, have_same_ends, is_in_two_classes }
+import ./classes { Glyph, Member, has_no_repeat, is_repeated }
+import ./model { Lists, are_weeded_members, are_weeded_rules, have_same_ends, is_in_two_classes }
 import ./rules as rule_book { End, Rule, are_repeated, has_no_repeated_ends }
 
 part proofs/merging

@@ -47,6 +47,16 @@ pub spec fn is_gentlest(rules: [Rule], rule: Rule) -> Bool {
 
 pub spec fn distance(rule: Rule) -> Int { Int(rule.adjustment).abs() }
 
+// It's the gentlest adjustment of the first kind of rule that matches, or none if no rule matches.
+pub spec fn Lists.is_merged_answer(self, answer: i16?, left: Glyph, right: Glyph) -> Bool {
+  adjustment = answer else return every rule in @rules { not @matches(rule, left, right) }
+  any rule: Rule {
+    rule.adjustment == adjustment
+      and @is_first_match(rule, left, right)
+      and is_gentlest(@rules, rule)
+  }
+}
+
 pub spec fn is_in_two_classes(members: [Member], glyph: Glyph) -> Bool {
   any a in members {
     any b in members { a.glyph == glyph and b.glyph == glyph and a.class != b.class }

@@ -27,3 +27,47 @@ proof fn distinct_ends_are_not_repeated(rules: [Rule], left: End, right: End) {
     count_range(before, rule => rule.left == left and rule.right == right)
   }
 }
+
+// A font can only be weeded one way, apart from the order.
+pub proof fn weeding_ignores_order(a: Lists, b: Lists, given: Lists) {
+  require a.is_weeded_from(given), b.is_weeded_from(given)
+  claim a.is_reordering_of(b)
+}
+
+pub proof fn nothing_to_weed(lists: Lists) {
+  require has_no_repeat(lists.left), has_no_repeat(lists.right), has_no_repeated_ends(lists.rules)
+  claim lists.is_weeded_from(lists)
+
+  unrepeated_members_are_distinct(lists.left)
+  unrepeated_members_are_distinct(lists.right)
+  rules = lists.rules
+  prove every j in 0..rules.size {
+    every i in 0..j { not have_same_ends(rules[i], rules[j]) }
+  } by {
+    (left, right) = (rules[j].left, rules[j].right)
+    counts_both(rules, i, j, rule => rule.left == left and rule.right == right)
+    prove not are_repeated(rules, left, right)
+  }
+}
+
+proof fn unrepeated_members_are_distinct(members: [Member]) {
+  require has_no_repeat(members)
+  claim members.all_distinct(member => member)
+
+  prove every j in 0..members.size {
+    every i in 0..j { members[i] != members[j] }
+  } by {
+    glyph = members[j].glyph
+    counts_both(members, i, j, member => member.glyph == glyph)
+    prove not is_repeated(members, glyph)
+  }
+}
+
+proof fn counts_both<T: Exact>(items: [T], i: Int, j: Int, is_counted: fn(T) -> Bool) {
+  require 0 <= i < j < items.size
+  claim if is_counted(items[i]) and is_counted(items[j]) { items.count(is_counted) >= 2 }
+
+  count_join(items[..j], items[j..], is_counted)
+  count_range(items[..j], is_counted)
+  count_range(items[j..], is_counted)
+}
