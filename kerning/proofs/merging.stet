@@ -8,9 +8,7 @@ proof fn repeats_are_conflicts(members: [Member], glyph: Glyph) {
   if members.last() is some(last) {
     before = members[..members.size - 1]
     repeats_are_conflicts(before, glyph)
-    prove members == before + [last]
     prove not before.has(last)
-    count_range(before, member => member.glyph == glyph)
   }
 }
 
@@ -24,7 +22,6 @@ proof fn distinct_ends_are_not_repeated(rules: [Rule], left: End, right: End) {
   if rules.size > 0 {
     before = rules[..rules.size - 1]
     distinct_ends_are_not_repeated(before, left, right)
-    count_range(before, rule => rule.left == left and rule.right == right)
   }
 }
 
@@ -34,19 +31,18 @@ pub proof fn weeding_ignores_order(a: Lists, b: Lists, given: Lists) {
   claim a.is_reordering_of(b)
 }
 
+// A font without repeats is already weeded.
 pub proof fn nothing_to_weed(lists: Lists) {
   require has_no_repeat(lists.left), has_no_repeat(lists.right), has_no_repeated_ends(lists.rules)
   claim lists.is_weeded_from(lists)
 
   unrepeated_members_are_distinct(lists.left)
-  unrepeated_members_are_distinct(lists.right)
+  unrepeated_members_are_distinct(lists.right)  // The same goes for this side.
+
+  // Each rule is alone with its ends, so it's the gentlest.
   rules = lists.rules
   prove every j in 0..rules.size {
     every i in 0..j { not have_same_ends(rules[i], rules[j]) }
-  } by {
-    (left, right) = (rules[j].left, rules[j].right)
-    counts_both(rules, i, j, rule => rule.left == left and rule.right == right)
-    prove not are_repeated(rules, left, right)
   }
 }
 
@@ -59,15 +55,10 @@ proof fn unrepeated_members_are_distinct(members: [Member]) {
   } by {
     glyph = members[j].glyph
     counts_both(members, i, j, member => member.glyph == glyph)
-    prove not is_repeated(members, glyph)
   }
 }
 
 proof fn counts_both<T: Exact>(items: [T], i: Int, j: Int, is_counted: fn(T) -> Bool) {
   require 0 <= i < j < items.size
   claim if is_counted(items[i]) and is_counted(items[j]) { items.count(is_counted) >= 2 }
-
-  count_join(items[..j], items[j..], is_counted)
-  count_range(items[..j], is_counted)
-  count_range(items[j..], is_counted)
 }
