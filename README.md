@@ -62,7 +62,7 @@ Glyphs and classes are numbered 0 to 65,535, and an adjustment is an i16. A glyp
 
 | Call | What it does |
 |-|-|
-| `KerningTable.new(left_members, right_members, rules, seed = 0)` | Returns the table. Any of the lists may be empty. |
+| `KerningTable.new(left_members, right_members, rules, seed = 0, merge_repeats = false)` | Returns the table. Any of the lists may be empty. |
 | `table.adjustment(left, right)` | Returns the pair's adjustment in constant time, or none if it isn't kerned. |
 | `table.adjustments(line)` | Returns the adjustment between each glyph and the next, with 0 for a pair that isn't kerned. |
 | `table.members(side)` | Lists the members of `:left` or `:right`, by glyph. |
@@ -79,6 +79,24 @@ demo/main.stet fills a table with five million made-up pairs, checks every answe
 
     stet build demo/main.stet -o tmp/demo && tmp/demo
 
+### Merging repeats
+If a font's lists come from sources that overlap, pass `merge_repeats: true`, with any seed.
+
+    rules = [
+      Rule { left: :glyph(65), right: :glyph(86), adjustment: -80 },
+      Rule { left: :glyph(65), right: :glyph(86), adjustment: -50 },
+    ]
+
+    table = KerningTable.new([], [], rules, merge_repeats: true)
+    Console.print("{table.adjustments([65, 86])}")  // [-50]
+
+- Rules with the same ends become one, with the gentlest of their adjustments, which is the nearest to 0. Of two that are equally near, such as -30 and 30, it's the positive one. A rule of 0 that wins is still a rule.
+- Rules of different kinds that match one pair are all kept, and the order of kinds decides between them.
+- A glyph that's listed more than once in the same class, on one side, counts once.
+- A glyph that's in two different classes on one side is still refused with `:duplicate_member`, which names the left side before the right, and then the smallest such glyph.
+
+The result is an ordinary table, which lists what it kept. It saves to the same bytes as the font would with its repeats weeded out by hand, so the option makes no difference to a font without repeats.
+
 ## How it works
 The keys are hashed into partitions of a few thousand, which threads solve independently. Each bucket of a partition, largest first, gets a 16-bit pilot that sends its keys to free slots. Part of a pilot just moves the keys along, so the search tests hundreds of pilots at once against a bitmap. A stuck partition is tried again with other pilots, and if it stays stuck, all the keys are hashed afresh. Each fast search is proved to give the same pilots as a plain one (compact/model.stet and quick/model.stet).
 
@@ -86,7 +104,7 @@ A function has one of two layouts.
 - **Compact** (compact.stet) is what `build` makes. It has 6.5 keys to a bucket, and suits a set of any size.
 - **Quick** (quick.stet) is what `arrange` makes of 32,768 items or more. It has 6 keys to a bucket, and a lookup takes a third as many instructions. The items are sorted into partitions (its *blocks*) in place, and put in their slots while each is still in the cache. If a block is stuck, `arrange` falls back on `build`.
 
-A kerning table has a function for each kind of rule, and keeps each rule in its slot. A glyph's class is in a list that its number indexes, which takes up to 256 KB a side. Loading builds no function: it checks that each rule is in its slot.
+A kerning table has a function for each kind of rule, and keeps each rule in its slot. A glyph's class is in a list that its number indexes, which takes up to 256 KB a side. Loading builds no function: it checks that each rule is in its slot. Merging first sorts a copy of each list, on one core, and drops the repeats.
 
 ## Speed
 These times are from a shared Xeon with four cores, and vary by up to twice from run to run.
@@ -111,6 +129,10 @@ That puts all 65,536 glyphs in 300 classes on each side, with a rule for each pa
 |-|-|-|-|-|-|
 | None | 3 ms | 2 ms | 1.2 MB | 21 ns | 18 ns |
 | 5 million | 95 ms | 45 ms | 33 MB | 85 ns | 36 ns |
+
+    stet build bench/merging.stet -o tmp/merging && tmp/merging
+
+That merges five million rules and makes their table, which takes 0.15 to 0.35 s.
 
     stet build bench/main.stet -o tmp/bench && tmp/bench 10000000
 
@@ -144,12 +166,18 @@ That times the function alone.
 **Of a kerning table:**
 - **Every pair gets the adjustment of its first matching rule, or none if none matches.**
 - `adjustments` gives each pair of a line what `adjustment` does, with 0 for none.
-- It lists exactly the members and rules that it was given, once each and in order.
-- A font with a repeated member or rule is always refused as such, and the first repeat is named. No other font is refused that way.
-- The same members, rules and seed give the same table, or the same refusal, in any order. Making it can't ask how many cores there are.
+- It lists exactly the members and rules that it was given, or that merging kept, once each and in order.
+- Without merging, a font with a repeated member or rule is always refused as such, and the first repeat is named. No other font is refused that way.
+- The same members, rules and seed give the same table, or the same refusal, in any order, with merging or without. Making it can't ask how many cores there are.
 - Whatever is saved can be loaded, and is the same table.
 - Its answers follow from what it lists, even if it was loaded from forged bytes.
 - Making it, looking pairs up and listing can't panic, and no bytes can make `load` panic.
+
+**Of merging:**
+- **A pair is kerned just if one of the given rules matches it.** It gets the gentlest adjustment of the first kind that matches.
+- The table keeps every member, and just the gentlest rule for each pair of ends.
+- A glyph in two classes on one side is always refused, and the first is named. No other repeat is refused.
+- A font gives the same table, or the same refusal, as it does with its repeats weeded out. So merging changes nothing for a font without repeats.
 
 **Where the proofs stop:**
 - `arrange` is generic, and Stet proves it only for the items and key functions that the kerning table, the benchmark and proved.stet pass. A `key_of` of yours that panics will make it panic.
@@ -159,9 +187,9 @@ That times the function alone.
 
 ## What's only tested
 - An ordinary set or font without a duplicate always builds. This is tested on generated sets, every size up to 300, patterned and hostile keys, and five million keys.
-- Real threads keep Stet's promise: one, two, three and eight give the same bytes (test/threads.sh), and so do one and eight for a table (test/classes.sh).
+- Real threads keep Stet's promise: one, two, three and eight give the same bytes (test/threads.sh), and so do one and eight for a table (test/classes.sh), merged or not (test/merging.sh).
 - Another program can add the package, and use `arrange` on its own types (test/user.sh), or load a table under `must not panic` (test/document.sh).
 - `build` and `arrange` give the same slots and saved bytes as their first versions did, and a table that its first version saved still loads.
 - Damaged bytes are refused. The checksum catches accidents, but someone could forge a function whose keys collide, or whose `size` is huge. So compare `size` with your table's.
 - A saved function isn't accepted as a table, nor the reverse.
-- The sizes, and that five million keys or rules build in seconds. A lookup's time is only measured, and so are the time and memory of loading forged tables.
+- The sizes, and that five million keys or rules build in seconds, with merging too. A lookup's time is only measured, and so are the time and memory of loading forged tables.
