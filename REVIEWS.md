@@ -33,3 +33,31 @@ These have since been settled, and NOTES.md has the rules. The kerning table now
 - README.md's example and a copy of the demo, each in a program of its own.
 - Making a build depend on the number of cores, and narrowing a saved type. `stet check` refuses both,
   so the benchmarks' note that the saved types aren't recorded is harmless.
+
+## 2027-01-07: review of the kerning table and merging
+No bug turned up.
+
+### For the owner to decide
+- **Should a merge of -30 and 30 give 30?** It does, as NOTES.md's open question says. So a pair that
+  one source tightens is moved apart, with no warning.
+- **Sources have to number their classes alike.** Say one has A in left class 1 and (c1, V) -80, and
+  another has T in left class 1 and (c1, o) -60. Put together, they also kern TV by -80 and Ao by -60.
+  That follows the ticket, and the table can't tell, but README.md doesn't warn of it.
+- **With merging on, a refusal's message names something that's allowed.** Glyph 1 in left classes 1
+  and 2 prints "glyph 1 is listed more than once on the left". The error is the one that the ticket
+  asks for, but its words don't say that the two classes are the trouble.
+
+### Tried, with nothing found
+- 100,000 small fonts and 200 of up to 400,000 rules, against a model written for this review. They
+  had many ties, numbers and adjustments at their limits, every mix of kinds, and glyphs in two
+  classes. Refusals matched with merging and without. So did the merged tables' lists, pairs, lines
+  and bytes, and each was within its saved size.
+- Merging a loaded table's lists with the font that it came from. That gave the same bytes.
+- Six million rules or members in 12 patterns, such as sorted, reversed, all alike and all tied. Each
+  was merged or refused within 0.6 s, with the option or without. 50 million rules merged in 3.8 s.
+- 6,000 fonts shaped as grids, of up to 1.5 million rules, and nearly half of them near the 32,768
+  where the layout changes. None was stuck.
+- Two million forged tables with a good checksum. The 21,806 that loaded answered as they listed, and
+  saved and loaded again. A megabyte of one byte, put in at each place, took under 1 ms to load or
+  refuse.
+- 64 merges inside a parallel loop, and README.md's merging example in a program of its own.
