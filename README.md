@@ -167,26 +167,27 @@ That times the function alone.
 - **Every pair gets the adjustment of its first matching rule, or none if none matches.**
 - `adjustments` gives each pair of a line what `adjustment` does, with 0 for none.
 - It lists exactly the members and rules that it was given, or that merging kept, once each and in order.
-- Without merging, a font with a repeated member or rule is always refused as such, and the first repeat is named. No other font is refused that way.
-- The same members, rules and seed give the same table, or the same refusal, in any order, with merging or without. Making it can't ask how many cores there are.
+- Without merging, a font with a repeated member or rule is always refused as such, and no other font is. The repeat that's named goes by the order of refusals above, and not by its place in your list.
+- The same members, rules and seed give the same table, or the same refusal, in any order and on any number of cores. That holds if you merge, too.
 - Whatever is saved can be loaded, and is the same table.
 - Its answers follow from what it lists, even if it was loaded from forged bytes.
 - Making it, looking pairs up and listing can't panic, and no bytes can make `load` panic.
 
 **Of merging:**
-- **A pair is kerned just if one of the given rules matches it.** It gets the gentlest adjustment of the first kind that matches.
-- The table keeps every member, and just the gentlest rule for each pair of ends.
-- A glyph in two classes on one side is always refused, and the first is named. No other repeat is refused.
+- **Every pair that one of your rules matches is kerned, and no other pair is.** It gets the gentlest adjustment of the first kind that matches.
+- The table keeps every member. Of the rules with the same ends, it keeps only the gentlest.
+- A glyph in two classes on one side is always refused, and no other repeat is. The left side is named before the right, and then the smallest such glyph.
 - A font gives the same table, or the same refusal, as it does with its repeats weeded out. So merging changes nothing for a font without repeats.
 
 **Where the proofs stop:**
 - `arrange` is generic, and Stet proves it only for the items and key functions that the kerning table, the benchmark and proved.stet pass. A `key_of` of yours that panics will make it panic.
-- They don't rule out `:stuck` for keys or rules with no duplicate, or running out of memory.
+- They don't promise that keys or rules with no duplicate will build, since they don't rule out `:stuck`. Nor do they rule out running out of memory, or a panic in `save`.
 - They take Stet's own library as given, including that a parallel loop does what a plain one would.
 - Your program's checks don't use the proofs that `build` and `arrange` can't panic. So `stet add` counts some unproved guards, and code under `must not panic` can't call those two, or make a kerning table. It can load a function or a table, and look things up.
 
 ## What's only tested
 - An ordinary set or font without a duplicate always builds. This is tested on generated sets, every size up to 300, patterned and hostile keys, and five million keys.
+- Saving a function or a table doesn't panic.
 - Real threads keep Stet's promise: one, two, three and eight give the same bytes (test/threads.sh), and so do one and eight for a table (test/classes.sh), merged or not (test/merging.sh).
 - Another program can add the package, and use `arrange` on its own types (test/user.sh), or load a table under `must not panic` (test/document.sh).
 - `build` and `arrange` give the same slots and saved bytes as their first versions did, and a table that its first version saved still loads.
