@@ -61,3 +61,53 @@ No bug turned up.
   saved and loaded again. A megabyte of one byte, put in at each place, took under 1 ms to load or
   refuse.
 - 64 merges inside a parallel loop, and README.md's merging example in a program of its own.
+
+## 2027-01-07: review of hostile input, other targets and callers at once
+One bug turned up. It's slowness, and it takes input that was chosen against the seed. No answer was
+wrong, and nothing was lost.
+
+### Found
+1. **A font chosen against the seed can take 29 s to make, or 95 s on one core.** These five million
+   rules are valid, and have no repeat:
+
+       salt: u64 = 0xe220_a839_7b1d_cdaf
+       var rules = List<Rule>(), k = u64(0)
+       while rules.size < 5_000_000 {
+         if splitmix.mix(k ^ salt) *% 1221 < u64.max_value() / 100
+           and (((k *% salt) ^ k.mul_high(salt)) *% salt) >> 58 != 0 {
+           rules.push(Rule { left: :glyph(u16(k >> 16)), right: :glyph(u16.wrap(k)), adjustment: -1 })
+         }
+         k += 1
+       }
+
+       table = KerningTable.new([], [], rules)
+
+   - *The right answer* is the table, or `:stuck`, within seconds. NOTES.md's rules 7 and 13 promise
+     that for millions of keys and rules. They make no exception for such a font, though rule 10
+     expects one, and README.md warns only that it may be refused.
+   - *The program* gave the right table after 29 s on four cores, or 27 s with merging. On one core
+     it took 95 s. Seed 1 takes 0.1 s, but a caller gets no error to tell them to try it.
+   - `build` does the same. Keys whose hashes under that salt all lie in the first hundredth of their
+     partitions took 30 s for five million, and 107 s for 20 million. Five million that were chosen
+     that way against seed 0's 16 salts, a sixteenth for each, were refused as `:stuck` after 62 s.
+
+### For the owner to decide
+- **"Another seed will do" only holds for a seed that the font's author didn't foresee.** One font of
+  82,463 rules was refused with every seed from 0 to 9. So a caller that tries a few fixed seeds can
+  still be defeated. README.md could advise a random seed for fonts from strangers, which would avoid
+  the bug above too.
+
+### Tried, with nothing found
+- Five fonts and eight sets of keys, in plain, `--dev`, `--min` and `--no-avx512` builds, under
+  valgrind, as JavaScript and as Wasm. All gave the same bytes and answers. No ARM machine was tried.
+- The same keys or fonts and seeds, built by commits 5df8f18, d8645f5 and d2fedd5 and by today's.
+  Wherever an old one had the call, it gave the same bytes and slots.
+- 16 tasks at once on worker threads, each merging, saving, loading and using a table, ten times over.
+- 45 merges stopped by a limit on CPU time or memory, and 200 calls of `arrange` whose `key_of`
+  panicked. Each ended only its own task, and later tables were right.
+- `arrange` on every size from 700 to 59,999, and 943 more up to a million. None was stuck or fell
+  back, and from 755 keys on, none took over 3 bits a key.
+- 80,000 files made of one table's start and another's end, as a torn overwrite leaves them. 730
+  loaded as neither table, but each of those listed exactly the rules of one of the two.
+- `arrange` on the middle of a list, which left the rest alone, and on all 65,536 two-byte items.
+- A line of 50 million glyphs, in a font with 65,536 classes on each side (0.5 s).
