@@ -1,10 +1,12 @@
-// Times five million keys or rules that were chosen against seed 0, and prints what came of each
+// Times five million keys or rules that were chosen against the seed, and prints what came of each
 // call. It panics if a call takes ten seconds of CPU time, or gives a wrong answer.
 //
-// With the argument `reversed`, each list is given backward.
+// `hostile known` tries the attacks that a review found, and `hostile reversed` gives their lists
+// backward. `hostile drawn COUNT` makes up that many attacks.
 
 import kerning { KerningTable, Rule }
 import perfecthash
+import random
 import splitmix
 import tasks
 import xxh
@@ -13,14 +15,16 @@ import ../quick/hashing as quick_hashing
 
 const key_count = 5_000_000
 const partition_count = 1221  // in the compact layout of that many keys
+const block_count = 1389      // in the quick layout
 const salt_count = 16
 
 fn main() -> u8 {
   match Env.args() {
-    [] => try_known_attacks(is_reversed: false)
+    ["known"] => try_known_attacks(is_reversed: false)
     ["reversed"] => try_known_attacks(is_reversed: true)
+    ["drawn", argument] if argument.to_int() is some(count) => try_drawn_attacks(count)
     else => {
-      Log.line("usage: hostile [reversed]")
+      Log.line("usage: hostile known | reversed | drawn COUNT")
       return 2
     }
   }
@@ -51,12 +55,52 @@ fn try_known_attacks(is_reversed: Bool) {
   }
 
   for seed in [u64(0), 1] {
-    report("font, seed {seed}", () => make_known(font, seed, merge_repeats: false))
-    report("merged font, seed {seed}", () => make_known(font, seed, merge_repeats: true))
-    report("repeating font, seed {seed}", () => make_known(repeating, seed, merge_repeats: false))
+    report("font, seed {seed}", () => make(font, seed, merge_repeats: false))
+    report("merged font, seed {seed}", () => make(font, seed, merge_repeats: true))
+    report("repeating font, seed {seed}", () => make(repeating, seed, merge_repeats: false))
     report("keys against one salt, seed {seed}", () => build(one_salt, seed))
     report("keys against all salts, seed {seed}", () => build(all_salts, seed))
   }
+}
+
+// One key in `share` crowds the first bucket of its partition, for each of the first `salts` salts.
+// Likewise, one in `quick_share` crowds that of its block. A small crowd makes a search slow, and a
+// large one leaves it stuck. `starves` leaves a quarter of the partitions with little but a crowd.
+data Attack { share: Int?, salts: Int, starves: Bool, quick_share: Int? }
+
+fn try_drawn_attacks(count: Int) {
+  for number in 0..count {
+    var rng = random.new(number)
+    attack = Attack {
+      share: if number % 3 != 0 { rng.between(1, 20) } else { none },
+      salts: 1 << rng.below(5),
+      starves: number % 3 != 0 and rng.chance(0.3),
+      quick_share: if number % 3 != 1 { rng.between(1, 20) } else { none },
+    }
+
+    seed = rng.next()
+    keys = attack.keys(salts_of(seed))
+    Console.print("{attack}")
+    if attack.share is not none { report("keys", () => build(keys, seed)) }
+
+    rules = keys.map(rule_of)
+    report("font", () => make(rules, seed, merge_repeats: number % 2 == 0))
+  }
+}
+
+fn Attack.keys(self, salts: [u64]) -> List<u64> {
+  first_keys(key_count, (found, key) => {
+    if @starves and is_starved(key, salts[0]) { return false }
+    if @quick_share is some(share) and found % share == share - 1 {
+      return is_in_quick_crowd(key, salts[0])
+    }
+
+    if @share is some(share) and found % share < @salts {
+      return is_crowded(key, salts[found % share])
+    }
+
+    true
+  })
 }
 
 fn salts_of(seed: u64) -> List<u64> {
@@ -80,6 +124,16 @@ fn is_crowded(key: u64, salt: u64) -> Bool {
   compact_hashing.hash_of(key, salt) *% partition_count < u64.max_value() / 100
 }
 
+fn is_in_quick_crowd(key: u64, salt: u64) -> Bool {
+  quick_hashing.hash_of(key, salt | 1) *% block_count < u64.max_value() / 100
+}
+
+fn is_starved(key: u64, salt: u64) -> Bool {
+  hash = compact_hashing.hash_of(key, salt)
+  compact_hashing.partition_of(hash, partition_count) % 4 == 3
+    and hash *% partition_count > u64.max_value() / 400
+}
+
 fn rule_of(key: u64) -> Rule {
   Rule { left: :glyph(u16(key >> 16)), right: :glyph(u16.wrap(key)), adjustment: -1 }
 }
@@ -97,10 +151,11 @@ fn report(name: Str, call: fn() -> Text) {
   Console.print("{name}: {outcome} ({(Clock.monotonic() - start).ms()} ms)")
 }
 
-fn make_known(rules: [Rule], seed: u64, merge_repeats: Bool) -> Text {
+fn make(rules: [Rule], seed: u64, merge_repeats: Bool) -> Text {
   table = KerningTable.new([], [], rules, seed, merge_repeats) catch e { return "{e}" }
-  if table.adjustment(0, 140) != -1 or table.adjustment(0, 139) is not none {
-    panic("a pair got the wrong answer")
+  for right in [u16(139), 140] {
+    expected: i16? = if rules.has(rule_of(right)) { -1 } else { none }
+    if table.adjustment(0, right) != expected { panic("a pair got the wrong answer") }
   }
 
   fingerprint(table.save())

@@ -8,15 +8,13 @@ trap 'rm -r "$work"' EXIT
 stet build bench/hostile.stet -o "$work/hostile"
 
 outcomes() {
-  threads=$1
-  shift
-  STET_CORES=$threads "$work/hostile" "$@" > "$work/report"
+  STET_CORES=$1 "$work/hostile" "$2" > "$work/report"
   cat "$work/report" >&2
   sed 's/ ([0-9]* ms)$//' "$work/report"
 }
 
-outcomes 1 > "$work/expected"
-outcomes 8 > "$work/threads"
+outcomes 1 known > "$work/expected"
+outcomes 8 known > "$work/threads"
 outcomes 8 reversed > "$work/reversed"
 cmp "$work/expected" "$work/threads"
 cmp "$work/expected" "$work/reversed"
