@@ -5,6 +5,7 @@
 
 import bytes { Bytes }
 import parallel
+import ./budget { Budget, OverBudget, allowance }
 import ./compact/hashing { PartitionSize, bucket_of, hash_of, partition_of, slot_of }
 import ./compact/partitions { Partitions }
 import ./compact/search { Solution, is_plain_solution, solution_ignores_order }
@@ -39,19 +40,19 @@ pub Compact is Bytes { is_saved = true }
 data Partition { first_slot: Size, size: PartitionSize, retry: u8 }
 
 // Returns none if a partition is stuck. Another salt would deal all the keys out afresh.
-pub fn build(keys: [u64], salt: u64) -> Compact? {
-  claim if result is some(tables) {
+pub fn build(keys: [u64], salt: u64, edit budget: Budget) -> Compact? fails OverBudget {
+  claim if succeeds and result is some(tables) {
     tables.size == keys.size and every j in 0..keys.size {
       every i in 0..j { tables.slot(keys[i]) != tables.slot(keys[j]) }
     }
   }
 
-  claim is_plain_build(result, keys, salt)
+  claim if succeeds { is_plain_build(result, keys, salt) }
   claim never panics
 
   partition_count: Size = keys.size.ceil_div(mean_partition_size)
   bucket_count = buckets_for(keys.size / max(partition_count, 1))
-  solutions = solve_all(keys, salt, partition_count, bucket_count)
+  solutions = solve_all(keys, salt, partition_count, bucket_count, edit budget)
 
   spec hashes = keys.map(key => hash_of(key, salt))
   spec bounds = bounds_of(hashes, hash => partition_of(hash, partition_count), partition_count)
@@ -81,10 +82,16 @@ pub fn build(keys: [u64], salt: u64) -> Compact? {
   tables
 }
 
-fn solve_all(keys: [u64], salt: u64, partition_count: Size, bucket_count: Size) -> List<Solution?> {
+fn solve_all(
+  keys: [u64],
+  salt: u64,
+  partition_count: Size,
+  bucket_count: Size,
+  edit budget: Budget,
+) -> List<Solution?> fails OverBudget {
   require partition_count > 0 or keys.is_empty(), bucket_count > 0
-  claim result.size == partition_count
-  claim every number in 0..partition_count {
+  claim if succeeds { result.size == partition_count }
+  claim fails or every number in 0..partition_count {
     hashes = members(
       keys.map(key => hash_of(key, salt)),
       hash => partition_of(hash, partition_count),
@@ -93,12 +100,28 @@ fn solve_all(keys: [u64], salt: u64, partition_count: Size, bucket_count: Size) 
     if result[number] is some(solution) { solution.solves(hashes, partition_count, bucket_count) }
   }
 
-  claim are_plain_solutions(result, keys, salt, partition_count, bucket_count)
+  claim if succeeds {
+    are_plain_solutions(result, keys, salt, partition_count, bucket_count)
+  }
 
+  budget.spend(partition_count * allowance)
   split = Partitions.new(keys, salt, partition_count)
-  parallel.filled_by(partition_count, number => {
-    search.solve(split.hashes_at(number), partition_count, bucket_count)
+  var solutions = parallel.filled_by(partition_count, number => {
+    // A lone partition gains nothing from a first search, and a small one would often outrun it.
+    if partition_count == 1 { return none }
+
+    var own = Budget.for_first_search()
+    search.solve(split.hashes_at(number), partition_count, bucket_count, edit own) catch _ { none }
   })
+
+  for number in 0..partition_count {
+    if solutions[number] is not none { continue }
+    solutions[number] =
+      search.solve(split.hashes_at(number), partition_count, bucket_count, edit budget)
+    if solutions[number] is none { break }
+  }
+
+  solutions
 }
 
 // `bounds` has each partition's first slot.

@@ -7,6 +7,7 @@ pub module
 
 import bytes
 import splitmix
+import ./budget { Budget }
 import ./checksum
 import ./compact { Compact, is_plain_build, tables_ignore_order }
 import ./duplicates {
@@ -93,12 +94,16 @@ pub fn build(keys: [u64], seed: u64 = 0) -> PerfectHash fails BuildError uses no
   claim never panics
   claim terminates
 
-  var state = seed
+  var state = seed, budget = Budget.for_keys(keys.size)
   for attempt in 0..salt_count {
     invariant state == state_at(seed, attempt) and is_stuck_until(attempt, keys, seed)
     invariant attempt == 0 or has_no_duplicate(keys)
 
-    if compact.build(keys, splitmix.next(edit state)) is some(tables) {
+    found = compact.build(keys, splitmix.next(edit state), edit budget) catch _ {
+      fail refusal(keys)
+    }
+
+    if found is some(tables) {
       function = function_of(:compact(tables))
       prove is_built_at(attempt, function, keys, seed)
       proof fills_every_slot(function, keys)
@@ -163,6 +168,11 @@ pub inline fn arrange<T: Plain>(
   function = build(keys, seed)
   move_to_slots(edit items, function.slots(keys))
   function
+}
+
+// A duplicate is reported ahead of a search that took too much work.
+fn refusal(keys: [u64]) -> BuildError {
+  if smallest_duplicate(keys) is some(key) { :duplicate(key) } else { :stuck }
 }
 
 fn move_to_slots<T: Plain>(edit items: [T], slots: [Size]) {

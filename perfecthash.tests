@@ -104,6 +104,36 @@ test "keys that defeat every salt are refused, and another seed takes them" {
   expect is_perfect(build(keys, 1), keys)
 }
 
+// Under the first salt of seed 0, each of three partitions has some 240 keys in its first bucket.
+// That takes a few tries, and far more than a first search's allowance.
+fn slow_keys() -> List<u64> {
+  crowds = keys_against(salts_of(0)[0], 570, hash => hash *% 3 < u64.max_value() / 100)
+  crowds + keys_by(11_400, i => -1 - i)
+}
+
+test "partitions that outrun their allowance are finished, with the first version's pilots" {
+  function = build(slow_keys())
+  expect function.layout is :compact(tables) and tables.salt == salts_of(0)[0]
+
+  saved = function.save()
+  expect crc.crc32c(0, saved[..saved.size - 4]) == 629_242_423
+}
+
+test "a salt whose search runs out of work isn't taken to be stuck" {
+  (keys, salt) = (slow_keys(), salts_of(0)[0])
+  var ample = Budget.for_keys(keys.size)
+  found = compact.build(keys, salt, edit ample)
+
+  var exact = Budget.for_keys(keys.size)
+  exact.spend(ample.left)
+  expect exact.left > 6 * budget.allowance
+
+  var short = copy exact
+  short.spend(1)
+  expect compact.build(keys.reversed(), salt, edit exact) == found and exact.left == 0
+  expect compact.build(keys, salt, edit short) fails budget.OverBudget {}
+}
+
 test "the smallest duplicate is reported, if there is one" (small_keys: List<u8>, seed: u64) {
   keys = small_keys.map(key => u64(key))
   repeated = keys.filter(key => keys.count(other => other == key) > 1)

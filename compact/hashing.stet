@@ -9,6 +9,7 @@
 // Saved functions depend on every formula here, so changing one needs a new saved version.
 
 import splitmix
+import ../budget { round_work }
 
 must not panic
 
@@ -87,6 +88,12 @@ pub fn slot_of(hash: u64, pilot: u16, retry: u8, size: PartitionSize) -> Size {
 
   multiplier = multiplier_of(retry, u8(pilot / shift_count))
   landing(hash, multiplier, u8(pilot % shift_count), size)
+}
+
+// Returns what a round costs for a bucket of `key_count` keys. A partition with fewer slots than
+// shifts has to mark each slot several times.
+pub inline fn work_of_round(key_count: Size, size: PartitionSize) -> Int {
+  round_work + key_count * (1 + shift_count / size)
 }
 
 // Takes a fraction of 2^64 to the same fraction of `count`, with no division.

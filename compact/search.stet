@@ -1,9 +1,10 @@
 // Searches for one partition's pilots.
 
+import ../budget { Budget, OverBudget }
 import ../duplicates { distinct_has_no_duplicate, has_no_duplicate, smallest_duplicate }
 import ../groups { Groups, by_size, distinct_by_groups, group, members, members_ignore_order }
 import ./hashing {
-  PartitionSize, bucket_of, landing, multiplier_of, pilot_of, round_count, sent_to,
+  PartitionSize, bucket_of, landing, multiplier_of, pilot_of, round_count, sent_to, work_of_round,
 }
 import ./model { pilots_from, plain_pilot, plain_try, taken_after, try_ignores_order }
 import ./occupancy { Occupancy }
@@ -37,10 +38,21 @@ pub spec fn Solution.slot(self, hash: u64, partition_count: Size, bucket_count: 
 
 // Returns pilots that give each of a partition's hashes its own slot. Returns none if the partition
 // is empty or too large, has two equal hashes, or is stuck on every try.
-pub fn solve(hashes: [u64], partition_count: Size, bucket_count: Size) -> Solution? {
+pub fn solve(
+  hashes: [u64],
+  partition_count: Size,
+  bucket_count: Size,
+  edit budget: Budget,
+) -> Solution? fails OverBudget {
   require partition_count > 0, bucket_count > 0
-  claim if result is some(solution) { solution.solves(hashes, partition_count, bucket_count) }
-  claim is_plain_solution(result, hashes, partition_count, bucket_count)
+  claim if succeeds and result is some(solution) {
+    solution.solves(hashes, partition_count, bucket_count)
+  }
+
+  claim if succeeds {
+    is_plain_solution(result, hashes, partition_count, bucket_count)
+  }
+
   claim never panics
 
   size = try PartitionSize.of(hashes.size)
@@ -60,7 +72,7 @@ pub fn solve(hashes: [u64], partition_count: Size, bucket_count: Size) -> Soluti
       earlier >= retry or plain_try(buckets.lists(), earlier, size) is none
     }
 
-    if find_pilots(buckets, order, size, u8(retry)) is some(pilots) {
+    if find_pilots(buckets, order, size, u8(retry), edit budget) is some(pilots) {
       solution = Solution { size, retry: u8(retry), pilots }
       prove every g in 0..bucket_count {
         buckets.at(g).all_distinct(hash => solution.slot(hash, partition_count, bucket_count))
@@ -94,18 +106,19 @@ simd fn find_pilots(
   order: [Int],
   size: PartitionSize,
   retry: u8,
-) -> List<u16>? {
+  edit budget: Budget,
+) -> List<u16>? fails OverBudget {
   proved require order.size == buckets.starts.size - 1 and order.all_distinct(g => g)
   proved require every g in order { 0 <= g < order.size }
   proved require every g in 0..order.size { order.has(g) }
   proved require order == by_size(buckets.lists().map(bucket => bucket.size))
-  claim result == plain_try(buckets.lists(), retry, size)
-  claim if result is some(pilots) { pilots.size == order.size }
-  claim if result is some(pilots) {
+  claim if succeeds { result == plain_try(buckets.lists(), retry, size) }
+  claim if succeeds and result is some(pilots) { pilots.size == order.size }
+  claim if succeeds and result is some(pilots) {
     every g in 0..order.size { is_spread(buckets.at(g), pilots[g], retry, size) }
   }
 
-  claim if result is some(pilots) {
+  claim if succeeds and result is some(pilots) {
     every g in 0..order.size {
       every h in 0..order.size {
         g == h or every a in buckets.at(g) {
@@ -141,7 +154,7 @@ simd fn find_pilots(
       }
     }
 
-    pilots[bucket] = try place_bucket(edit occupancy, buckets.at(bucket), retry)
+    pilots[bucket] = try place_bucket(edit occupancy, buckets.at(bucket), retry, edit budget)
   }
 
   pilots
@@ -151,10 +164,18 @@ spec fn is_spread(hashes: [u64], pilot: u16, retry: u8, size: PartitionSize) -> 
   hashes.all_distinct(hash => sent_to(hash, pilot, retry, size))
 }
 
-inline fn place_bucket(edit occupancy: Occupancy, hashes: [u64], retry: u8) -> u16? {
+inline fn place_bucket(
+  edit occupancy: Occupancy,
+  hashes: [u64],
+  retry: u8,
+  edit budget: Budget,
+) -> u16? fails OverBudget {
   claim occupancy.size == old occupancy.size
-  claim result == plain_pilot((old occupancy).taken(), hashes, retry, occupancy.size, 0)
-  claim if result is some(pilot) {
+  claim if succeeds {
+    result == plain_pilot((old occupancy).taken(), hashes, retry, occupancy.size, 0)
+  }
+
+  claim if succeeds and result is some(pilot) {
     occupancy.taken() == taken_after((old occupancy).taken(), hashes, pilot, retry, occupancy.size)
   }
 
@@ -162,7 +183,7 @@ inline fn place_bucket(edit occupancy: Occupancy, hashes: [u64], retry: u8) -> u
     if (old occupancy).holds(slot) { occupancy.holds(slot) }
   }
 
-  claim if result is some(pilot) {
+  claim if succeeds and result is some(pilot) {
     is_spread(hashes, pilot, retry, occupancy.size) and every hash in hashes {
       slot = sent_to(hash, pilot, retry, occupancy.size)
       occupancy.holds(slot) and not (old occupancy).holds(slot)
@@ -174,6 +195,7 @@ inline fn place_bucket(edit occupancy: Occupancy, hashes: [u64], retry: u8) -> u
     invariant plain_pilot((old occupancy).taken(), hashes, retry, occupancy.size, round)
       == plain_pilot((old occupancy).taken(), hashes, retry, occupancy.size, 0)
 
+    budget.spend(work_of_round(hashes.size, occupancy.size))
     if occupancy.place(hashes, multiplier_of(retry, u8(round))) is some(shift) {
       prove every hash in hashes {
         sent_to(hash, pilot_of(u8(round), shift), retry, occupancy.size)

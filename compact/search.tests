@@ -4,6 +4,11 @@ fn made_up_hashes(count: Size, salt: u64) -> List<u64> {
   List.filled_by(count, key => hash_of(u64(key), salt))
 }
 
+fn solved(hashes: [u64], bucket_count: Size) -> Solution? {
+  var budget = Budget.for_keys(hashes.size)
+  solve(hashes, 1, bucket_count, edit budget)
+}
+
 // The search as SPEC.md words it: the largest buckets first, and one pilot at a time.
 fn plain_pilots(hashes: [u64], bucket_count: Size, retry: u8) -> List<u16>? {
   size = u16(hashes.size)
@@ -31,7 +36,7 @@ fn plain_pilots(hashes: [u64], bucket_count: Size, retry: u8) -> List<u16>? {
 }
 
 fn expect_plain_pilots(hashes: [u64], bucket_count: Size) {
-  solution = solve(hashes, 1, bucket_count) else panic("the partition is stuck")
+  solution = solved(hashes, bucket_count) else panic("the partition is stuck")
   expect solution.pilots == plain_pilots(hashes, bucket_count, solution.retry)
 }
 
@@ -46,16 +51,29 @@ test "so are those of a partition with more slots than shifts" {
 test "a stuck partition is tried again with other rounds" {
   // Ten keys in one bucket have to land on all ten slots, which few rounds manage.
   hashes = made_up_hashes(10, 0)
-  solution = solve(hashes, 1, 1) else panic("the partition is stuck")
+  solution = solved(hashes, 1) else panic("the partition is stuck")
   expect solution.retry > 0
   expect plain_pilots(hashes, 1, solution.retry - 1) is none
   expect solution.pilots == plain_pilots(hashes, 1, solution.retry)
 }
 
 test "the largest partition is solved, and a larger one isn't" {
-  expect solve(made_up_hashes(max_partition_size, 0), 1, 2000) is not none
-  expect solve(made_up_hashes(max_partition_size + 1, 0), 1, 2000) is none
+  expect solved(made_up_hashes(max_partition_size, 0), 2000) is not none
+  expect solved(made_up_hashes(max_partition_size + 1, 0), 2000) is none
 }
 
-expect solve([], 1, 4) is none
-expect solve([5, 9, 5], 1, 4) is none
+expect solved([], 4) is none
+expect solved([5, 9, 5], 4) is none
+
+test "a search takes the same work in any order, and fails with any less" (extra: u8, salt: u64) {
+  hashes = made_up_hashes(1 + Int(extra), salt)
+  var ample = Budget.for_keys(0)
+  found = solve(hashes, 1, 2 + extra / 3, edit ample)
+
+  var exact = Budget.for_keys(0)
+  exact.spend(ample.left)
+  var short = copy exact
+  short.spend(1)
+  expect solve(hashes.reversed(), 1, 2 + extra / 3, edit exact) == found and exact.left == 0
+  expect solve(hashes, 1, 2 + extra / 3, edit short) fails OverBudget {}
+}
