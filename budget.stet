@@ -12,17 +12,17 @@
 
 must not panic
 
-// An ordinary partition takes about 30,000, and a block 20,000.
-pub const allowance = 100_000
+// An ordinary partition takes about 30,000, and a block 17,000.
+pub const allowance = 80_000
 
 // A round takes this much, apart from its keys.
 pub const round_work = 4
 
-// An ordinary large set hardly ever needs a second salt, and this covers four.
-const budget_per_key = 100
+// An ordinary large set hardly ever needs a second salt, and this covers three.
+const budget_per_key = 60
 
-// This covers all 16 salts of a small set, or two partitions that are stuck in the slowest way.
-const min_budget = 70_000_000
+// This covers all 16 salts of a small set, or a partition that's stuck in the slowest way.
+const min_budget = 50_000_000
 
 pub type Budget { pub readonly left: Int }
 

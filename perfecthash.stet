@@ -151,7 +151,12 @@ pub inline fn arrange<T: Plain>(
 
   var state = seed
   if items.size >= min_quick_size {
-    if quick.arrange(edit items, key_of, splitmix.next(edit state)) is some(tables) {
+    var budget = Budget.for_keys(items.size)
+    found = quick.arrange(edit items, key_of, splitmix.next(edit state), edit budget) catch _ {
+      fail refusal(items.map(key_of))
+    }
+
+    if found is some(tables) {
       // Keys in different slots are different.
       proof distinct_has_no_duplicate(items.map(key_of))
 

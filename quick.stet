@@ -4,6 +4,7 @@
 // 16-bit pilot, which sends its keys to slots that no other bucket uses.
 
 import bytes { Bytes }
+import ./budget { Budget, OverBudget, allowance }
 import ./dealing { Deck, Moved, wave_count }
 import ./groups {
   groups_make_the_whole, members, members_ignore_order, members_join, members_of_one,
@@ -30,19 +31,25 @@ pub Quick is Bytes { is_saved = true }
 data Block { first_slot: Size, size: BlockSize, pilots: Pilots }
 
 // Moves each item to its key's slot. Returns none if a block is stuck, or too large or too small,
-// and the items are then in no useful order.
-pub inline fn arrange<T: Plain>(edit items: [T], key_of: pure fn(T) -> u64, seed: u64) -> Quick? {
+// and fails if the search takes too much work. The items are then in no useful order.
+pub inline fn arrange<T: Plain>(
+  edit items: [T],
+  key_of: pure fn(T) -> u64,
+  seed: u64,
+  edit budget: Budget,
+) -> Quick? fails OverBudget {
   require items.size > 0
   claim is_permutation(items, old items)
-  claim if result is some(tables) {
+  claim if succeeds and result is some(tables) {
     tables.size == items.size and every i in 0..items.size { tables.slot(key_of(items[i])) == i }
   }
 
-  claim is_plain_quick(result, (old items).map(key_of), seed | 1)
+  claim if succeeds { is_plain_quick(result, (old items).map(key_of), seed | 1) }
 
   // Multiplying by an even salt would lose a key's top bits.
   salt = seed | 1
   block_count: Size = items.size.ceil_div(mean_block_size)
+  budget.spend(block_count * allowance)
   deck =
     Deck.new(edit items, block_count, item => block_of(hash_of(key_of(item), salt), block_count))
   prove every p in 0..block_count {
@@ -81,6 +88,8 @@ pub inline fn arrange<T: Plain>(edit items: [T], key_of: pure fn(T) -> u64, seed
 
     found.append(filled)
   }
+
+  finish_blocks(edit found, deck.starts, edit items, key_of, salt, block_count, edit budget)
 
   proof blocks_keep_the_items(deck, found, items, old items, key_of, salt, block_count)
   proof blocks_are_plain(deck, found, items, old items, key_of, salt, block_count)
@@ -143,8 +152,35 @@ inline fn fill_wave<T: Plain>(
   claim identical(items[deck.wave_start(wave + 1)..], (old items)[deck.wave_start(wave + 1)..])
 
   deck.deal(wave, edit items, moved, (first_slot, dealt, edit place) => {
-    fill_block(first_slot, dealt, edit place, key_of, salt, block_count)
+    var own = Budget.for_first_search()
+    fill_block(first_slot, dealt, edit place, key_of, salt, block_count, edit own) catch _ { none }
   })
+}
+
+// Searches again for each block that isn't solved, until one is stuck.
+inline fn finish_blocks<T: Plain>(
+  edit found: [Block?],
+  starts: [Int],
+  edit items: [T],
+  key_of: pure fn(T) -> u64,
+  salt: u64,
+  block_count: Size,
+  edit budget: Budget,
+) fails OverBudget {
+  for p in 0..block_count {
+    if found[p] is not none { continue }
+    dealt = copy items[starts[p]..starts[p + 1]]
+    found[p] = fill_block(
+      starts[p],
+      dealt,
+      edit items[starts[p]..starts[p + 1]],
+      key_of,
+      salt,
+      block_count,
+      edit budget,
+    )
+    if found[p] is none { return }
+  }
 }
 
 // Solves a block, and stores its items in their slots. If it can't, it stores them as they came.
@@ -155,16 +191,25 @@ simd fn fill_block<T: Plain>(
   key_of: pure fn(T) -> u64,
   salt: u64,
   block_count: Size,
-) -> Block? {
+  edit budget: Budget,
+) -> Block? fails OverBudget {
   require slots.size == items.size
-  claim is_filled(result, first_slot, items, slots, key_of, salt, block_count)
+  claim if succeeds {
+    is_filled(result, first_slot, items, slots, key_of, salt, block_count)
+  }
 
   rests = List.filled_by(items.size, i => rest_of(hash_of(key_of(items[i]), salt), block_count))
   prove rests == items.map(item => rest_for(key_of(item), salt, block_count))
-  if BlockSize.of(items.size) is some(size) and search.solve(rests, size) is some(pilots) {
-    store_in_slots(items, rests, pilots, size, edit slots)
+  if BlockSize.of(items.size) is some(size) {
+    found = search.solve(rests, size, edit budget) catch e {
+      slots.copy_from(items)
+      fail e
+    }
 
-    return Block { first_slot, size, pilots }
+    if found is some(pilots) {
+      store_in_slots(items, rests, pilots, size, edit slots)
+      return Block { first_slot, size, pilots }
+    }
   }
 
   slots.copy_from(items)

@@ -1,4 +1,6 @@
+import crc
 import random
+import splitmix
 
 fn keys_by(count: Size, key_at: fn(Int) -> Int) -> List<u64> {
   List.filled_by(count, i => u64.wrap(key_at(i)))
@@ -7,7 +9,8 @@ fn keys_by(count: Size, key_at: fn(Int) -> Int) -> List<u64> {
 const some_seed: u64 = 0x9e37_79b9_7f4a_7c15
 
 fn arranged(edit keys: [u64]) -> Quick {
-  arrange(edit keys, key => key, some_seed) else panic("a block is stuck")
+  var budget = Budget.for_keys(keys.size)
+  arrange(edit keys, key => key, some_seed, edit budget) else panic("a block is stuck")
 }
 
 test "every key ends up in its own slot, whatever their pattern" {
@@ -44,7 +47,34 @@ test "looking up many keys gives the same slots as looking up each" {
 
 test "no item is lost when a block is stuck, too small or too large" {
   keys = each(keys_by(7000, i => i % 6999), keys_by(100, i => i), keys_by(7000, _ => 7))
-  var items = copy keys
-  expect arrange(edit items, key => key, some_seed) is none
+  var items = copy keys, budget = Budget.for_keys(keys.size)
+  expect arrange(edit items, key => key, some_seed, edit budget) is none
   expect items.sorted() == keys.sorted()
+}
+
+// With a salt of 1, these are their own hashes. Their low bits are 0, so each bucket wastes its
+// early rounds, and each block takes more than a first search's allowance.
+fn slow_keys() -> List<u64> { keys_by(7000, i => Int(splitmix.mix(u64(i)) >> 32) <<% 32) }
+
+test "blocks that outrun their allowance are finished, with the first version's pilots" {
+  var keys = slow_keys(), budget = Budget.for_keys(7000)
+  function = arrange(edit keys, key => key, 1, edit budget) else panic("a block is stuck")
+  expect Budget.for_keys(7000).left - budget.left > 4 * allowance
+  expect slow_keys().all(key => keys[function.slot(key)] == key)
+  expect crc.crc32c(0, bytes.encode(function)) == 2_727_939_379
+}
+
+test "a search that runs out of work isn't taken to be stuck, and loses no item" {
+  var keys = slow_keys(), ample = Budget.for_keys(7000)
+  found = arrange(edit keys, key => key, 1, edit ample)
+
+  var exact = Budget.for_keys(7000)
+  exact.spend(ample.left)
+  var short = copy exact
+  expect arrange(edit keys, key => key, 1, edit exact) == found and exact.left == 0
+
+  // It may run out in the second block, in the first, or before it starts.
+  short.spend(each(1, short.left - 2 * allowance, short.left))
+  expect arrange(edit keys, key => key, 1, edit short) fails OverBudget {}
+  expect keys.sorted() == slow_keys().sorted()
 }

@@ -1,9 +1,11 @@
 // Times five million keys or rules that were chosen against the seed, and prints what came of each
-// call. It panics if a call takes ten seconds of CPU time, or gives a wrong answer.
+// call. It panics if a call gives a wrong answer, or takes ten seconds when there's one core.
 //
 // `hostile known` tries the attacks that a review found, and `hostile reversed` gives their lists
-// backward. `hostile drawn COUNT` makes up that many attacks.
+// backward. `hostile slow` tries keys that are never stuck, and `hostile drawn COUNT` makes up that
+// many attacks.
 
+import cores
 import kerning { KerningTable, Rule }
 import perfecthash
 import random
@@ -18,13 +20,17 @@ const partition_count = 1221  // in the compact layout of that many keys
 const block_count = 1389      // in the quick layout
 const salt_count = 16
 
+// A bucket of this size takes about four tries.
+const slow_crowd_size = 237
+
 fn main() -> u8 {
   match Env.args() {
+    ["slow"] => try_slow_attacks()
     ["known"] => try_known_attacks(is_reversed: false)
     ["reversed"] => try_known_attacks(is_reversed: true)
     ["drawn", argument] if argument.to_int() is some(count) => try_drawn_attacks(count)
     else => {
-      Log.line("usage: hostile known | reversed | drawn COUNT")
+      Log.line("usage: hostile known | reversed | slow | drawn COUNT")
       return 2
     }
   }
@@ -61,6 +67,35 @@ fn try_known_attacks(is_reversed: Bool) {
     report("keys against one salt, seed {seed}", () => build(one_salt, seed))
     report("keys against all salts, seed {seed}", () => build(all_salts, seed))
   }
+}
+
+// These slow down every part without leaving one stuck. A duplicate is then put in the last part,
+// where no search gets to.
+fn try_slow_attacks() {
+  salt = salts_of(0)[0]
+  var crowds = List.filled(partition_count, 0)
+  var keys = first_keys(key_count, (found, key) => {
+    hash = compact_hashing.hash_of(key, salt)
+    if found >= partition_count * slow_crowd_size {
+      return hash *% partition_count > u64.max_value() / 50
+    }
+
+    edit crowd = crowds[compact_hashing.partition_of(hash, partition_count)]
+    is_wanted = crowd < slow_crowd_size and is_crowded(key, salt)
+    if is_wanted { crowd += 1 }
+    is_wanted
+  })
+
+  report("slow partitions", () => build(keys, 0))
+  keys[0] = keys.max_by(key => compact_hashing.hash_of(key, salt)) else panic("there are no keys")
+  report("slow partitions with a duplicate", () => build(keys, 0))
+
+  // This seed makes each key its own hash, and a low bit of 0 wastes a round for each bucket.
+  seed = u64(0) -% splitmix.increment
+  keys = Set.of(List.filled_by(key_count, i => splitmix.mix(u64(i)) >> 26 << 26)).keys()
+  report("slow blocks", () => arrange(keys, seed))
+  keys[0] = keys.max() else panic("there are no keys")
+  report("slow blocks with a duplicate", () => arrange(keys, seed))
 }
 
 // One key in `share` crowds the first bucket of its partition, for each of the first `salts` salts.
@@ -138,17 +173,21 @@ fn rule_of(key: u64) -> Rule {
   Rule { left: :glyph(u16(key >> 16)), right: :glyph(u16.wrap(key)), adjustment: -1 }
 }
 
-// Limiting CPU time, and not the clock's, keeps a busy machine from failing the test.
 fn report(name: Str, call: fn() -> Text) {
   start = Clock.monotonic()
-  outcome = tasks.isolated(
+  outcome = if cores.count() == 1 { in_time(call) } else { call() }
+  Console.print("{name}: {outcome} ({(Clock.monotonic() - start).ms()} ms)")
+}
+
+// Limiting CPU time, and not the clock's, keeps a busy machine from failing the test. It also keeps
+// the call on one thread.
+fn in_time(call: fn() -> Text) -> Text {
+  tasks.isolated(
     limits: tasks.Limits { cpu: :total(10s) },
     () => call(),
   ) catch tasks.StopReport(stop) {
-    panic("{name} was stopped: {stop}")
+    panic("the call was stopped: {stop}")
   }
-
-  Console.print("{name}: {outcome} ({(Clock.monotonic() - start).ms()} ms)")
 }
 
 fn make(rules: [Rule], seed: u64, merge_repeats: Bool) -> Text {
@@ -163,6 +202,11 @@ fn make(rules: [Rule], seed: u64, merge_repeats: Bool) -> Text {
 
 fn build(keys: [u64], seed: u64) -> Text {
   function = perfecthash.build(keys, seed) catch e { return "{e}" }
+  fingerprint(function.save())
+}
+
+fn arrange(take keys: List<u64>, seed: u64) -> Text {
+  function = perfecthash.arrange(edit keys, key => key, seed) catch e { return "{e}" }
   fingerprint(function.save())
 }
 

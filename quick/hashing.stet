@@ -11,6 +11,8 @@
 //
 // Saved functions depend on every formula here, so changing one needs a new saved version.
 
+import ../budget { round_work }
+
 must not panic
 
 const round_bits = 6
@@ -63,6 +65,10 @@ pub inline fn pilot_of(round: Int, shift: Int) -> u16 {
 
   u16(shift * round_count + round)
 }
+
+// Returns what a round costs for a bucket of `key_count` keys. Each takes twice as long here as in
+// the compact layout.
+pub inline fn work_of_round(key_count: Size) -> Int { round_work + 2 * key_count }
 
 pub fn cell_of(rest: u64, pilot: u16) -> Cell { scaled_cell_of(rest, pilot) >> round_bits }
 

@@ -1,8 +1,11 @@
 // Searches for one block's pilots.
 
+import ../budget { Budget, OverBudget }
 import ../duplicates { distinct_has_no_duplicate, has_no_duplicate, smallest_duplicate }
 import ../groups { Groups, by_size, distinct_by_groups, group, members, members_ignore_order }
-import ./hashing { BlockSize, Pilots, Round, bucket_count, bucket_of, round_count, sent_to }
+import ./hashing {
+  BlockSize, Pilots, Round, bucket_count, bucket_of, round_count, sent_to, work_of_round,
+}
 import ./model { is_spread, pilots_from, plain_pilot, plain_try, taken_after, try_ignores_order }
 import ./ring { Ring, were_taken }
 
@@ -21,10 +24,13 @@ pub spec fn slot_by(pilots: Pilots, size: BlockSize, rest: u64) -> Int {
 
 // Returns pilots that give each of a block's keys its own slot. Returns none if two have the same
 // rest, or the block is stuck on every try.
-pub simd fn solve(rests: [u64], size: BlockSize) -> Pilots? {
+pub simd fn solve(rests: [u64], size: BlockSize, edit budget: Budget) -> Pilots? fails OverBudget {
   require rests.size == size
-  claim if result is some(pilots) { rests.all_distinct(rest => slot_by(pilots, size, rest)) }
-  claim are_plain_pilots(result, rests)
+  claim if succeeds and result is some(pilots) {
+    rests.all_distinct(rest => slot_by(pilots, size, rest))
+  }
+
+  claim if succeeds { are_plain_pilots(result, rests) }
   claim never panics
 
   buckets = group(rests, bucket_count, rest => bucket_of(rest))
@@ -34,7 +40,7 @@ pub simd fn solve(rests: [u64], size: BlockSize) -> Pilots? {
   for first_round in 0..try_count {
     invariant is_stuck_until(first_round, buckets.lists(), size)
 
-    if find_pilots(buckets, order, size, first_round) is some(pilots) {
+    if find_pilots(buckets, order, size, first_round, edit budget) is some(pilots) {
       prove every g in 0..bucket_count {
         buckets.at(g).all_distinct(rest => slot_by(pilots, size, rest))
       } by {
@@ -74,22 +80,23 @@ simd fn find_pilots(
   order: [Int],
   size: BlockSize,
   first_round: Round,
-) -> Pilots? {
+  edit budget: Budget,
+) -> Pilots? fails OverBudget {
   proved require order.size == bucket_count and buckets.starts.size == bucket_count + 1
   proved require order.all_distinct(g => g) and every g in order { 0 <= g < bucket_count }
   proved require every g in 0..order.size { order.has(g) }
   proved require order == by_size(buckets.lists().map(bucket => bucket.size))
-  claim if result is some(pilots) {
+  claim if succeeds and result is some(pilots) {
     plain_try(buckets.lists(), first_round, size) == pilots[..]
-  } else {
-    plain_try(buckets.lists(), first_round, size) is none
   }
 
-  claim if result is some(pilots) {
+  claim if succeeds and result is none { plain_try(buckets.lists(), first_round, size) is none }
+
+  claim if succeeds and result is some(pilots) {
     every g in 0..order.size { is_spread(buckets.at(g), pilots[g], size) }
   }
 
-  claim if result is some(pilots) {
+  claim if succeeds and result is some(pilots) {
     every g in 0..order.size {
       every h in 0..order.size {
         g == h or every a in buckets.at(g) {
@@ -118,16 +125,24 @@ simd fn find_pilots(
       }
     }
 
-    pilots[bucket] = try place_bucket(edit ring, buckets.at(bucket), first_round)
+    pilots[bucket] = try place_bucket(edit ring, buckets.at(bucket), first_round, edit budget)
   }
 
   pilots
 }
 
-inline fn place_bucket(edit ring: Ring, rests: [u64], first_round: Round) -> u16? {
+inline fn place_bucket(
+  edit ring: Ring,
+  rests: [u64],
+  first_round: Round,
+  edit budget: Budget,
+) -> u16? fails OverBudget {
   claim ring.size == old ring.size
-  claim result == plain_pilot(old ring.taken, rests, first_round, ring.size, first_round)
-  claim if result is some(pilot) {
+  claim if succeeds {
+    result == plain_pilot(old ring.taken, rests, first_round, ring.size, first_round)
+  }
+
+  claim if succeeds and result is some(pilot) {
     ring.taken == taken_after(old ring.taken, rests, pilot, ring.size)
   }
 
@@ -135,7 +150,7 @@ inline fn place_bucket(edit ring: Ring, rests: [u64], first_round: Round) -> u16
     if (old ring.taken)[slot] { ring.taken[slot] }
   }
 
-  claim if result is some(pilot) {
+  claim if succeeds and result is some(pilot) {
     were_taken(rests, pilot, ring.size, old ring.taken, ring.taken)
   }
 
@@ -150,6 +165,7 @@ inline fn place_bucket(edit ring: Ring, rests: [u64], first_round: Round) -> u16
 
     decreases (first_round - round - 1).floor_mod(round_count)
 
+    budget.spend(work_of_round(rests.size))
     if ring.place(rests, round) is some(pilot) { return pilot }
     round = (round + 1) % round_count
     if round == first_round { return none }

@@ -7,6 +7,11 @@ fn made_up_rests(count: Size, seed: u64) -> List<u64> {
   List.filled_by(count, _ => splitmix.next(edit state))
 }
 
+fn solved(rests: [u64]) -> Pilots? {
+  var budget = Budget.for_keys(rests.size)
+  solve(rests, rests.size, edit budget)
+}
+
 // The search as SPEC.md words it: the largest buckets first, and one pilot at a time.
 fn plain_pilots(rests: [u64], first_round: Int) -> Pilots? {
   var buckets = List.filled(bucket_count, List<u64>())
@@ -31,13 +36,14 @@ test "the pilots are those of a plain search" {
 
   size = each(2049, 3072, 3600)
   rests = made_up_rests(size, u64(size))
-  pilots = solve(rests, size) else panic("the block is stuck")
+  pilots = solved(rests) else panic("the block is stuck")
   expect pilots == plain_pilots(rests, 0)
 }
 
 fn is_stuck_at_first(rests: [u64]) -> Bool {
   buckets = group(rests, bucket_count, rest => bucket_of(rest))
-  find_pilots(buckets, buckets.largest_first(), rests.size, 0) is none
+  var budget = Budget.for_keys(rests.size)
+  find_pilots(buckets, buckets.largest_first(), rests.size, 0, edit budget) is none
 }
 
 test "a stuck block is tried again from another round" {
@@ -46,16 +52,29 @@ test "a stuck block is tried again from another round" {
   while not is_stuck_at_first(made_up_rests(4096, seed)) { seed += 1 }
 
   rests = made_up_rests(4096, seed)
-  pilots = solve(rests, 4096) else panic("the block is stuck")
+  pilots = solved(rests) else panic("the block is stuck")
   expect Set.of(rests.map(rest => slot_of(rest, pilots[bucket_of(rest)], 4096))).size == 4096
 }
 
 test "a block with a duplicate isn't solved" {
   var rests = made_up_rests(2100, 0)
   rests[2099] = rests[0]
-  expect solve(rests, 2100) is none
+  expect solved(rests) is none
 }
 
 test "nor is one whose keys crowd a bucket" {
-  expect solve(made_up_rests(2100, 0).map(rest => rest >> 12), 2100) is none
+  expect solved(made_up_rests(2100, 0).map(rest => rest >> 12)) is none
+}
+
+test "a search takes the same work in any order, and fails with any less" {
+  rests = made_up_rests(each(2049, 4096), 1)
+  var ample = Budget.for_keys(0)
+  found = solve(rests, rests.size, edit ample)
+
+  var exact = Budget.for_keys(0)
+  exact.spend(ample.left)
+  var short = copy exact
+  short.spend(1)
+  expect solve(rests.reversed(), rests.size, edit exact) == found and exact.left == 0
+  expect solve(rests, rests.size, edit short) fails OverBudget {}
 }
