@@ -25,6 +25,7 @@ const budget_per_key = 60
 const min_budget = 50_000_000
 
 pub type Budget { pub readonly left: Int }
+  claim @left >= 0
 
 pub data OverBudget {}
 
@@ -36,9 +37,34 @@ pub fn Budget.for_first_search() -> Budget { Budget { left: allowance } }
 
 pub inline fn Budget.spend(edit self, work: Int) fails OverBudget {
   require work >= 0
-  claim fails == (work > old @left)
-  claim if succeeds { @left == old @left - work }
+  claim @has_paid(work, old self, fails)
 
   if work > @left { fail OverBudget {} }
   @left -= work
+}
+
+// A call fails just if its work is more than there was, and otherwise spends exactly that.
+pub spec fn Budget.has_paid(self, work: Int, before: Budget, has_failed: Bool) -> Bool {
+  has_failed == (work > before.left) and (has_failed or @left == before.left - work)
+}
+
+// This is what a part's second search takes, which is 0 if it needs none.
+pub spec data Effort { work: Int, is_stuck: Bool }
+
+pub spec fn effort_of(work: Int, is_stuck: Bool, has_first_search: Bool) -> Effort {
+  is_done = has_first_search and work <= allowance and not is_stuck
+  Effort { work: if is_done { 0 } else { work }, is_stuck }
+}
+
+// The work of the second searches from this part on. They end with the first part that's stuck.
+pub spec fn second_work(efforts: [Effort], from: Int) -> Int {
+  decreases efforts.size - from
+  claim result >= 0
+
+  effort = efforts.get(from) else return 0
+  max(effort.work, 0) + if effort.is_stuck { 0 } else { second_work(efforts, from + 1) }
+}
+
+pub spec fn total_work(efforts: [Effort]) -> Int {
+  efforts.size * allowance + second_work(efforts, 0)
 }

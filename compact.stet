@@ -5,10 +5,12 @@
 
 import bytes { Bytes }
 import parallel
-import ./budget { Budget, OverBudget, allowance }
+import ./budget { Budget, Effort, OverBudget, allowance, effort_of, second_work, total_work }
 import ./compact/hashing { PartitionSize, bucket_of, hash_of, partition_of, slot_of }
 import ./compact/partitions { Partitions }
-import ./compact/search { Solution, is_plain_solution, solution_ignores_order }
+import ./compact/search {
+  Solution, is_plain_solution, plain_work, solution_ignores_order, work_ignores_order,
+}
 import ./groups {
   are_bounds, bounds_fit, bounds_ignore_order, bounds_of, distinct_in_group, members,
   members_ignore_order,
@@ -48,6 +50,7 @@ pub fn build(keys: [u64], salt: u64, edit budget: Budget) -> Compact? fails Over
   }
 
   claim if succeeds { is_plain_build(result, keys, salt) }
+  claim budget.has_paid(build_work(keys, salt), old budget, fails)
   claim never panics
 
   partition_count: Size = keys.size.ceil_div(mean_partition_size)
@@ -89,7 +92,9 @@ fn solve_all(
   bucket_count: Size,
   edit budget: Budget,
 ) -> List<Solution?> fails OverBudget {
-  require partition_count > 0 or keys.is_empty(), bucket_count > 0
+  spec efforts = efforts_of(keys, salt, partition_count, bucket_count)
+
+  require partition_count > 0 or keys.is_empty(), partition_count <= 1 << 44, bucket_count > 0
   claim if succeeds { result.size == partition_count }
   claim fails or every number in 0..partition_count {
     hashes = members(
@@ -104,6 +109,8 @@ fn solve_all(
     are_plain_solutions(result, keys, salt, partition_count, bucket_count)
   }
 
+  claim budget.has_paid(total_work(efforts), old budget, fails)
+
   budget.spend(partition_count * allowance)
   split = Partitions.new(keys, salt, partition_count)
   var solutions = parallel.filled_by(partition_count, number => {
@@ -114,7 +121,21 @@ fn solve_all(
     search.solve(split.hashes_at(number), partition_count, bucket_count, edit own) catch _ { none }
   })
 
+  spec first = solutions
   for number in 0..partition_count {
+    invariant solutions.size == partition_count
+    invariant every later in number..partition_count { solutions[later] == first[later] }
+    invariant every done in 0..number { solutions[done] is not none }
+    invariant every p in 0..partition_count {
+      if solutions[p] is some(solution) {
+        hashes = hashes_in(p, keys, salt, partition_count)
+        solution.solves(hashes, partition_count, bucket_count)
+          and is_plain_solution(solution, hashes, partition_count, bucket_count)
+      }
+    }
+
+    invariant budget.left - second_work(efforts, number) == old budget.left - total_work(efforts)
+
     if solutions[number] is not none { continue }
     solutions[number] =
       search.solve(split.hashes_at(number), partition_count, bucket_count, edit budget)

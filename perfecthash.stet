@@ -9,12 +9,16 @@ import bytes
 import splitmix
 import ./budget { Budget }
 import ./checksum
-import ./compact { Compact, is_plain_build, tables_ignore_order }
+import ./compact {
+  Compact, build_work, build_work_ignores_order, is_plain_build, tables_ignore_order,
+}
 import ./duplicates {
   distinct_has_no_duplicate, has_no_duplicate, is_smallest_duplicate, order_keeps_duplicates,
   smallest_duplicate,
 }
-import ./quick { Quick, is_plain_quick, quick_ignores_order }
+import ./quick {
+  Quick, arrange_work, arrange_work_ignores_order, is_plain_quick, quick_ignores_order,
+}
 import ./reordering { only_reordered }
 
 part proofs/perfecthash
@@ -89,7 +93,7 @@ pub fn build(keys: [u64], seed: u64 = 0) -> PerfectHash fails BuildError uses no
 
   // It's what the plain search makes with the first salt that works, which ignores the keys' order.
   claim if succeeds { is_first_build(result, keys, seed) }
-  claim if fails :stuck { is_stuck_until(salt_count, keys, seed) }
+  claim if fails :stuck { is_refused(keys, seed) }
 
   claim never panics
   claim terminates
@@ -98,8 +102,10 @@ pub fn build(keys: [u64], seed: u64 = 0) -> PerfectHash fails BuildError uses no
   for attempt in 0..salt_count {
     invariant state == state_at(seed, attempt) and is_stuck_until(attempt, keys, seed)
     invariant attempt == 0 or has_no_duplicate(keys)
+    invariant budget.left == budget_of(keys) - work_until(attempt, keys, seed)
 
     found = compact.build(keys, splitmix.next(edit state), edit budget) catch _ {
+      prove runs_out_at(attempt, keys, seed)
       fail refusal(keys)
     }
 
@@ -153,6 +159,7 @@ pub inline fn arrange<T: Plain>(
   if items.size >= min_quick_size {
     var budget = Budget.for_keys(items.size)
     found = quick.arrange(edit items, key_of, splitmix.next(edit state), edit budget) catch _ {
+      proof order_keeps_duplicates(items, old items, key_of)
       fail refusal(items.map(key_of))
     }
 

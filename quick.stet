@@ -4,13 +4,15 @@
 // 16-bit pilot, which sends its keys to slots that no other bucket uses.
 
 import bytes { Bytes }
-import ./budget { Budget, OverBudget, allowance }
+import ./budget { Budget, Effort, OverBudget, allowance, effort_of, second_work, total_work }
 import ./dealing { Deck, Moved, wave_count }
 import ./groups {
   groups_make_the_whole, members, members_ignore_order, members_join, members_of_one,
 }
 import ./quick/hashing { BlockSize, Pilots, block_of, bucket_of, hash_of, rest_of, slot_of }
-import ./quick/search { are_plain_pilots, slot_by, solution_ignores_order }
+import ./quick/search {
+  are_plain_pilots, plain_work, slot_by, solution_ignores_order, work_ignores_order,
+}
 import ./reordering { only_reordered }
 
 part proofs/quick
@@ -45,6 +47,7 @@ pub inline fn arrange<T: Plain>(
   }
 
   claim if succeeds { is_plain_quick(result, (old items).map(key_of), seed | 1) }
+  claim budget.has_paid(arrange_work((old items).map(key_of), seed | 1), old budget, fails)
 
   // Multiplying by an even salt would lose a key's top bits.
   salt = seed | 1
@@ -74,6 +77,10 @@ pub inline fn arrange<T: Plain>(
       is_finished(deck, p, found[p], items, key_of, salt, block_count)
     }
 
+    invariant every p in 0..found.size {
+      (found[p] is not none) == is_easy(rests_of(deck.part(p), key_of, salt, block_count))
+    }
+
     deck.make_room(wave, items, edit moved)
     spec before = items
     filled = fill_wave(deck, wave, edit items, moved, key_of, salt, block_count)
@@ -89,7 +96,24 @@ pub inline fn arrange<T: Plain>(
     found.append(filled)
   }
 
-  finish_blocks(edit found, deck.starts, edit items, key_of, salt, block_count, edit budget)
+  prove every p in 0..block_count {
+    rests_of(deck.part(p), key_of, salt, block_count)
+      == rests_in(p, (old items).map(key_of), salt, block_count)
+  } by {
+    rests_go_by_keys(p, old items, key_of, salt, block_count)
+  }
+
+  proof blocks_keep_the_items(deck, found, items, old items, key_of, salt, block_count)
+  finish_blocks(
+    deck,
+    edit found,
+    edit items,
+    key_of,
+    salt,
+    block_count,
+    edit budget,
+    proof_only(old items),
+  )
 
   proof blocks_keep_the_items(deck, found, items, old items, key_of, salt, block_count)
   proof blocks_are_plain(deck, found, items, old items, key_of, salt, block_count)
@@ -148,37 +172,100 @@ inline fn fill_wave<T: Plain>(
     is_finished(deck, deck.waves[wave] + k, result[k], items, key_of, salt, block_count)
   }
 
+  claim every k in 0..result.size {
+    (result[k] is not none)
+      == is_easy(rests_of(deck.part(deck.waves[wave] + k), key_of, salt, block_count))
+  }
+
   claim identical(items[..deck.wave_start(wave)], (old items)[..deck.wave_start(wave)])
   claim identical(items[deck.wave_start(wave + 1)..], (old items)[deck.wave_start(wave + 1)..])
 
   deck.deal(wave, edit items, moved, (first_slot, dealt, edit place) => {
-    var own = Budget.for_first_search()
-    fill_block(first_slot, dealt, edit place, key_of, salt, block_count, edit own) catch _ { none }
+    fill_if_easy(first_slot, dealt, edit place, key_of, salt, block_count)
   })
+}
+
+fn fill_if_easy<T: Plain>(
+  first_slot: Size,
+  items: [T],
+  edit slots: [T],
+  key_of: pure fn(T) -> u64,
+  salt: u64,
+  block_count: Size,
+) -> Block? {
+  require slots.size == items.size
+  claim is_filled(result, first_slot, items, slots, key_of, salt, block_count)
+  claim (result is not none) == is_easy(rests_of(items, key_of, salt, block_count))
+
+  var budget = Budget.for_first_search()
+  fill_block(first_slot, items, edit slots, key_of, salt, block_count, edit budget) catch _ { none }
 }
 
 // Searches again for each block that isn't solved, until one is stuck.
 inline fn finish_blocks<T: Plain>(
+  deck: Deck<T>,
   edit found: [Block?],
-  starts: [Int],
   edit items: [T],
   key_of: pure fn(T) -> u64,
   salt: u64,
   block_count: Size,
   edit budget: Budget,
+  given: ProofOnly<List<T>>,
 ) fails OverBudget {
+  proved require found.size == block_count and deck.starts.size == block_count + 1
+  proved require every p in 0..block_count {
+    is_finished(deck, p, found[p], items, key_of, salt, block_count)
+  }
+
+  proved require every p in 0..block_count {
+    rests_of(deck.part(p), key_of, salt, block_count)
+        == rests_in(p, given.map(key_of), salt, block_count)
+      and (found[p] is not none) == is_easy(rests_in(p, given.map(key_of), salt, block_count))
+  }
+
+  claim is_permutation(items, old items)
+  claim if succeeds {
+    every p in 0..block_count {
+      is_finished(deck, p, found[p], items, key_of, salt, block_count)
+    }
+  }
+
+  claim if succeeds { is_settled(found, given.map(key_of), salt, block_count) }
+  claim budget.has_paid(
+    second_work(efforts_of(given.map(key_of), salt, block_count), 0),
+    old budget,
+    fails,
+  )
+
   for p in 0..block_count {
+    invariant is_permutation(items, old items)
+    invariant every q in 0..block_count {
+      is_finished(deck, q, found[q], items, key_of, salt, block_count)
+    }
+
+    invariant every done in 0..p { found[done] is not none }
+    invariant every later in p..block_count { found[later] == (old found)[later] }
+    invariant budget.left - second_work(efforts_of(given.map(key_of), salt, block_count), p)
+      == old budget.left - second_work(efforts_of(given.map(key_of), salt, block_count), 0)
+
     if found[p] is not none { continue }
-    dealt = copy items[starts[p]..starts[p + 1]]
-    found[p] = fill_block(
-      starts[p],
-      dealt,
-      edit items[starts[p]..starts[p + 1]],
-      key_of,
-      salt,
-      block_count,
-      edit budget,
-    )
+    (start, end) = (deck.starts[p], deck.starts[p + 1])
+    dealt = copy items[start..end]
+    spec before = items
+    prove identical(dealt, deck.part(p))
+    found[p] =
+      fill_block(start, dealt, edit items[start..end], key_of, salt, block_count, edit budget)
+    prove every q in 0..block_count {
+      is_finished(deck, q, found[q], items, key_of, salt, block_count)
+    } by {
+      if q != p {
+        prove identical(
+          items[deck.starts[q]..deck.starts[q + 1]],
+          before[deck.starts[q]..deck.starts[q + 1]],
+        )
+      }
+    }
+
     if found[p] is none { return }
   }
 }
@@ -194,9 +281,20 @@ simd fn fill_block<T: Plain>(
   edit budget: Budget,
 ) -> Block? fails OverBudget {
   require slots.size == items.size
+  claim is_filled(
+    if succeeds { result } else { none },
+    first_slot,
+    items,
+    slots,
+    key_of,
+    salt,
+    block_count,
+  )
   claim if succeeds {
-    is_filled(result, first_slot, items, slots, key_of, salt, block_count)
+    (result is none) == are_plain_pilots(none, rests_of(items, key_of, salt, block_count))
   }
+
+  claim budget.has_paid(plain_work(rests_of(items, key_of, salt, block_count)), old budget, fails)
 
   rests = List.filled_by(items.size, i => rest_of(hash_of(key_of(items[i]), salt), block_count))
   prove rests == items.map(item => rest_for(key_of(item), salt, block_count))

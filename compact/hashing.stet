@@ -93,6 +93,9 @@ pub fn slot_of(hash: u64, pilot: u16, retry: u8, size: PartitionSize) -> Size {
 // Returns what a round costs for a bucket of `key_count` keys. A partition with fewer slots than
 // shifts has to mark each slot several times.
 pub inline fn work_of_round(key_count: Size, size: PartitionSize) -> Int {
+  require key_count <= 1 << 48
+  claim result > 0
+
   round_work + key_count * (1 + shift_count / size)
 }
 

@@ -3,7 +3,7 @@
 
 import ../groups { by_size }
 import ./hashing {
-  PartitionSize, landing, multiplier_of, pilot_of, round_count, sent_to, shift_count,
+  PartitionSize, landing, multiplier_of, pilot_of, round_count, sent_to, shift_count, work_of_round,
 }
 
 pub spec fn is_free(
@@ -120,9 +120,62 @@ pub spec fn plain_try(buckets: [[u64]], retry: u8, size: PartitionSize) -> [u16]
   )
 }
 
+// The work of `plain_pilot`.
+pub spec fn bucket_work(
+  taken: [Bool],
+  hashes: [u64],
+  retry: u8,
+  size: PartitionSize,
+  round: Int,
+) -> Int {
+  decreases round_count - round
+  claim result >= 0
+
+  if not (0 <= round < round_count) { return 0 }
+  work = work_of_round(min(hashes.size, 1 << 48), size)
+  if plain_shift(taken, hashes, multiplier_of(retry, u8(round)), size) is not none { return work }
+  work + bucket_work(taken, hashes, retry, size, round + 1)
+}
+
+// The work of `pilots_from`.
+pub spec fn work_from(
+  done: Int,
+  buckets: [[u64]],
+  order: [Int],
+  taken: [Bool],
+  retry: u8,
+  size: PartitionSize,
+) -> Int {
+  decreases order.size - done
+  claim result >= 0
+
+  number = order.get(done) else return 0
+  bucket = buckets.get(number) else return 0
+  work = bucket_work(taken, bucket, retry, size, 0)
+  pilot = plain_pilot(taken, bucket, retry, size, 0) else return work
+  work + work_from(
+    done + 1,
+    buckets,
+    order,
+    taken_after(taken, bucket, pilot, retry, size),
+    retry,
+    size,
+  )
+}
+
+pub spec fn try_work(buckets: [[u64]], retry: u8, size: PartitionSize) -> Int {
+  opaque
+
+  claim result >= 0
+
+  order = by_size(buckets.map(bucket => bucket.size))
+  work_from(0, buckets, order, range_list(0, size).map(_ => false), retry, size)
+}
+
 pub proof fn try_ignores_order(a: [[u64]], b: [[u64]], retry: u8, size: PartitionSize) {
   require a.size == b.size, every g in 0..a.size { is_permutation(a[g], b[g]) }
   claim plain_try(a, retry, size) == plain_try(b, retry, size)
+  claim try_work(a, retry, size) == try_work(b, retry, size)
 
   order = by_size(a.map(bucket => bucket.size))
   pilots_ignore_order(
@@ -135,6 +188,31 @@ pub proof fn try_ignores_order(a: [[u64]], b: [[u64]], retry: u8, size: Partitio
     retry,
     size,
   )
+  work_from_ignores_order(0, a, b, order, range_list(0, size).map(_ => false), retry, size)
+}
+
+proof fn work_from_ignores_order(
+  done: Int,
+  a: [[u64]],
+  b: [[u64]],
+  order: [Int],
+  taken: [Bool],
+  retry: u8,
+  size: PartitionSize,
+) {
+  require a.size == b.size, every g in 0..a.size { is_permutation(a[g], b[g]) }
+  decreases order.size - done
+  claim work_from(done, a, order, taken, retry, size)
+    == work_from(done, b, order, taken, retry, size)
+
+  if order.get(done) is some(g) and 0 <= g < a.size {
+    pilot_ignores_order(taken, a[g], b[g], retry, size, 0)
+    if plain_pilot(taken, a[g], retry, size, 0) is some(pilot) {
+      now_taken = taken_after(taken, a[g], pilot, retry, size)
+      prove now_taken == taken_after(taken, b[g], pilot, retry, size)
+      work_from_ignores_order(done + 1, a, b, order, now_taken, retry, size)
+    }
+  }
 }
 
 proof fn pilots_ignore_order(
@@ -183,6 +261,7 @@ proof fn pilot_ignores_order(
   require is_permutation(a, b)
   decreases round_count - round
   claim plain_pilot(taken, a, retry, size, round) == plain_pilot(taken, b, retry, size, round)
+  claim bucket_work(taken, a, retry, size, round) == bucket_work(taken, b, retry, size, round)
 
   if 0 <= round < round_count {
     shift_ignores_order(taken, a, b, multiplier_of(retry, u8(round)), size)

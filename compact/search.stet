@@ -1,12 +1,17 @@
 // Searches for one partition's pilots.
 
 import ../budget { Budget, OverBudget }
-import ../duplicates { distinct_has_no_duplicate, has_no_duplicate, smallest_duplicate }
+import ../duplicates {
+  distinct_has_no_duplicate, has_no_duplicate, same_duplicates, smallest_duplicate,
+}
 import ../groups { Groups, by_size, distinct_by_groups, group, members, members_ignore_order }
 import ./hashing {
   PartitionSize, bucket_of, landing, multiplier_of, pilot_of, round_count, sent_to, work_of_round,
 }
-import ./model { pilots_from, plain_pilot, plain_try, taken_after, try_ignores_order }
+import ./model {
+  bucket_work, pilots_from, plain_pilot, plain_try, taken_after, try_ignores_order, try_work,
+  work_from,
+}
 import ./occupancy { Occupancy }
 
 part proofs/search
@@ -53,6 +58,11 @@ pub fn solve(
     is_plain_solution(result, hashes, partition_count, bucket_count)
   }
 
+  claim if succeeds {
+    (result is none) == is_plain_solution(none, hashes, partition_count, bucket_count)
+  }
+
+  claim budget.has_paid(plain_work(hashes, partition_count, bucket_count), old budget, fails)
   claim never panics
 
   size = try PartitionSize.of(hashes.size)
@@ -71,6 +81,16 @@ pub fn solve(
     invariant every earlier: u8 {
       earlier >= retry or plain_try(buckets.lists(), earlier, size) is none
     }
+
+    invariant if retry == 0 {
+      budget.left == old budget.left
+    } else {
+      has_no_duplicate(hashes)
+        and budget.left - work_of_tries(retry, buckets.lists(), size)
+          == old budget.left - work_of_tries(0, buckets.lists(), size)
+    }
+
+    invariant budget.left <= old budget.left
 
     if find_pilots(buckets, order, size, u8(retry), edit budget) is some(pilots) {
       solution = Solution { size, retry: u8(retry), pilots }
@@ -112,6 +132,7 @@ simd fn find_pilots(
   proved require every g in order { 0 <= g < order.size }
   proved require every g in 0..order.size { order.has(g) }
   proved require order == by_size(buckets.lists().map(bucket => bucket.size))
+  claim budget.has_paid(try_work(buckets.lists(), retry, size), old budget, fails)
   claim if succeeds { result == plain_try(buckets.lists(), retry, size) }
   claim if succeeds and result is some(pilots) { pilots.size == order.size }
   claim if succeeds and result is some(pilots) {
@@ -134,6 +155,8 @@ simd fn find_pilots(
   for done, bucket in order {
     invariant pilots_from(done, buckets.lists(), order, occupancy.taken(), pilots, retry, size)
       == plain_try(buckets.lists(), retry, size)
+    invariant budget.left - work_from(done, buckets.lists(), order, occupancy.taken(), retry, size)
+      == old budget.left - try_work(buckets.lists(), retry, size)
     invariant every j in 0..done {
       is_spread(buckets.at(order[j]), pilots[order[j]], retry, size)
     }
@@ -171,6 +194,11 @@ inline fn place_bucket(
   edit budget: Budget,
 ) -> u16? fails OverBudget {
   claim occupancy.size == old occupancy.size
+  claim budget.has_paid(
+    bucket_work((old occupancy).taken(), hashes, retry, occupancy.size, 0),
+    old budget,
+    fails,
+  )
   claim if succeeds {
     result == plain_pilot((old occupancy).taken(), hashes, retry, occupancy.size, 0)
   }
@@ -194,6 +222,9 @@ inline fn place_bucket(
     invariant occupancy.size == old occupancy.size and occupancy.taken() == (old occupancy).taken()
     invariant plain_pilot((old occupancy).taken(), hashes, retry, occupancy.size, round)
       == plain_pilot((old occupancy).taken(), hashes, retry, occupancy.size, 0)
+    invariant budget.left
+        - bucket_work((old occupancy).taken(), hashes, retry, occupancy.size, round)
+      == old budget.left - bucket_work((old occupancy).taken(), hashes, retry, occupancy.size, 0)
 
     budget.spend(work_of_round(hashes.size, occupancy.size))
     if occupancy.place(hashes, multiplier_of(retry, u8(round))) is some(shift) {

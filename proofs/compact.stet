@@ -81,6 +81,7 @@ spec fn all_pilots(solutions: [Solution?]) -> [u16] {
   solutions.flat_map(found => if found is some(solution) { solution.pilots } else { [] })
 }
 
+// Each partition that's solved has the plain search's solution. If any isn't, then one is stuck.
 spec fn are_plain_solutions(
   solutions: [Solution?],
   keys: [u64],
@@ -88,14 +89,99 @@ spec fn are_plain_solutions(
   partition_count: Size,
   bucket_count: Size,
 ) -> Bool {
-  solutions.size == partition_count and every number in 0..partition_count {
-    hashes = members(
-      keys.map(key => hash_of(key, salt)),
-      hash => partition_of(hash, partition_count),
-      number,
-    )
-    is_plain_solution(solutions[number], hashes, partition_count, bucket_count)
+  solutions.size == partition_count
+    and (every number in 0..partition_count {
+      solutions[number] is none
+        or is_plain_solution(
+          solutions[number],
+          hashes_in(number, keys, salt, partition_count),
+          partition_count,
+          bucket_count,
+        )
+    })
+    and ((every found in solutions { found is not none }) or any number in 0..partition_count {
+      is_plain_solution(
+        none,
+        hashes_in(number, keys, salt, partition_count),
+        partition_count,
+        bucket_count,
+      )
+    })
+}
+
+spec fn hashes_in(number: Int, keys: [u64], salt: u64, partition_count: Size) -> [u64] {
+  members(keys.map(key => hash_of(key, salt)), hash => partition_of(hash, partition_count), number)
+}
+
+spec fn effort_in(
+  number: Int,
+  keys: [u64],
+  salt: u64,
+  partition_count: Size,
+  bucket_count: Size,
+) -> Effort {
+  hashes = hashes_in(number, keys, salt, partition_count)
+  effort_of(
+    plain_work(hashes, partition_count, bucket_count),
+    is_plain_solution(none, hashes, partition_count, bucket_count),
+    partition_count != 1,
+  )
+}
+
+spec fn efforts_of(keys: [u64], salt: u64, partition_count: Size, bucket_count: Size) -> [Effort] {
+  opaque
+
+  claim result.size == partition_count
+  claim every number in 0..partition_count {
+    result[number] == effort_in(number, keys, salt, partition_count, bucket_count)
   }
+
+  range_list(0, partition_count)
+    .map(number => effort_in(number, keys, salt, partition_count, bucket_count))
+}
+
+// What `build` takes from its budget.
+pub spec fn build_work(keys: [u64], salt: u64) -> Int {
+  opaque
+
+  size: Size = min(keys.size, 1 << 56)
+  partition_count: Size = size.ceil_div(mean_partition_size)
+  total_work(efforts_of(keys, salt, partition_count, buckets_for(size / max(partition_count, 1))))
+}
+
+pub proof fn build_work_ignores_order(a: [u64], b: [u64], salt: u64) {
+  require is_permutation(a, b)
+  claim build_work(a, salt) == build_work(b, salt)
+
+  permutation_size(a, b)
+  size: Size = min(a.size, 1 << 56)
+  count: Size = size.ceil_div(mean_partition_size)
+  bucket_count = buckets_for(size / max(count, 1))
+  prove every p in 0..count {
+    effort_in(p, a, salt, count, bucket_count) == effort_in(p, b, salt, count, bucket_count)
+  } by {
+    partition_ignores_order(p, a, b, salt, count)
+    work_ignores_order(
+      hashes_in(p, a, salt, count),
+      hashes_in(p, b, salt, count),
+      count,
+      bucket_count,
+    )
+  }
+
+  prove efforts_of(a, salt, count, bucket_count) == efforts_of(b, salt, count, bucket_count)
+}
+
+proof fn partition_ignores_order(p: Int, a: [u64], b: [u64], salt: u64, count: Size) {
+  require is_permutation(a, b)
+  claim is_permutation(hashes_in(p, a, salt, count), hashes_in(p, b, salt, count))
+
+  members_ignore_order(
+    a.map(key => hash_of(key, salt)),
+    b.map(key => hash_of(key, salt)),
+    hash => partition_of(hash, count),
+    p,
+  )
 }
 
 pub proof fn tables_ignore_order(of_a: Compact?, of_b: Compact?, a: [u64], b: [u64], salt: u64) {
@@ -129,19 +215,44 @@ proof fn builds_agree(
   in_a = a.map(key => hash_of(key, salt))
   in_b = b.map(key => hash_of(key, salt))
   prove are_plain_solutions(for_b, b, salt, count, bucket_count)
-  prove every p in 0..count { for_a[p] == for_b[p] } by {
-    members_ignore_order(in_a, in_b, hash => partition_of(hash, count), p)
-    solution_ignores_order(
-      for_a[p],
-      for_b[p],
-      members(in_a, hash => partition_of(hash, count), p),
-      members(in_b, hash => partition_of(hash, count), p),
-      count,
-      bucket_count,
-    )
-  }
+  if of_a is not none { nothing_is_stuck(for_a, a, b, salt, count, bucket_count) }
+  if of_b is not none { nothing_is_stuck(for_b, b, a, salt, count, bucket_count) }
+  if of_a is some(first) and of_b is some(second) {
+    prove every p in 0..count { for_a[p] == for_b[p] } by {
+      partition_ignores_order(p, a, b, salt, count)
+      solution_ignores_order(
+        for_a[p],
+        for_b[p],
+        hashes_in(p, a, salt, count),
+        hashes_in(p, b, salt, count),
+        count,
+        bucket_count,
+      )
+    }
 
-  prove for_a == for_b
-  bounds_ignore_order(in_a, in_b, hash => partition_of(hash, count), count)
-  if of_a is some(first) and of_b is some(second) { prove first.partitions == second.partitions }
+    prove for_a == for_b
+    bounds_ignore_order(in_a, in_b, hash => partition_of(hash, count), count)
+    prove first.partitions == second.partitions
+  }
+}
+
+proof fn nothing_is_stuck(
+  solutions: [Solution?],
+  a: [u64],
+  b: [u64],
+  salt: u64,
+  count: Size,
+  bucket_count: Size,
+) {
+  require is_permutation(a, b), are_plain_solutions(solutions, a, salt, count, bucket_count)
+  require every found in solutions { found is not none }
+  claim every p in 0..count {
+    not is_plain_solution(none, hashes_in(p, b, salt, count), count, bucket_count)
+  } by {
+    partition_ignores_order(p, a, b, salt, count)
+    (in_a, in_b) = (hashes_in(p, a, salt, count), hashes_in(p, b, salt, count))
+    if is_plain_solution(none, in_b, count, bucket_count) {
+      solution_ignores_order(solutions[p], none, in_a, in_b, count, bucket_count)
+    }
+  }
 }

@@ -37,13 +37,51 @@ spec fn salt_at(seed: u64, attempt: Int) -> u64 {
 }
 
 spec fn is_stuck_until(end: Int, keys: [u64], seed: u64) -> Bool {
-  every attempt in 0..end { is_plain_build(none, keys, salt_at(seed, attempt)) }
+  every attempt in 0..end {
+    is_affordable(attempt, keys, seed) and is_plain_build(none, keys, salt_at(seed, attempt))
+  }
+}
+
+// The work of the salts before `end`.
+spec fn work_until(end: Int, keys: [u64], seed: u64) -> Int {
+  decreases end
+
+  if end <= 0 { return 0 }
+  work_until(end - 1, keys, seed) + build_work(keys, salt_at(seed, end - 1))
+}
+
+spec fn budget_of(keys: [u64]) -> Int { Budget.for_keys(min(keys.size, 1 << 56)).left }
+
+spec fn is_affordable(attempt: Int, keys: [u64], seed: u64) -> Bool {
+  work_until(attempt + 1, keys, seed) <= budget_of(keys)
+}
+
+proof fn salts_ignore_order(end: Int, a: [u64], b: [u64], seed: u64) {
+  require is_permutation(a, b)
+  decreases end
+  claim work_until(end, a, seed) == work_until(end, b, seed)
+
+  if end > 0 {
+    build_work_ignores_order(a, b, salt_at(seed, end - 1))
+    salts_ignore_order(end - 1, a, b, seed)
+  }
+}
+
+// Every salt is stuck, or the budget runs out first.
+spec fn is_refused(keys: [u64], seed: u64) -> Bool {
+  is_stuck_until(salt_count, keys, seed)
+    or any attempt in 0..salt_count { runs_out_at(attempt, keys, seed) }
+}
+
+spec fn runs_out_at(attempt: Int, keys: [u64], seed: u64) -> Bool {
+  is_stuck_until(attempt, keys, seed) and not is_affordable(attempt, keys, seed)
 }
 
 spec fn is_built_at(attempt: Int, function: PerfectHash, keys: [u64], seed: u64) -> Bool {
   opaque
 
   is_stuck_until(attempt, keys, seed)
+    and is_affordable(attempt, keys, seed)
     and function.layout is :compact(tables)
     and is_plain_build(tables, keys, salt_at(seed, attempt))
 }
@@ -60,8 +98,13 @@ internal proof fn first_builds_agree(
   of_b: PerfectHash,
 ) {
   require is_permutation(a, b), is_first_build(of_a, a, seed)
-  claim not is_stuck_until(salt_count, b, seed)
+  claim not is_refused(b, seed)
   claim if is_first_build(of_b, b, seed) { of_a == of_b }
+
+  // Each salt takes the same work in either order.
+  prove every i in 0..salt_count { is_affordable(i, a, seed) == is_affordable(i, b, seed) } by {
+    salts_ignore_order(i + 1, a, b, seed)
+  }
 
   // The salt that works for one order isn't stuck for the other.
   prove every i in 0..salt_count {
@@ -90,10 +133,11 @@ internal proof fn first_builds_agree(
 }
 
 // It's the quick layout if that works, and otherwise what `build` makes of the keys in some order.
-// None stands for `:stuck`.
+// None stands for `:stuck`, which is also the answer if the quick layout runs out of work.
 internal spec fn is_arrangement(found: PerfectHash?, keys: [u64], seed: u64) -> Bool {
   opaque
 
+  if quick_runs_out(keys, seed) { return found is none }
   if found is some(function) and function.layout is :quick(tables) {
     return keys.size >= min_quick_size and is_plain_quick(tables, keys, salt_at(seed, 0) | 1)
   }
@@ -102,18 +146,23 @@ internal spec fn is_arrangement(found: PerfectHash?, keys: [u64], seed: u64) -> 
     and any order: List<u64> { is_permutation(order, keys) and is_build(found, order, seed) }
 }
 
+spec fn quick_runs_out(keys: [u64], seed: u64) -> Bool {
+  keys.size >= min_quick_size and arrange_work(keys, salt_at(seed, 0) | 1) > budget_of(keys)
+}
+
 spec fn falls_back(keys: [u64], seed: u64) -> Bool {
   keys.size < min_quick_size or is_plain_quick(none, keys, salt_at(seed, 0) | 1)
 }
 
 spec fn is_build(found: PerfectHash?, keys: [u64], seed: u64) -> Bool {
-  function = found else return is_stuck_until(salt_count, keys, seed)
+  function = found else return is_refused(keys, seed)
   is_first_build(function, keys, seed)
 }
 
 proof fn falling_back_arranges(order: [u64], keys: [u64], seed: u64) {
   require order.size <= 1 << 48, is_permutation(order, keys), falls_back(keys, seed)
-  claim if is_stuck_until(salt_count, order, seed) { is_arrangement(none, keys, seed) }
+  require not quick_runs_out(keys, seed)
+  claim if is_refused(order, seed) { is_arrangement(none, keys, seed) }
   claim every function: PerfectHash {
     if is_first_build(function, order, seed) { is_arrangement(function, keys, seed) }
   }
@@ -130,7 +179,8 @@ internal proof fn arrange_ignores_order(
   require is_permutation(a, b), is_arrangement(of_a, a, seed)
   claim if is_arrangement(of_b, b, seed) { of_a == of_b }
 
-  if a.size >= min_quick_size and is_arrangement(of_b, b, seed) {
+  arrange_work_ignores_order(a, b, salt_at(seed, 0) | 1)
+  if a.size >= min_quick_size and not quick_runs_out(a, seed) and is_arrangement(of_b, b, seed) {
     quick_ignores_order(quick_of(of_a), quick_of(of_b), a, b, salt_at(seed, 0) | 1)
   }
 

@@ -7,6 +7,7 @@ spec fn rest_for(key: u64, salt: u64, block_count: Size) -> u64 {
 }
 
 // The slots have just the block's items, and if it was solved, each is where its pilot sends it.
+// Otherwise they're as they came.
 spec fn is_filled<T: Plain>(
   found: Block?,
   first_slot: Int,
@@ -19,18 +20,70 @@ spec fn is_filled<T: Plain>(
   opaque
 
   is_permutation(slots, items)
-    and is_plain_block(
-      found,
-      first_slot,
-      items.map(item => rest_for(key_of(item), salt, block_count)),
-    )
     and if found is some(block) {
-      block.first_slot == first_slot and block.size == slots.size and every slot in 0..slots.size {
-        slot_by(block.pilots, block.size, rest_for(key_of(slots[slot]), salt, block_count)) == slot
-      }
+      is_plain_block(block, first_slot, rests_of(items, key_of, salt, block_count))
+        and block.size == slots.size
+        and every slot in 0..slots.size {
+          slot_by(block.pilots, block.size, rest_for(key_of(slots[slot]), salt, block_count))
+            == slot
+        }
     } else {
-      true
+      identical(slots, items)
     }
+}
+
+spec fn rests_of<T: Plain>(
+  items: [T],
+  key_of: fn(T) -> u64,
+  salt: u64,
+  block_count: Size,
+) -> [u64] {
+  items.map(item => rest_for(key_of(item), salt, block_count))
+}
+
+// Says whether a first search solves the block.
+spec fn is_easy(rests: [u64]) -> Bool {
+  plain_work(rests) <= allowance and not are_plain_pilots(none, rests)
+}
+
+spec fn effort_in(p: Int, keys: [u64], salt: u64, count: Size) -> Effort {
+  rests = rests_in(p, keys, salt, count)
+  effort_of(plain_work(rests), are_plain_pilots(none, rests), true)
+}
+
+spec fn efforts_of(keys: [u64], salt: u64, count: Size) -> [Effort] {
+  opaque
+
+  claim result.size == count
+    and every p in 0..count { result[p] == effort_in(p, keys, salt, count) }
+
+  range_list(0, count).map(p => effort_in(p, keys, salt, count))
+}
+
+// What `arrange` takes from its budget.
+pub spec fn arrange_work(keys: [u64], salt: u64) -> Int {
+  opaque
+
+  total_work(efforts_of(keys, salt, blocks_for(keys)))
+}
+
+pub proof fn arrange_work_ignores_order(a: [u64], b: [u64], salt: u64) {
+  require is_permutation(a, b)
+  claim arrange_work(a, salt) == arrange_work(b, salt)
+
+  count = blocks_for(a)
+  prove every p in 0..count { effort_in(p, a, salt, count) == effort_in(p, b, salt, count) } by {
+    members_ignore_order(a, b, key => block_of(hash_of(key, salt), count), p)
+    work_ignores_order(rests_in(p, a, salt, count), rests_in(p, b, salt, count))
+  }
+
+  prove efforts_of(a, salt, count) == efforts_of(b, salt, count)
+}
+
+// If any block isn't solved, then one is stuck.
+spec fn is_settled(found: [Block?], keys: [u64], salt: u64, count: Size) -> Bool {
+  (every each in found { each is not none })
+    or any p in 0..count { are_plain_pilots(none, rests_in(p, keys, salt, count)) }
 }
 
 // Part p's place among the items has been filled.
@@ -150,8 +203,7 @@ spec fn end_of(blocks: [Block], p: Int) -> Int {
   if blocks.get(p) is some(block) { block.first_slot + block.size } else { 0 }
 }
 
-spec fn is_plain_block(found: Block?, first_slot: Int, rests: [u64]) -> Bool {
-  block = found else return are_plain_pilots(none, rests)
+spec fn is_plain_block(block: Block, first_slot: Int, rests: [u64]) -> Bool {
   block.first_slot == first_slot
     and block.size == rests.size
     and are_plain_pilots(block.pilots, rests)
@@ -213,8 +265,10 @@ spec fn are_plain_blocks(
   count: Size,
 ) -> Bool {
   found.size == count and starts.size == count + 1 and starts[0] == 0 and every p in 0..count {
-    is_plain_block(found[p], starts[p], rests_in(p, keys, salt, count))
-      and (found[p] is none or found[p] is some(block) and block.size == starts[p + 1] - starts[p])
+    if found[p] is some(block) {
+      is_plain_block(block, starts[p], rests_in(p, keys, salt, count))
+        and block.size == starts[p + 1] - starts[p]
+    }
   }
 }
 
@@ -236,9 +290,10 @@ proof fn blocks_are_plain<T: Plain>(
   claim are_plain_blocks(found, deck.starts, given.map(key_of), salt, count)
 
   prove every p in 0..count {
-    is_plain_block(found[p], deck.starts[p], rests_in(p, given.map(key_of), salt, count))
-      and (found[p] is none
-        or found[p] is some(block) and block.size == deck.starts[p + 1] - deck.starts[p])
+    if found[p] is some(block) {
+      is_plain_block(block, deck.starts[p], rests_in(p, given.map(key_of), salt, count))
+        and block.size == deck.starts[p + 1] - deck.starts[p]
+    }
   } by {
     rests_go_by_keys(p, given, key_of, salt, count)
   }
@@ -252,6 +307,7 @@ proof fn plain_blocks_make_it(
   salt: u64,
 ) {
   require are_plain_blocks(found, starts, keys, salt, blocks_for(keys))
+  require is_settled(found, keys, salt, blocks_for(keys))
   require if made is some(tables) {
     tables.size == keys.size
       and tables.salt == salt

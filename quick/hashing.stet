@@ -68,7 +68,11 @@ pub inline fn pilot_of(round: Int, shift: Int) -> u16 {
 
 // Returns what a round costs for a bucket of `key_count` keys. Each takes twice as long here as in
 // the compact layout.
-pub inline fn work_of_round(key_count: Size) -> Int { round_work + 2 * key_count }
+pub inline fn work_of_round(key_count: Size) -> Int {
+  claim result > 0
+
+  round_work + 2 * key_count
+}
 
 pub fn cell_of(rest: u64, pilot: u16) -> Cell { scaled_cell_of(rest, pilot) >> round_bits }
 

@@ -2,7 +2,7 @@
 // only for proofs, which show that the real search agrees, and that the keys' order doesn't matter.
 
 import ../groups { by_size }
-import ./hashing { BlockSize, Round, pilot_of, round_count, sent_to, shift_count }
+import ./hashing { BlockSize, Round, pilot_of, round_count, sent_to, shift_count, work_of_round }
 
 pub spec fn is_free(taken: [Bool], rests: [u64], pilot: u16, size: BlockSize) -> Bool {
   opaque
@@ -112,13 +112,84 @@ pub spec fn plain_try(buckets: [[u64]], first: Round, size: BlockSize) -> [u16]?
   pilots_from(0, buckets, order, none_taken, order.map(_ => u16(0)), first, size)
 }
 
+// The work of `plain_pilot`.
+pub spec fn bucket_work(
+  taken: [Bool],
+  rests: [u64],
+  first: Round,
+  size: BlockSize,
+  round: Round,
+) -> Int {
+  decreases (first - round - 1).floor_mod(round_count)
+  claim result >= 0
+
+  work = work_of_round(min(rests.size, 1 << 56))
+  next = (round + 1) % round_count
+  if pilot_in_round(taken, rests, round, size) is not none or next == first { return work }
+  work + bucket_work(taken, rests, first, size, next)
+}
+
+// The work of `pilots_from`.
+pub spec fn work_from(
+  done: Int,
+  buckets: [[u64]],
+  order: [Int],
+  taken: [Bool],
+  first: Round,
+  size: BlockSize,
+) -> Int {
+  decreases order.size - done
+  claim result >= 0
+
+  number = order.get(done) else return 0
+  bucket = buckets.get(number) else return 0
+  work = bucket_work(taken, bucket, first, size, first)
+  pilot = plain_pilot(taken, bucket, first, size, first) else return work
+  work + work_from(done + 1, buckets, order, taken_after(taken, bucket, pilot, size), first, size)
+}
+
+pub spec fn try_work(buckets: [[u64]], first: Round, size: BlockSize) -> Int {
+  opaque
+
+  claim result >= 0
+
+  order = by_size(buckets.map(bucket => bucket.size))
+  work_from(0, buckets, order, range_list(0, size).map(_ => false), first, size)
+}
+
 pub proof fn try_ignores_order(a: [[u64]], b: [[u64]], first: Round, size: BlockSize) {
   require a.size == b.size, every g in 0..a.size { is_permutation(a[g], b[g]) }
   claim plain_try(a, first, size) == plain_try(b, first, size)
+  claim try_work(a, first, size) == try_work(b, first, size)
 
   order = by_size(a.map(bucket => bucket.size))
   none_taken = range_list(0, size).map(_ => false)
   pilots_ignore_order(0, a, b, order, none_taken, order.map(_ => u16(0)), first, size)
+  work_from_ignores_order(0, a, b, order, none_taken, first, size)
+}
+
+proof fn work_from_ignores_order(
+  done: Int,
+  a: [[u64]],
+  b: [[u64]],
+  order: [Int],
+  taken: [Bool],
+  first: Round,
+  size: BlockSize,
+) {
+  require a.size == b.size, every g in 0..a.size { is_permutation(a[g], b[g]) }
+  decreases order.size - done
+  claim work_from(done, a, order, taken, first, size)
+    == work_from(done, b, order, taken, first, size)
+
+  if order.get(done) is some(g) and 0 <= g < a.size {
+    pilot_ignores_order(taken, a[g], b[g], first, size, first)
+    if plain_pilot(taken, a[g], first, size, first) is some(pilot) {
+      now = taken_after(taken, a[g], pilot, size)
+      prove now == taken_after(taken, b[g], pilot, size)
+      work_from_ignores_order(done + 1, a, b, order, now, first, size)
+    }
+  }
 }
 
 proof fn pilots_ignore_order(
@@ -158,6 +229,7 @@ proof fn pilot_ignores_order(
   require is_permutation(a, b)
   decreases (first - round - 1).floor_mod(round_count)
   claim plain_pilot(taken, a, first, size, round) == plain_pilot(taken, b, first, size, round)
+  claim bucket_work(taken, a, first, size, round) == bucket_work(taken, b, first, size, round)
 
   round_ignores_order(taken, a, b, round, size)
   next = (round + 1) % round_count

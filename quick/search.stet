@@ -1,12 +1,17 @@
 // Searches for one block's pilots.
 
 import ../budget { Budget, OverBudget }
-import ../duplicates { distinct_has_no_duplicate, has_no_duplicate, smallest_duplicate }
+import ../duplicates {
+  distinct_has_no_duplicate, has_no_duplicate, same_duplicates, smallest_duplicate,
+}
 import ../groups { Groups, by_size, distinct_by_groups, group, members, members_ignore_order }
 import ./hashing {
   BlockSize, Pilots, Round, bucket_count, bucket_of, round_count, sent_to, work_of_round,
 }
-import ./model { is_spread, pilots_from, plain_pilot, plain_try, taken_after, try_ignores_order }
+import ./model {
+  bucket_work, is_spread, pilots_from, plain_pilot, plain_try, taken_after, try_ignores_order,
+  try_work, work_from,
+}
 import ./ring { Ring, were_taken }
 
 part proofs/search
@@ -31,6 +36,8 @@ pub simd fn solve(rests: [u64], size: BlockSize, edit budget: Budget) -> Pilots?
   }
 
   claim if succeeds { are_plain_pilots(result, rests) }
+  claim if succeeds { (result is none) == are_plain_pilots(none, rests) }
+  claim budget.has_paid(plain_work(rests), old budget, fails)
   claim never panics
 
   buckets = group(rests, bucket_count, rest => bucket_of(rest))
@@ -39,6 +46,13 @@ pub simd fn solve(rests: [u64], size: BlockSize, edit budget: Budget) -> Pilots?
   prove buckets.lists() == buckets_of(rests)
   for first_round in 0..try_count {
     invariant is_stuck_until(first_round, buckets.lists(), size)
+    invariant if first_round == 0 {
+      budget.left == old budget.left
+    } else {
+      has_no_duplicate(rests)
+        and budget.left - work_of_tries(first_round, buckets.lists(), size)
+          == old budget.left - work_of_tries(0, buckets.lists(), size)
+    }
 
     if find_pilots(buckets, order, size, first_round, edit budget) is some(pilots) {
       prove every g in 0..bucket_count {
@@ -86,6 +100,7 @@ simd fn find_pilots(
   proved require order.all_distinct(g => g) and every g in order { 0 <= g < bucket_count }
   proved require every g in 0..order.size { order.has(g) }
   proved require order == by_size(buckets.lists().map(bucket => bucket.size))
+  claim budget.has_paid(try_work(buckets.lists(), first_round, size), old budget, fails)
   claim if succeeds and result is some(pilots) {
     plain_try(buckets.lists(), first_round, size) == pilots[..]
   }
@@ -110,6 +125,8 @@ simd fn find_pilots(
   for done, bucket in order {
     invariant pilots_from(done, buckets.lists(), order, ring.taken, pilots, first_round, size)
       == plain_try(buckets.lists(), first_round, size)
+    invariant budget.left - work_from(done, buckets.lists(), order, ring.taken, first_round, size)
+      == old budget.left - try_work(buckets.lists(), first_round, size)
     invariant every j in 0..done { is_spread(buckets.at(order[j]), pilots[order[j]], size) }
     invariant every j in 0..done {
       every rest in buckets.at(order[j]) { ring.taken[sent_to(rest, pilots[order[j]], size)] }
@@ -137,7 +154,10 @@ inline fn place_bucket(
   first_round: Round,
   edit budget: Budget,
 ) -> u16? fails OverBudget {
+  spec work = bucket_work(old ring.taken, rests, first_round, old ring.size, first_round)
+
   claim ring.size == old ring.size
+  claim budget.has_paid(work, old budget, fails)
   claim if succeeds {
     result == plain_pilot(old ring.taken, rests, first_round, ring.size, first_round)
   }
@@ -162,6 +182,8 @@ inline fn place_bucket(
     invariant ring.size == old ring.size and ring.taken == old ring.taken
     invariant plain_pilot(old ring.taken, rests, first_round, ring.size, round)
       == plain_pilot(old ring.taken, rests, first_round, ring.size, first_round)
+    invariant budget.left - bucket_work(old ring.taken, rests, first_round, ring.size, round)
+      == old budget.left - work
 
     decreases (first_round - round - 1).floor_mod(round_count)
 

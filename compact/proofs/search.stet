@@ -24,6 +24,67 @@ pub spec fn is_plain_solution(
     }
 }
 
+// The work of the plain search, which only makes one try if there's a duplicate.
+pub spec fn plain_work(hashes: [u64], partition_count: Size, bucket_count: Size) -> Int {
+  opaque
+
+  claim result >= 0
+
+  size = PartitionSize.of(min(hashes.size, 1 << 16)) else return 0
+  buckets = buckets_of(hashes, partition_count, bucket_count)
+  if has_no_duplicate(hashes) {
+    work_of_tries(0, buckets, size)
+  } else {
+    try_work(buckets, 0, size)
+  }
+}
+
+spec fn work_of_tries(retry: Int, buckets: [[u64]], size: PartitionSize) -> Int {
+  decreases try_count - retry
+  claim result >= 0
+
+  if not (0 <= retry < try_count) { return 0 }
+  work = try_work(buckets, u8(retry), size)
+  if plain_try(buckets, u8(retry), size) is not none { return work }
+  work + work_of_tries(retry + 1, buckets, size)
+}
+
+pub proof fn work_ignores_order(a: [u64], b: [u64], partition_count: Size, bucket_count: Size) {
+  require is_permutation(a, b)
+  claim plain_work(a, partition_count, bucket_count) == plain_work(b, partition_count, bucket_count)
+  claim is_plain_solution(none, a, partition_count, bucket_count)
+    == is_plain_solution(none, b, partition_count, bucket_count)
+
+  in_a = buckets_of(a, partition_count, bucket_count)
+  in_b = buckets_of(b, partition_count, bucket_count)
+  prove every g in 0..bucket_count { is_permutation(in_a[g], in_b[g]) } by {
+    members_ignore_order(a, b, hash => bucket_of(hash, partition_count, bucket_count), g)
+  }
+
+  same_duplicates(a, b)
+  if PartitionSize.of(min(a.size, 1 << 16)) is some(size) {
+    prove every retry: u8 {
+      plain_try(in_a, retry, size) == plain_try(in_b, retry, size)
+        and try_work(in_a, retry, size) == try_work(in_b, retry, size)
+    } by {
+      try_ignores_order(in_a, in_b, retry, size)
+    }
+
+    tries_ignore_order(0, in_a, in_b, size)
+  }
+}
+
+proof fn tries_ignore_order(retry: Int, a: [[u64]], b: [[u64]], size: PartitionSize) {
+  require a.size == b.size, every g in 0..a.size { is_permutation(a[g], b[g]) }
+  decreases try_count - retry
+  claim work_of_tries(retry, a, size) == work_of_tries(retry, b, size)
+
+  if 0 <= retry < try_count {
+    try_ignores_order(a, b, u8(retry), size)
+    tries_ignore_order(retry + 1, a, b, size)
+  }
+}
+
 spec fn buckets_of(hashes: [u64], partition_count: Size, bucket_count: Size) -> [[u64]] {
   opaque
 

@@ -18,6 +18,60 @@ spec fn is_first_try(first: Round, pilots: Pilots, buckets: [[u64]], size: Block
   is_stuck_until(first, buckets, size) and plain_try(buckets, first, size) == pilots[..]
 }
 
+// The work of the plain search, which only makes one try if there's a duplicate.
+pub spec fn plain_work(rests: [u64]) -> Int {
+  opaque
+
+  claim result >= 0
+
+  size = BlockSize.of(min(rests.size, 1 << 16)) else return 0
+  buckets = buckets_of(rests)
+  if has_no_duplicate(rests) { work_of_tries(0, buckets, size) } else { try_work(buckets, 0, size) }
+}
+
+spec fn work_of_tries(first: Int, buckets: [[u64]], size: BlockSize) -> Int {
+  decreases try_count - first
+  claim result >= 0
+
+  if not (0 <= first < try_count) { return 0 }
+  work = try_work(buckets, first, size)
+  if plain_try(buckets, first, size) is not none { return work }
+  work + work_of_tries(first + 1, buckets, size)
+}
+
+pub proof fn work_ignores_order(a: [u64], b: [u64]) {
+  require is_permutation(a, b)
+  claim plain_work(a) == plain_work(b)
+  claim are_plain_pilots(none, a) == are_plain_pilots(none, b)
+
+  prove every g in 0..bucket_count { is_permutation(buckets_of(a)[g], buckets_of(b)[g]) } by {
+    members_ignore_order(a, b, rest => bucket_of(rest), g)
+  }
+
+  same_duplicates(a, b)
+  if BlockSize.of(min(a.size, 1 << 16)) is some(size) {
+    prove every first: Round {
+      plain_try(buckets_of(a), first, size) == plain_try(buckets_of(b), first, size)
+    } by {
+      try_ignores_order(buckets_of(a), buckets_of(b), first, size)
+    }
+
+    try_ignores_order(buckets_of(a), buckets_of(b), 0, size)
+    tries_ignore_order(0, buckets_of(a), buckets_of(b), size)
+  }
+}
+
+proof fn tries_ignore_order(first: Int, a: [[u64]], b: [[u64]], size: BlockSize) {
+  require a.size == b.size, every g in 0..a.size { is_permutation(a[g], b[g]) }
+  decreases try_count - first
+  claim work_of_tries(first, a, size) == work_of_tries(first, b, size)
+
+  if 0 <= first < try_count {
+    try_ignores_order(a, b, first, size)
+    tries_ignore_order(first + 1, a, b, size)
+  }
+}
+
 spec fn buckets_of(rests: [u64]) -> [[u64]] {
   opaque
 
