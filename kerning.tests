@@ -104,7 +104,20 @@ test "only the first thing that's wrong with a font is reported" {
 }
 
 expect "{FontError.duplicate_member(:left, 196)}"
-  == "glyph 196 is listed more than once on the left"
+  == "glyph 196 is listed more than once on the left, where it can have only one class"
+
+test "a repeated member's message says that a glyph has one class, with merging or without" {
+  two_classes = Font { left: in_class(1, [1]) + in_class(2, [1]) }
+  on_the_left = "glyph 1 is listed more than once on the left, where it can have only one class"
+  expect two_classes.table() fails FontError(e) and "{e}" == on_the_left
+  expect two_classes.merged() fails FontError(e) and "{e}" == on_the_left
+
+  twice = Font { right: in_class(0, [65_535, 65_535]) }
+  expect twice.table() fails FontError(e)
+    and "{e}"
+      == "glyph 65535 is listed more than once on the right, where it can have only one class"
+  expect twice.merged().members(:right) == in_class(0, [65_535])
+}
 
 expect "{FontError.duplicate_rule(:glyph(193), :class(1))}"
   == "there's more than one rule for left glyph 193 with right class 1"
