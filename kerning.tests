@@ -119,6 +119,15 @@ test "a repeated member's message says that a glyph has one class, with merging 
   expect twice.merged().members(:right) == in_class(0, [65_535])
 }
 
+test "so it does for any glyph in two classes, on either side" (glyph: Glyph, class: Class) {
+  members = in_class(class, [glyph]) + in_class(class +% 1, [glyph])
+  (font, side) = each((Font { left: members }, "left"), (Font { right: members }, "right"))
+  merge_repeats = each(false, true)
+  expect KerningTable.new(font.left, font.right, [], 0, merge_repeats) fails FontError(e)
+    and "{e}"
+      == "glyph {glyph} is listed more than once on the {side}, where it can have only one class"
+}
+
 expect "{FontError.duplicate_rule(:glyph(193), :class(1))}"
   == "there's more than one rule for left glyph 193 with right class 1"
 
