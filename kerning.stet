@@ -44,7 +44,7 @@ pub type FontError =
 FontError is Shown {
   fn text(self) -> Text {
     match self {
-      :duplicate_member(side, glyph) => "glyph {glyph} is listed more than once on the {side.name}"
+      :duplicate_member(side, glyph) => "glyph {glyph} is listed more than once on the {side.name}, where it can have only one class"
       :duplicate_rule(left, right) =>
         "there's more than one rule for left {left} with right {right}"
       :stuck => "this font's rules can't be placed with this seed, so try another"
