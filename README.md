@@ -26,7 +26,7 @@ Add it to a program with `stet add PATH/TO/THIS/FOLDER fonts/perfecthash`.
 
 | Call | What it does |
 |-|-|
-| `build(keys, seed = 0)` | Returns the function. It fails with `:duplicate(key)`, naming the smallest repeated key, or with `:stuck` if the keys were chosen against the seed, in which case another seed will do. |
+| `build(keys, seed = 0)` | Returns the function. It fails with `:duplicate(key)`, naming the smallest repeated key, or with `:stuck` if the keys were chosen against the seed (see [Input from strangers](#input-from-strangers)). |
 | `arrange(edit items, key_of, seed = 0)` | Returns a function for the items' keys, and moves each item to its key's slot. It fails as `build` does, and may then have reordered the items. They have to be plain values, with no Text or List inside. |
 | `function.size` | The number of keys, and of slots. It may be 0. |
 | `function.slot(key)` | Returns the key's slot. A function with no keys has no slots, so asking it panics. |
@@ -73,7 +73,7 @@ Glyphs and classes are numbered 0 to 65,535, and an adjustment is an i16. A glyp
 `KerningTable.new` fails with the first of these that applies, which prints as a message:
 1. `:duplicate_member(side, glyph)`, if a glyph is listed twice on one side. It names the left side before the right, and then the smallest glyph.
 2. `:duplicate_rule(left, right)`, if two rules have the same ends. It names the ends that `rules()` would list first.
-3. `:stuck`, if the font was chosen against the seed. Another seed will do.
+3. `:stuck`, if the font was chosen against the seed (see [Input from strangers](#input-from-strangers)).
 
 demo/main.stet fills a table with five million made-up pairs, checks every answer, and sets a word.
 
@@ -96,6 +96,17 @@ If a font's lists come from sources that overlap, pass `merge_repeats: true`, wi
 - A glyph that's in two different classes on one side is still refused with `:duplicate_member`, which names the left side before the right, and then the smallest such glyph.
 
 The result is an ordinary table, which lists what it kept. It saves to the same bytes as the font would with its repeats weeded out by hand, so the option makes no difference to a font without repeats.
+
+## Input from strangers
+Anyone who knows your seed can choose keys or rules that are refused with it. They can't hold you up for long, since five million are made or refused within a few seconds on one core, however they were chosen.
+
+**To be sure of making them, it takes a seed that their author couldn't foresee.** Trying a few fixed seeds isn't enough: one font of 87,000 rules is refused with every seed from 0 to 9. So for a font or keys from a stranger, draw a random seed once you have them.
+
+    seed = Random.bytes(8).load_le64(0)
+    table = KerningTable.new(left, right, rules, seed)
+    function = perfecthash.build(keys, seed)
+
+The saved bytes then differ from run to run, and so do a function's slots, unless you keep the seed and pass it again. A table's answers are the same with any seed, and loading needs no seed.
 
 ## How it works
 The keys are hashed into partitions of a few thousand, which threads solve independently. Each bucket of a partition, largest first, gets a 16-bit pilot that sends its keys to free slots. Part of a pilot just moves the keys along, so the search tests hundreds of pilots at once against a bitmap. A stuck partition is tried again with other pilots, and if it stays stuck, all the keys are hashed afresh. Each fast search is proved to give the same pilots as a plain one (compact/model.stet and quick/model.stet).

@@ -39,7 +39,7 @@ KerningTable is Bytes { is_saved = true }
 pub type FontError =
   | duplicate_member(Side, Glyph)  // The left side comes first, and then the smallest glyph.
   | duplicate_rule(End, End)  // These are the first such ends, in the order that rules are listed.
-  | stuck  // It takes rules that were chosen against the seed.
+  | stuck  // The rules were chosen against the seed, so use one that can't be foreseen.
 
 FontError is Shown {
   fn text(self) -> Text {

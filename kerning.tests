@@ -131,9 +131,9 @@ test "so it does for any glyph in two classes, on either side" (glyph: Glyph, cl
 expect "{FontError.duplicate_rule(:glyph(193), :class(1))}"
   == "there's more than one rule for left glyph 193 with right class 1"
 
-// For each of the 16 salts of seed 0, these have 500 pairs that crowd one bucket.
-fn hostile_rules() -> List<Rule> {
-  var keys = Set<u64>(), state = u64(0)
+// For each of the seed's 16 salts, these have 500 pairs that crowd one bucket.
+fn hostile_rules(seed: u64 = 0) -> List<Rule> {
+  var keys = Set<u64>(), state = seed
   for _ in 0..16 {
     salt = splitmix.next(edit state)
     var found = 0, key = u64(0)
@@ -156,6 +156,18 @@ test "a font that was chosen against the seed is refused, and another seed takes
   font = Font { rules: hostile_rules() }
   expect font.refusal() == :stuck
   expect font.table(1).rules().size == font.rules.size
+}
+
+test "one font can defeat several fixed seeds, but a random one takes it" {
+  set_time_limit(120s)
+
+  font = Font { rules: Set.of(hostile_rules(0) + hostile_rules(1)).keys() }
+  expect font.table(0) fails :stuck
+  expect font.table(1) fails :stuck
+
+  seed = Random.bytes(8).load_le64(0)
+  expect font.table(seed).rules().size == font.rules.size
+  expect font.table(seed).save() == font.table(seed).save()
 }
 
 test "a repeated rule of a later kind is still reported first" {

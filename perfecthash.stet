@@ -45,7 +45,7 @@ type Layout = compact(Compact) | quick(Quick)
 
 pub type BuildError =
   | duplicate(u64)  // This is the smallest key that was given more than once.
-  | stuck           // It takes keys that were chosen against the seed.
+  | stuck           // The keys were chosen against the seed, so use one that can't be foreseen.
 
 BuildError is Shown {
   fn text(self) -> Text {
