@@ -95,6 +95,8 @@ If a font's lists come from sources that overlap, pass `merge_repeats: true`, wi
 - A glyph that's listed more than once in the same class, on one side, counts once.
 - A glyph that's in two different classes on one side is still refused with `:duplicate_member`, which names the left side before the right, and then the smallest such glyph.
 
+**A class number means one class across all the sources, so renumber first where they differ.** Say one source has A in left class 1 and kerns that class with V by -80, and another has T in left class 1 and kerns that class with o by -60. Put together, they also kern TV and Ao, which neither source did. The table can't tell, and gives no error.
+
 The result is an ordinary table, which lists what it kept. It saves to the same bytes as the font would with its repeats weeded out by hand, so the option makes no difference to a font without repeats.
 
 ## Input from strangers

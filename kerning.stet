@@ -69,6 +69,7 @@ LoadError is Shown {
 //
 // With `merge_repeats`, a member that's listed more than once counts once, and rules with the same
 // ends become one. Its adjustment is the nearest to 0, or the positive one if two are equally near.
+// A class number means one class, whichever source it came from.
 pub fn KerningTable.new(
   left_members: [Member],
   right_members: [Member],

@@ -322,6 +322,17 @@ test "of two rules that are equally gentle, the positive one is kept in either o
   expect Font { rules: each(rules, rules.reversed()) }.merged().rules() == [rules[0]]
 }
 
+test "a class number means one class across the sources" {
+  kerning = Font {
+    left: in_class(1, [65]) + in_class(1, [84]),
+    rules: [rule(:class(1), :glyph(86), -80), rule(:class(1), :glyph(111), -60)],
+  }.merged()
+
+  for left in [u16(65), 84] {
+    expect kerning.adjustment(left, 86) == -80 and kerning.adjustment(left, 111) == -60
+  }
+}
+
 test "merging still refuses a glyph that's in two classes" {
   var font = font_f()
   font.left += in_class(1, [65])
