@@ -113,9 +113,11 @@ The saved bytes then differ from run to run, and so do a function's slots, unles
 ## How it works
 The keys are hashed into partitions of a few thousand, which threads solve independently. Each bucket of a partition, largest first, gets a 16-bit pilot that sends its keys to free slots. Part of a pilot just moves the keys along, so the search tests hundreds of pilots at once against a bitmap. A stuck partition is tried again with other pilots, and if it stays stuck, all the keys are hashed afresh. Each fast search is proved to give the same pilots as a plain one (compact/model.stet and quick/model.stet).
 
+The search has a budget, which grows with the number of keys (budget.stet). It counts work and not time, so every machine gives the same answer. Each partition is first searched with a small allowance, and the few that need more are finished one at a time. If the budget runs out, the call fails with `:stuck`, unless there's a repeat to report.
+
 A function has one of two layouts.
 - **Compact** (compact.stet) is what `build` makes. It has 6.5 keys to a bucket, and suits a set of any size.
-- **Quick** (quick.stet) is what `arrange` makes of 32,768 items or more. It has 6 keys to a bucket, and a lookup takes a third as many instructions. The items are sorted into partitions (its *blocks*) in place, and put in their slots while each is still in the cache. If a block is stuck, `arrange` falls back on `build`.
+- **Quick** (quick.stet) is what `arrange` makes of 32,768 items or more. It has 6 keys to a bucket, and a lookup takes a third as many instructions. The items are sorted into partitions (its *blocks*) in place, and put in their slots while each is still in the cache. If a block is stuck, `arrange` falls back on `build`, with a new budget.
 
 A kerning table has a function for each kind of rule, and keeps each rule in its slot. A glyph's class is in a list that its number indexes, which takes up to 256 KB a side. Loading builds no function: it checks that each rule is in its slot. Merging first sorts a copy of each list, on one core, and drops the repeats.
 
@@ -147,6 +149,10 @@ That puts all 65,536 glyphs in 300 classes on each side, with a rule for each pa
 
 That merges five million rules and makes their table, which takes 0.15 to 0.35 s.
 
+    stet build bench/hostile.stet -o tmp/hostile && STET_CORES=1 tmp/hostile drawn 30
+
+That chooses five million keys or rules against the seed, in 30 ways. One core makes or refuses each in 3.5 s or less. The slowest font found attacks all four kinds of rule and is merged too, and takes 4.7 s, or 6.4 s without AVX-512.
+
     stet build bench/main.stet -o tmp/bench && tmp/bench 10000000
 
 That times the function alone.
@@ -168,7 +174,8 @@ That times the function alone.
 - `arrange` puts each item in its key's slot. It only reorders the items, even if it fails.
 - Keys with a duplicate always fail with `:duplicate`, which names the smallest repeated key. No other keys fail that way.
 - If some keys and a seed give a function, they give the same one in any other order. For `arrange`, nothing else in the items matters.
-- Neither call can ask how many cores there are, so the function is the same on any number of them.
+- The budget never changes a function. Whatever is built is what the plain searches find, and they have no budget.
+- Neither call can read a clock or ask how many cores there are, so the function or the refusal is the same at any speed and on any number of them.
 - Both calls end, and neither can panic.
 
 **Of a function:**
@@ -199,7 +206,8 @@ That times the function alone.
 - Your program's checks don't use the proofs that `build` and `arrange` can't panic. So `stet add` counts some unproved guards, and code under `must not panic` can't call those two, or make a kerning table. It can load a function or a table, and look things up.
 
 ## What's only tested
-- An ordinary set or font without a duplicate always builds. This is tested on generated sets, every size up to 300, patterned and hostile keys, and five million keys.
+- An ordinary set or font without a duplicate always builds. This is tested on generated sets, every size up to 300, patterned keys, and five million keys.
+- Five million keys or rules that were chosen against the seed are made or refused within ten seconds on one core (test/hostile.sh, test/attacks.sh and test/budget.sh). The search is proved to stay within its budget, but not how long that takes.
 - Saving a function or a table doesn't panic.
 - Real threads keep Stet's promise: one, two, three and eight give the same bytes (test/threads.sh), and so do one and eight for a table (test/classes.sh), merged or not (test/merging.sh).
 - Another program can add the package, and use `arrange` on its own types (test/user.sh), or load a table under `must not panic` (test/document.sh).

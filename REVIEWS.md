@@ -38,6 +38,8 @@ These have since been settled, and NOTES.md has the rules. The kerning table now
 No bug turned up.
 
 ### For the owner to decide
+These have since been settled. The positive rule wins, README.md has the warning, and the message
+names the trouble.
 - **Should a merge of -30 and 30 give 30?** It does, as NOTES.md's open question says. So a pair that
   one source tightens is moved apart, with no warning.
 - **Sources have to number their classes alike.** Say one has A in left class 1 and (c1, V) -80, and
@@ -67,6 +69,7 @@ One bug turned up. It's slowness, and it takes input that was chosen against the
 wrong, and nothing was lost.
 
 ### Found
+This has since been fixed, by giving the search a budget. bench/hostile.stet has the inputs.
 1. **A font chosen against the seed can take 29 s to make, or 95 s on one core.** These five million
    rules are valid, and have no repeat:
 
@@ -92,6 +95,7 @@ wrong, and nothing was lost.
      that way against seed 0's 16 salts, a sixteenth for each, were refused as `:stuck` after 62 s.
 
 ### For the owner to decide
+README.md now gives this advice.
 - **"Another seed will do" only holds for a seed that the font's author didn't foresee.** One font of
   82,463 rules was refused with every seed from 0 to 9. So a caller that tries a few fixed seeds can
   still be defeated. README.md could advise a random seed for fonts from strangers, which would avoid
