@@ -7,8 +7,8 @@
 // allowance of its own. The parts that this leaves unsolved are then searched again, one at a time,
 // with all that's left. So a part that's hard by chance gets all that it needs.
 //
-// A budget that runs out has to end the whole call. Going on to another salt or layout would give
-// other slots than a full search does, and callers rely on those.
+// If that runs out, the whole call has to fail. Going on to another salt or layout would give other
+// slots than a full search does, and callers rely on those.
 
 must not panic
 

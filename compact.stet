@@ -121,19 +121,9 @@ fn solve_all(
     search.solve(split.hashes_at(number), partition_count, bucket_count, edit own) catch _ { none }
   })
 
-  spec first = solutions
   for number in 0..partition_count {
-    invariant solutions.size == partition_count
-    invariant every later in number..partition_count { solutions[later] == first[later] }
+    // A stuck partition ends the loop, so all those before this one are solved.
     invariant every done in 0..number { solutions[done] is not none }
-    invariant every p in 0..partition_count {
-      if solutions[p] is some(solution) {
-        hashes = hashes_in(p, keys, salt, partition_count)
-        solution.solves(hashes, partition_count, bucket_count)
-          and is_plain_solution(solution, hashes, partition_count, bucket_count)
-      }
-    }
-
     invariant budget.left - second_work(efforts, number) == old budget.left - total_work(efforts)
 
     if solutions[number] is not none { continue }

@@ -238,12 +238,10 @@ inline fn finish_blocks<T: Plain>(
   )
 
   for p in 0..block_count {
-    invariant is_permutation(items, old items)
     invariant every q in 0..block_count {
       is_finished(deck, q, found[q], items, key_of, salt, block_count)
     }
 
-    invariant every done in 0..p { found[done] is not none }
     invariant every later in p..block_count { found[later] == (old found)[later] }
     invariant budget.left - second_work(efforts_of(given.map(key_of), salt, block_count), p)
       == old budget.left - second_work(efforts_of(given.map(key_of), salt, block_count), 0)
@@ -251,20 +249,9 @@ inline fn finish_blocks<T: Plain>(
     if found[p] is not none { continue }
     (start, end) = (deck.starts[p], deck.starts[p + 1])
     dealt = copy items[start..end]
-    spec before = items
     prove identical(dealt, deck.part(p))
     found[p] =
       fill_block(start, dealt, edit items[start..end], key_of, salt, block_count, edit budget)
-    prove every q in 0..block_count {
-      is_finished(deck, q, found[q], items, key_of, salt, block_count)
-    } by {
-      if q != p {
-        prove identical(
-          items[deck.starts[q]..deck.starts[q + 1]],
-          before[deck.starts[q]..deck.starts[q + 1]],
-        )
-      }
-    }
 
     if found[p] is none { return }
   }

@@ -209,7 +209,6 @@ proof fn work_from_ignores_order(
     pilot_ignores_order(taken, a[g], b[g], retry, size, 0)
     if plain_pilot(taken, a[g], retry, size, 0) is some(pilot) {
       now_taken = taken_after(taken, a[g], pilot, retry, size)
-      prove now_taken == taken_after(taken, b[g], pilot, retry, size)
       work_from_ignores_order(done + 1, a, b, order, now_taken, retry, size)
     }
   }

@@ -153,7 +153,6 @@ pub proof fn build_work_ignores_order(a: [u64], b: [u64], salt: u64) {
   require is_permutation(a, b)
   claim build_work(a, salt) == build_work(b, salt)
 
-  permutation_size(a, b)
   size: Size = min(a.size, 1 << 56)
   count: Size = size.ceil_div(mean_partition_size)
   bucket_count = buckets_for(size / max(count, 1))
@@ -168,8 +167,6 @@ pub proof fn build_work_ignores_order(a: [u64], b: [u64], salt: u64) {
       bucket_count,
     )
   }
-
-  prove efforts_of(a, salt, count, bucket_count) == efforts_of(b, salt, count, bucket_count)
 }
 
 proof fn partition_ignores_order(p: Int, a: [u64], b: [u64], salt: u64, count: Size) {
@@ -209,12 +206,10 @@ proof fn builds_agree(
   require is_permutation(a, b), is_built_by(of_a, for_a, a, salt), is_built_by(of_b, for_b, b, salt)
   claim of_a == of_b
 
-  permutation_size(a, b)
   count: Size = a.size.ceil_div(mean_partition_size)
   bucket_count = buckets_for(a.size / max(count, 1))
   in_a = a.map(key => hash_of(key, salt))
   in_b = b.map(key => hash_of(key, salt))
-  prove are_plain_solutions(for_b, b, salt, count, bucket_count)
   if of_a is not none { nothing_is_stuck(for_a, a, b, salt, count, bucket_count) }
   if of_b is not none { nothing_is_stuck(for_b, b, a, salt, count, bucket_count) }
   if of_a is some(first) and of_b is some(second) {
@@ -232,7 +227,6 @@ proof fn builds_agree(
 
     prove for_a == for_b
     bounds_ignore_order(in_a, in_b, hash => partition_of(hash, count), count)
-    prove first.partitions == second.partitions
   }
 }
 

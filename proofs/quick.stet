@@ -76,8 +76,6 @@ pub proof fn arrange_work_ignores_order(a: [u64], b: [u64], salt: u64) {
     members_ignore_order(a, b, key => block_of(hash_of(key, salt), count), p)
     work_ignores_order(rests_in(p, a, salt, count), rests_in(p, b, salt, count))
   }
-
-  prove efforts_of(a, salt, count) == efforts_of(b, salt, count)
 }
 
 // If any block isn't solved, then one is stuck.

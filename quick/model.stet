@@ -186,7 +186,6 @@ proof fn work_from_ignores_order(
     pilot_ignores_order(taken, a[g], b[g], first, size, first)
     if plain_pilot(taken, a[g], first, size, first) is some(pilot) {
       now = taken_after(taken, a[g], pilot, size)
-      prove now == taken_after(taken, b[g], pilot, size)
       work_from_ignores_order(done + 1, a, b, order, now, first, size)
     }
   }

@@ -1,9 +1,7 @@
 // Searches for one block's pilots.
 
 import ../budget { Budget, OverBudget }
-import ../duplicates {
-  distinct_has_no_duplicate, has_no_duplicate, same_duplicates, smallest_duplicate,
-}
+import ../duplicates { distinct_has_no_duplicate, has_no_duplicate, smallest_duplicate }
 import ../groups { Groups, by_size, distinct_by_groups, group, members, members_ignore_order }
 import ./hashing {
   BlockSize, Pilots, Round, bucket_count, bucket_of, round_count, sent_to, work_of_round,

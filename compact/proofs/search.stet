@@ -61,7 +61,6 @@ pub proof fn work_ignores_order(a: [u64], b: [u64], partition_count: Size, bucke
     members_ignore_order(a, b, hash => bucket_of(hash, partition_count, bucket_count), g)
   }
 
-  same_duplicates(a, b)
   if PartitionSize.of(min(a.size, 1 << 16)) is some(size) {
     prove every retry: u8 {
       plain_try(in_a, retry, size) == plain_try(in_b, retry, size)
@@ -69,19 +68,6 @@ pub proof fn work_ignores_order(a: [u64], b: [u64], partition_count: Size, bucke
     } by {
       try_ignores_order(in_a, in_b, retry, size)
     }
-
-    tries_ignore_order(0, in_a, in_b, size)
-  }
-}
-
-proof fn tries_ignore_order(retry: Int, a: [[u64]], b: [[u64]], size: PartitionSize) {
-  require a.size == b.size, every g in 0..a.size { is_permutation(a[g], b[g]) }
-  decreases try_count - retry
-  claim work_of_tries(retry, a, size) == work_of_tries(retry, b, size)
-
-  if 0 <= retry < try_count {
-    try_ignores_order(a, b, u8(retry), size)
-    tries_ignore_order(retry + 1, a, b, size)
   }
 }
 

@@ -48,7 +48,6 @@ pub proof fn work_ignores_order(a: [u64], b: [u64]) {
     members_ignore_order(a, b, rest => bucket_of(rest), g)
   }
 
-  same_duplicates(a, b)
   if BlockSize.of(min(a.size, 1 << 16)) is some(size) {
     prove every first: Round {
       plain_try(buckets_of(a), first, size) == plain_try(buckets_of(b), first, size)
@@ -56,7 +55,6 @@ pub proof fn work_ignores_order(a: [u64], b: [u64]) {
       try_ignores_order(buckets_of(a), buckets_of(b), first, size)
     }
 
-    try_ignores_order(buckets_of(a), buckets_of(b), 0, size)
     tries_ignore_order(0, buckets_of(a), buckets_of(b), size)
   }
 }
