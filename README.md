@@ -151,7 +151,7 @@ That merges five million rules and makes their table, which takes 0.15 to 0.35 s
 
     stet build bench/hostile.stet -o tmp/hostile && STET_CORES=1 tmp/hostile drawn 30
 
-That chooses five million keys or rules against the seed, in 30 ways. One core makes or refuses each in 3.5 s or less. The slowest font found attacks all four kinds of rule and is merged too, and takes 4.7 s, or 6.4 s without AVX-512.
+That chooses five million keys or rules against the seed, in 30 ways. One core makes or refuses each in about 3 s at most. The slowest font found attacks all four kinds of rule and is merged too, and takes 4.7 s, or 6.4 s without AVX-512.
 
     stet build bench/main.stet -o tmp/bench && tmp/bench 10000000
 
@@ -207,7 +207,7 @@ That times the function alone.
 
 ## What's only tested
 - An ordinary set or font without a duplicate always builds. This is tested on generated sets, every size up to 300, patterned keys, and five million keys.
-- Five million keys or rules that were chosen against the seed are made or refused within ten seconds on one core (test/hostile.sh, test/attacks.sh and test/budget.sh). The search is proved to stay within its budget, but not how long that takes.
+- Five million keys or rules that were chosen against the seed are made or refused within ten seconds on one core (test/hostile.sh, test/attacks.sh and test/budget.sh). The proofs say nothing about time.
 - Saving a function or a table doesn't panic.
 - Real threads keep Stet's promise: one, two, three and eight give the same bytes (test/threads.sh), and so do one and eight for a table (test/classes.sh), merged or not (test/merging.sh).
 - Another program can add the package, and use `arrange` on its own types (test/user.sh), or load a table under `must not panic` (test/document.sh).
