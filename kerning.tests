@@ -1,5 +1,6 @@
 import codec
 import random
+import sha256
 import splitmix
 import ./compact/hashing { hash_of }
 import ./kerning/pairs { SavedPairs }
@@ -79,6 +80,29 @@ test "numbers and adjustments can be at their limits, and a class can be empty" 
   expect kerning.adjustment(0, 65_535) is none
 }
 
+test "a font with 40,000 rules of each kind keeps its answers and bytes, under the largest seed" {
+  set_time_limit(120s)
+
+  var font = Font { left: in_class(7, [1000]), right: in_class(7, [1000]) }
+  for left in u16(0)..200 {
+    for right in u16(0)..200 {
+      font.rules += [
+        rule(:glyph(left), :glyph(right), 1),
+        rule(:glyph(left), :class(right), 2),
+        rule(:class(left), :glyph(right), 3),
+        rule(:class(left), :class(right), 4),
+      ]
+    }
+  }
+
+  table = font.table(u64.max_value())
+  expect table.adjustments([5, 5, 1000, 1000, 5, 200]) == [1, 2, 4, 3, 0]
+  expect table.adjustment(5, 200) is none
+
+  saved = table.save()
+  expect saved.size == 858_304 and codec.hex(sha256.sha256(saved)).starts_with("2275842887ae1ae8")
+}
+
 test "a font with no rules kerns nothing" {
   kerning = each(Font {}, Font { ..font_f(), rules: [] }).each_table()
   expect kerning.adjustment(65, 86) is none and kerning.adjustment(0, 0) is none
@@ -155,6 +179,8 @@ test "a font that was chosen against the seed is refused, and another seed takes
 
   font = Font { rules: hostile_rules() }
   expect font.refusal() == :stuck
+  expect font.table() fails FontError(e)
+    and "{e}" == "this font's rules can't be placed with this seed, so try another"
   expect font.table(1).rules().size == font.rules.size
 }
 
@@ -428,6 +454,14 @@ test "a saved function isn't a table, nor the reverse" {
   var keys = List.filled_by(each(0, 5, 32_768), i => u64(i))
   expect load(perfecthash.arrange(edit keys, key => key).save()) fails :not_a_table
   expect perfecthash.load(each(Font {}, font_f()).table().save()) fails :not_a_function
+}
+
+test "a refusal to load says whether the bytes are damaged or hold something else" {
+  expect load([]) fails LoadError(e) and "{e}" == "the saved table is damaged or cut short"
+  expect load(perfecthash.build([]).save()) fails LoadError(e)
+    and "{e}" == "the bytes aren't a kerning table that this version can read"
+  expect perfecthash.load(Font {}.table().save()) fails perfecthash.LoadError(e)
+    and "{e}" == "the bytes aren't a function that this version can read"
 }
 
 const first_saved_f: [Str] = [

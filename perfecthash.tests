@@ -225,6 +225,7 @@ test "a good checksum doesn't let in a function that could point outside the tab
 }
 
 expect load(with_checksum([1, 2, 3])) fails :not_a_function
+expect load([]) fails LoadError(e) and "{e}" == "the saved function is damaged or cut short"
 
 // A round trip would still pass if a formula changed, but every function saved before then would
 // give wrong slots. So if one of these two fails, the change needs a new saved version.
@@ -272,6 +273,23 @@ test "many items are arranged by a quick function, which is small and can be sav
 
   // The same keys and seed have to go on giving this function.
   expect crc.crc32c(0, saved[..saved.size - 4]) == 2_030_225_305
+}
+
+test "`arrange` gives the bytes that `build` does for 32,767 keys, and others for one more" {
+  var below = keys_by(32_767, i => i), at_the_edge = keys_by(32_768, i => i)
+  built = build(below).save()
+  expect built.size == 10_224 and arrange(edit below, key => key).save() == built
+  expect build(at_the_edge).save().size == 10_224
+  expect arrange(edit at_the_edge, key => key).save().size == 12_130
+}
+
+test "keys of a stride that the quick layout hashes badly fall back on `build` with some seeds" {
+  set_time_limit(120s)
+
+  var keys = keys_by(500_000, i => i *% 0x0101_0101_0101_0101)
+  built = build(keys).save()
+  expect built.size == 155_498 and arrange(edit keys, key => key).save() == built
+  expect arrange(edit keys, key => key, 4).save().size == 168_342
 }
 
 test "keys that were chosen against the quick layout are still arranged" {

@@ -19,13 +19,13 @@ outcomes 8 reversed > "$work/reversed"
 cmp "$work/expected" "$work/threads"
 cmp "$work/expected" "$work/reversed"
 
-stuck=".* can't be placed with this seed, so try another"
+stuck="these keys can't be placed with this seed, so try another"
 repeat="there's more than one rule for left glyph 7750 with right glyph 27740"
-while read -r line; do grep -qxE "$line" "$work/expected"; done <<END
-font, seed 0: (92d1520fa5df46c9|$stuck)
-merged font, seed 0: (92d1520fa5df46c9|$stuck)
+while read -r line; do grep -qxF "$line" "$work/expected"; done <<END
+font, seed 0: 92d1520fa5df46c9
+merged font, seed 0: 92d1520fa5df46c9
 repeating font, seed 0: $repeat
-keys against one salt, seed 0: (d1c19951399a7239|$stuck)
+keys against one salt, seed 0: d1c19951399a7239
 keys against all salts, seed 0: $stuck
 font, seed 1: 9920d016b2262c8a
 merged font, seed 1: 9920d016b2262c8a
