@@ -43,9 +43,9 @@ data Partition { first_slot: Size, size: PartitionSize, retry: u8 }
 
 // Returns none if a partition is stuck. Another salt would deal all the keys out afresh.
 pub fn build(keys: [u64], salt: u64, edit budget: Budget) -> Compact? fails OverBudget {
-  claim if succeeds and result is some(tables) {
-    tables.size == keys.size and every j in 0..keys.size {
-      every i in 0..j { tables.slot(keys[i]) != tables.slot(keys[j]) }
+  claim if succeeds and result is some(layout) {
+    layout.size == keys.size and every j in 0..keys.size {
+      every i in 0..j { layout.slot(keys[i]) != layout.slot(keys[j]) }
     }
   }
 
@@ -61,15 +61,15 @@ pub fn build(keys: [u64], salt: u64, edit budget: Budget) -> Compact? fails Over
   spec bounds = bounds_of(hashes, hash => partition_of(hash, partition_count), partition_count)
   proof bounds_fit(hashes, hash => partition_of(hash, partition_count), partition_count)
   found = of_solutions(solutions, keys.size, salt, bucket_count, proof_only(bounds))
-  tables = try found
+  layout = try found
 
   // Two keys of one partition were parted by its search, and no two partitions share a slot.
   prove every j in 0..keys.size {
-    every i in 0..j { tables.slot(keys[i]) != tables.slot(keys[j]) }
+    every i in 0..j { layout.slot(keys[i]) != layout.slot(keys[j]) }
   } by {
     // Each key's slot is its partition's first, plus the one that the search gave it.
-    slot_is_the_solutions(tables, solutions, bounds, keys[i])
-    slot_is_the_solutions(tables, solutions, bounds, keys[j])
+    slot_is_the_solutions(layout, solutions, bounds, keys[i])
+    slot_is_the_solutions(layout, solutions, bounds, keys[j])
     number = partition_of(hashes[i], partition_count)
     if partition_of(hashes[j], partition_count) == number and solutions[number] is some(solution) {
       distinct_in_group(
@@ -82,7 +82,7 @@ pub fn build(keys: [u64], salt: u64, edit budget: Budget) -> Compact? fails Over
     }
   }
 
-  tables
+  layout
 }
 
 fn solve_all(
@@ -151,15 +151,15 @@ fn of_solutions(
     }
   }
 
-  claim if result is some(tables) {
-    tables.size == size
-      and tables.salt == salt
-      and tables.bucket_count == bucket_count
-      and tables.is_made_of(solutions, bounds)
+  claim if result is some(layout) {
+    layout.size == size
+      and layout.salt == salt
+      and layout.bucket_count == bucket_count
+      and layout.is_made_of(solutions, bounds)
   }
 
   claim (result is none) == any found in solutions { found is none }
-  claim if result is some(tables) { tables.pilots == all_pilots(solutions) }
+  claim if result is some(layout) { layout.pilots == all_pilots(solutions) }
   claim never panics
 
   var partitions = List<Partition>(), pilots = List<u16>(), first_slot = 0

@@ -11,9 +11,9 @@ import ./checksum
 import ./kerning/classes { Classes, has_no_repeat, is_smallest_repeat, same_members_same_classes }
 import ./kerning/merging { merge_members, merge_rules }
 import ./kerning/model { Lists }
-import ./kerning/rules as rule_book {
-  Rules, are_repeated, are_rules_of, has_no_repeat_below, has_no_repeated_ends, is_in_order, rank,
-  rules_ignore_order,
+import ./kerning/rules {
+  Rules, are_repeated, are_rules_of, has_no_repeat_below, has_no_repeated_ends, is_in_order,
+  ends_rank, rules_ignore_order,
 }
 
 part proofs/kerning
@@ -24,8 +24,8 @@ const table_tag: u8 = 0xfe
 pub type Glyph = classes.Glyph
 pub type Class = classes.Class
 pub type Member = classes.Member
-pub type End = rule_book.End
-pub type Rule = rule_book.Rule
+pub type End = rules.End
+pub type Rule = rules.Rule
 
 // Each side of a pair has classes of its own.
 pub type Side = left | right
@@ -95,7 +95,7 @@ pub fn KerningTable.new(
     has_no_repeat(kept.left)
       and has_no_repeat(kept.right)
       and are_repeated(kept.rules, left_end, right_end)
-      and has_no_repeat_below(kept.rules, rank(left_end, right_end))
+      and has_no_repeat_below(kept.rules, ends_rank(left_end, right_end))
   }
 
   claim if succeeds or fails :stuck {
@@ -124,7 +124,7 @@ pub fn KerningTable.new(
 pub fn KerningTable.adjustment(self, left: Glyph, right: Glyph) -> i16? {
   claim never panics
 
-  if @is_plain() { return @rules.glyph_adjustment(left, right) }
+  if @kerns_only_by_glyph() { return @rules.glyph_adjustment(left, right) }
   @any_adjustment(left, right)
 }
 
@@ -135,19 +135,19 @@ pub fn KerningTable.adjustments(self, line: [Glyph]) -> List<i16> {
   claim every i in 0..result.size { result[i] == (@adjustment(line[i], line[i + 1]) else 0) }
   claim never panics
 
-  if @is_plain() { return @rules.glyph_adjustments(line, (_, _) => 0) }
+  if @kerns_only_by_glyph() { return @rules.glyph_adjustments(line, (_, _) => 0) }
   @rules.glyph_adjustments(line, (left, right) => @class_adjustment(left, right) else 0)
 }
 
 // A font without classes needs no branch on whether a pair was found, which is often mispredicted.
 // With `&`, this is one test, which the compiler moves out of a caller's loop. With `and`, a lookup
 // takes nearly twice as long.
-fn KerningTable.is_plain(self) -> Bool {
+fn KerningTable.kerns_only_by_glyph(self) -> Bool {
   @left.is_empty() & @right.is_empty() & @rules.has_glyph_rules()
 }
 
 // A `simd` function is never inlined, which keeps a caller's loop small enough for the compiler to
-// make a copy of it for plain fonts.
+// make a copy of it for fonts without classes.
 simd fn KerningTable.any_adjustment(self, left: Glyph, right: Glyph) -> i16? {
   @rules.adjustment(:glyph(left), :glyph(right)) else @class_adjustment(left, right)
 }

@@ -10,7 +10,7 @@ import splitmix
 import ./budget { Budget }
 import ./checksum
 import ./compact {
-  Compact, build_work, build_work_ignores_order, is_plain_build, tables_ignore_order,
+  Compact, build_work, build_work_ignores_order, is_plain_build, compact_ignores_order,
 }
 import ./duplicates {
   distinct_has_no_duplicate, has_no_duplicate, is_smallest_duplicate, order_keeps_duplicates,
@@ -100,7 +100,7 @@ pub fn build(keys: [u64], seed: u64 = 0) -> PerfectHash fails BuildError uses no
 
   var state = seed, budget = Budget.for_keys(keys.size)
   for attempt in 0..salt_count {
-    invariant state == state_at(seed, attempt) and is_stuck_until(attempt, keys, seed)
+    invariant state == state_at(seed, attempt) and are_salts_stuck(attempt, keys, seed)
     invariant attempt == 0 or has_no_duplicate(keys)
     invariant budget.left == budget_of(keys) - work_until(attempt, keys, seed)
 
@@ -109,8 +109,8 @@ pub fn build(keys: [u64], seed: u64 = 0) -> PerfectHash fails BuildError uses no
       fail refusal(keys)
     }
 
-    if found is some(tables) {
-      function = function_of(:compact(tables))
+    if found is some(layout) {
+      function = function_of(:compact(layout))
       prove is_built_at(attempt, function, keys, seed)
       proof fills_every_slot(function, keys)
       return function
@@ -163,13 +163,13 @@ pub inline fn arrange<T: Plain>(
       fail refusal(items.map(key_of))
     }
 
-    if found is some(tables) {
+    if found is some(layout) {
       // Keys in different slots are different.
       proof distinct_has_no_duplicate(items.map(key_of))
 
       // So they were in their first order too.
       proof order_keeps_duplicates(items, old items, key_of)
-      return function_of(:quick(tables))
+      return function_of(:quick(layout))
     }
   }
 
@@ -210,8 +210,8 @@ pub inline fn PerfectHash.slot(self, key: u64) -> Size {
   claim never panics
 
   match @layout {
-    :compact(tables) => tables.slot(key)
-    :quick(tables) => tables.slot(key)
+    :compact(layout) => layout.slot(key)
+    :quick(layout) => layout.slot(key)
   }
 }
 
@@ -242,10 +242,10 @@ pub fn PerfectHash.slots(self, keys: [u64]) -> List<Size> {
 pub fn PerfectHash.save(self) -> List<u8> {
   var saved = List<u8>()
   match @layout {
-    :compact(tables) => bytes.encode_to(tables, edit saved)
-    :quick(tables) => {
+    :compact(layout) => bytes.encode_to(layout, edit saved)
+    :quick(layout) => {
       saved.push(quick_tag)
-      bytes.encode_to(tables, edit saved)
+      bytes.encode_to(layout, edit saved)
     }
   }
 
@@ -270,8 +270,8 @@ fn function_of(take layout: Layout) -> PerfectHash { PerfectHash { size: layout.
 
 fn Layout.size(self) -> Size {
   match self {
-    :compact(tables) => tables.size
-    :quick(tables) => tables.size
+    :compact(layout) => layout.size
+    :quick(layout) => layout.size
   }
 }
 
@@ -279,7 +279,7 @@ fn Layout.find_slots(self, keys: [u64], edit slots: [Size]) {
   require @size() > 0, slots.size == keys.size
 
   match self {
-    :compact(tables) => tables.find_slots(keys, edit slots)
-    :quick(tables) => tables.find_slots(keys, edit slots)
+    :compact(layout) => layout.find_slots(keys, edit slots)
+    :quick(layout) => layout.find_slots(keys, edit slots)
   }
 }

@@ -90,7 +90,7 @@ test "keys that crowd one bucket or leave a partition empty get another salt" {
   }
 
   function = build(keys)
-  expect function.layout is :compact(tables) and tables.salt == salts[1]
+  expect function.layout is :compact(layout) and layout.salt == salts[1]
   expect is_perfect(function, keys)
 }
 
@@ -113,7 +113,7 @@ fn slow_keys() -> List<u64> {
 
 test "partitions that outrun their allowance are finished, with the first version's pilots" {
   function = build(slow_keys())
-  expect function.layout is :compact(tables) and tables.salt == salts_of(0)[0]
+  expect function.layout is :compact(layout) and layout.salt == salts_of(0)[0]
 
   saved = function.save()
   expect crc.crc32c(0, saved[..saved.size - 4]) == 629_242_423

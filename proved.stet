@@ -7,7 +7,7 @@ import ./kerning {
 import ./kerning/classes { has_no_repeat, is_repeated }
 import ./kerning/merging { merge_members, merge_rules, nothing_to_weed, weeding_ignores_order }
 import ./kerning/model { Lists, is_gentlest, is_in_two_classes }
-import ./kerning/rules as rule_book { has_no_repeated_ends }
+import ./kerning/rules { has_no_repeated_ends }
 import ./perfecthash {
   PerfectHash, arrange, arrange_ignores_order, build, first_builds_agree, load,
 }

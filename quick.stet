@@ -42,8 +42,8 @@ pub inline fn arrange<T: Plain>(
 ) -> Quick? fails OverBudget {
   require items.size > 0
   claim is_permutation(items, old items)
-  claim if succeeds and result is some(tables) {
-    tables.size == items.size and every i in 0..items.size { tables.slot(key_of(items[i])) == i }
+  claim if succeeds and result is some(layout) {
+    layout.size == items.size and every i in 0..items.size { layout.slot(key_of(items[i])) == i }
   }
 
   claim if succeeds { is_plain_quick(result, (old items).map(key_of), seed | 1) }
@@ -119,14 +119,14 @@ pub inline fn arrange<T: Plain>(
   proof blocks_are_plain(deck, found, items, old items, key_of, salt, block_count)
   made = of_blocks(found, items.size, salt)
   proof plain_blocks_make_it(made, found, deck.starts, (old items).map(key_of), salt)
-  tables = try made
-  prove every i in 0..items.size { tables.slot(key_of(items[i])) == i } by {
+  layout = try made
+  prove every i in 0..items.size { layout.slot(key_of(items[i])) == i } by {
     p = part_holding(deck.starts, i, block_count)
     prove is_finished(deck, p, found[p], items, key_of, salt, block_count)
-    item_is_in_its_slot(tables, deck, p, items, key_of, i)
+    item_is_in_its_slot(layout, deck, p, items, key_of, i)
   }
 
-  tables
+  layout
 }
 
 pub fn Quick.slot(self, key: u64) -> Size {
@@ -331,11 +331,11 @@ fn of_blocks(found: [Block?], size: Size, salt: u64) -> Quick? {
     if each is some(block) { block.first_slot + block.size <= size }
   }
 
-  claim if result is some(tables) {
-    tables.size == size
-      and tables.salt == salt
-      and tables.blocks.size == found.size
-      and every p in 0..found.size { found[p] == tables.blocks[p] }
+  claim if result is some(layout) {
+    layout.size == size
+      and layout.salt == salt
+      and layout.blocks.size == found.size
+      and every p in 0..found.size { found[p] == layout.blocks[p] }
   }
 
   claim if result is none {

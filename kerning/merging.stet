@@ -2,7 +2,7 @@
 
 import ./classes { Glyph, Member, has_no_repeat, is_repeated }
 import ./model { Lists, are_weeded_members, are_weeded_rules, have_same_ends, is_in_two_classes }
-import ./rules as rule_book { End, Rule, are_repeated, has_no_repeated_ends }
+import ./rules { End, Rule, are_repeated, has_no_repeated_ends }
 
 part proofs/merging
 

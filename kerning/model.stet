@@ -2,7 +2,7 @@
 // rule may match, and the earliest kind wins.
 
 import ./classes { Glyph, Member }
-import ./rules as rule_book { End, Rule, kind_number }
+import ./rules { End, Rule, kind_number }
 
 pub spec data Lists { left: List<Member>, right: List<Member>, rules: List<Rule> }
 

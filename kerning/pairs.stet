@@ -98,8 +98,8 @@ pub fn PairTable.new(take kerns: List<Kern>, seed: u64 = 0) -> PairTable
     every pair: Pair { (old kerns).count(kern => kern.pair == pair) < 2 }
   }
 
-  claim if succeeds { is_table_of(result, old kerns, seed) }
-  claim if fails :stuck { is_table_of(none, old kerns, seed) }
+  claim if succeeds { are_pairs_of(result, old kerns, seed) }
+  claim if fails :stuck { are_pairs_of(none, old kerns, seed) }
 
   claim never panics
 

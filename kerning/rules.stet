@@ -2,7 +2,7 @@
 
 import bytes { Bytes }
 import ./classes { Class, Glyph }
-import ./pairs { Kern, Pair, PairTable, is_table_of, table_ignores_order }
+import ./pairs { Kern, Pair, PairTable, are_pairs_of, pairs_ignore_order }
 
 part proofs/rules
 
@@ -42,14 +42,14 @@ pub spec fn kind_number(left: End, right: End) -> Int {
 }
 
 // Ends are ordered by kind, then by left number, and then by right number.
-pub spec fn rank(left: End, right: End) -> Int {
+pub spec fn ends_rank(left: End, right: End) -> Int {
   (kind_number(left, right) * 65_536 + left.number()) * 65_536 + right.number()
 }
 
 pub spec fn is_in_order(rules: [Rule]) -> Bool {
   every j in 0..rules.size {
     every i in 0..j {
-      rank(rules[i].left, rules[i].right) < rank(rules[j].left, rules[j].right)
+      ends_rank(rules[i].left, rules[i].right) < ends_rank(rules[j].left, rules[j].right)
     }
   }
 }
@@ -61,7 +61,7 @@ pub spec fn are_repeated(rules: [Rule], left: End, right: End) -> Bool {
 pub spec fn has_no_repeat_below(rules: [Rule], limit: Int) -> Bool {
   every left: End {
     every right: End {
-      if rank(left, right) < limit { not are_repeated(rules, left, right) }
+      if ends_rank(left, right) < limit { not are_repeated(rules, left, right) }
     }
   }
 }
@@ -87,16 +87,16 @@ pub fn Rules.new(rules: [Rule], seed: u64) -> Rules? fails RepeatedEnds {
   }
 
   claim if fails RepeatedEnds { left, right } {
-    are_repeated(rules, left, right) and has_no_repeat_below(rules, rank(left, right))
+    are_repeated(rules, left, right) and has_no_repeat_below(rules, ends_rank(left, right))
   }
 
   claim never panics
 
   // A kind that's stuck mustn't hide a repeat in a later one, so all four are tried first.
-  first = table_of(rules, :glyph_glyph, seed)
-  second = table_of(rules, :glyph_class, seed)
-  third = table_of(rules, :class_glyph, seed)
-  fourth = table_of(rules, :class_class, seed)
+  first = pairs_of(rules, :glyph_glyph, seed)
+  second = pairs_of(rules, :glyph_class, seed)
+  third = pairs_of(rules, :class_glyph, seed)
+  fourth = pairs_of(rules, :class_class, seed)
   placed = Rules { by_kind: [try first, try second, try third, try fourth] }
   prove every rule: Rule {
     rules.has(rule) == (placed.adjustment(rule.left, rule.right) == rule.adjustment)
@@ -107,8 +107,8 @@ pub fn Rules.new(rules: [Rule], seed: u64) -> Rules? fails RepeatedEnds {
   placed
 }
 
-fn table_of(rules: [Rule], kind: Kind, seed: u64) -> PairTable? fails RepeatedEnds {
-  claim if succeeds { is_table_of(result, plain_kerns(rules, kind), seed) }
+fn pairs_of(rules: [Rule], kind: Kind, seed: u64) -> PairTable? fails RepeatedEnds {
+  claim if succeeds { are_pairs_of(result, kerns_in(rules, kind), seed) }
   claim if succeeds and result is some(table) {
     every kern: Kern { table.kerns.has(kern) == rules.has(kind.rule(kern)) }
   }
@@ -128,7 +128,7 @@ fn table_of(rules: [Rule], kind: Kind, seed: u64) -> PairTable? fails RepeatedEn
   claim if fails RepeatedEnds { left, right } {
     every a: End {
       every b: End {
-        if kind_of(a, b) == kind and rank(a, b) < rank(left, right) {
+        if kind_of(a, b) == kind and ends_rank(a, b) < ends_rank(left, right) {
           not are_repeated(rules, a, b)
         }
       }
@@ -157,7 +157,7 @@ fn table_of(rules: [Rule], kind: Kind, seed: u64) -> PairTable? fails RepeatedEn
 }
 
 fn kerns_of(rules: [Rule], kind: Kind) -> List<Kern> {
-  claim result == plain_kerns(rules, kind)
+  claim result == kerns_in(rules, kind)
   claim every kern: Kern { result.has(kern) == rules.has(kind.rule(kern)) }
   claim every pair: Pair {
     result.count(kern => kern.pair == pair)

@@ -37,15 +37,15 @@ spec fn Compact.is_made_of(self, solutions: [Solution?], bounds: [Int]) -> Bool 
     }
 }
 
-proof fn slot_is_the_solutions(tables: Compact, solutions: [Solution?], bounds: [Int], key: u64) {
-  require tables.size > 0, tables.is_made_of(solutions, bounds)
+proof fn slot_is_the_solutions(layout: Compact, solutions: [Solution?], bounds: [Int], key: u64) {
+  require layout.size > 0, layout.is_made_of(solutions, bounds)
 
-  spec hash = hash_of(key, tables.salt)
-  spec number = partition_of(hash, tables.partitions.size)
-  claim tables.partitions.size == solutions.size
+  spec hash = hash_of(key, layout.salt)
+  spec number = partition_of(hash, layout.partitions.size)
+  claim layout.partitions.size == solutions.size
     and solutions[number] is some(solution)
-    and tables.slot(key)
-      == bounds[number] + solution.slot(hash, tables.partitions.size, tables.bucket_count)
+    and layout.slot(key)
+      == bounds[number] + solution.slot(hash, layout.partitions.size, layout.bucket_count)
 }
 
 // It's put together from the plain search's solutions.
@@ -62,12 +62,12 @@ spec fn is_built_by(found: Compact?, solutions: [Solution?], keys: [u64], salt: 
   partition_count: Size = keys.size.ceil_div(mean_partition_size)
   bucket_count = buckets_for(keys.size / max(partition_count, 1))
   if not are_plain_solutions(solutions, keys, salt, partition_count, bucket_count) { return false }
-  tables = found else return any each in solutions { each is none }
-  tables.size == keys.size
-    and tables.salt == salt
-    and tables.bucket_count == bucket_count
-    and tables.pilots == all_pilots(solutions)
-    and tables.is_made_of(
+  layout = found else return any each in solutions { each is none }
+  layout.size == keys.size
+    and layout.salt == salt
+    and layout.bucket_count == bucket_count
+    and layout.pilots == all_pilots(solutions)
+    and layout.is_made_of(
       solutions,
       bounds_of(
         keys.map(key => hash_of(key, salt)),
@@ -181,7 +181,7 @@ proof fn partition_ignores_order(p: Int, a: [u64], b: [u64], salt: u64, count: S
   )
 }
 
-pub proof fn tables_ignore_order(of_a: Compact?, of_b: Compact?, a: [u64], b: [u64], salt: u64) {
+pub proof fn compact_ignores_order(of_a: Compact?, of_b: Compact?, a: [u64], b: [u64], salt: u64) {
   require is_permutation(a, b)
   claim if is_plain_build(of_a, a, salt) and is_plain_build(of_b, b, salt) { of_a == of_b }
 

@@ -36,7 +36,8 @@ spec fn salt_at(seed: u64, attempt: Int) -> u64 {
   draw(state_at(seed, attempt)).1
 }
 
-spec fn is_stuck_until(end: Int, keys: [u64], seed: u64) -> Bool {
+// Each salt before `end` was searched within the budget, and left a partition stuck.
+spec fn are_salts_stuck(end: Int, keys: [u64], seed: u64) -> Bool {
   every attempt in 0..end {
     is_affordable(attempt, keys, seed) and is_plain_build(none, keys, salt_at(seed, attempt))
   }
@@ -69,21 +70,21 @@ proof fn salts_ignore_order(end: Int, a: [u64], b: [u64], seed: u64) {
 
 // Every salt is stuck, or the budget runs out first.
 spec fn is_refused(keys: [u64], seed: u64) -> Bool {
-  is_stuck_until(salt_count, keys, seed)
+  are_salts_stuck(salt_count, keys, seed)
     or any attempt in 0..salt_count { runs_out_at(attempt, keys, seed) }
 }
 
 spec fn runs_out_at(attempt: Int, keys: [u64], seed: u64) -> Bool {
-  is_stuck_until(attempt, keys, seed) and not is_affordable(attempt, keys, seed)
+  are_salts_stuck(attempt, keys, seed) and not is_affordable(attempt, keys, seed)
 }
 
 spec fn is_built_at(attempt: Int, function: PerfectHash, keys: [u64], seed: u64) -> Bool {
   opaque
 
-  is_stuck_until(attempt, keys, seed)
+  are_salts_stuck(attempt, keys, seed)
     and is_affordable(attempt, keys, seed)
-    and function.layout is :compact(tables)
-    and is_plain_build(tables, keys, salt_at(seed, attempt))
+    and function.layout is :compact(layout)
+    and is_plain_build(layout, keys, salt_at(seed, attempt))
 }
 
 spec fn is_first_build(function: PerfectHash, keys: [u64], seed: u64) -> Bool {
@@ -110,24 +111,28 @@ internal proof fn first_builds_agree(
   prove every i in 0..salt_count {
     if is_built_at(i, of_a, a, seed) { not is_plain_build(none, b, salt_at(seed, i)) }
   } by {
-    if of_a.layout is :compact(tables) { tables_ignore_order(tables, none, a, b, salt_at(seed, i)) }
+    if of_a.layout is :compact(layout) {
+      compact_ignores_order(layout, none, a, b, salt_at(seed, i))
+    }
   }
 
   // That goes both ways, so they stop at the same salt.
   prove every i in 0..salt_count {
     if is_built_at(i, of_b, b, seed) { not is_plain_build(none, a, salt_at(seed, i)) }
   } by {
-    // One salt can't give tables for b and none for a.
-    if of_b.layout is :compact(tables) { tables_ignore_order(none, tables, a, b, salt_at(seed, i)) }
+    // One salt can't give a layout for b and none for a.
+    if of_b.layout is :compact(layout) {
+      compact_ignores_order(none, layout, a, b, salt_at(seed, i))
+    }
   }
 
-  // With that salt they make the same tables.
+  // With that salt they make the same layout.
   prove every i in 0..salt_count {
     if is_built_at(i, of_a, a, seed) and is_built_at(i, of_b, b, seed) { of_a == of_b }
   } by {
-    // A function is just its tables, and those ignore the keys' order.
+    // A function is just its layout, and that ignores the keys' order.
     if of_a.layout is :compact(first) and of_b.layout is :compact(second) {
-      tables_ignore_order(first, second, a, b, salt_at(seed, i))
+      compact_ignores_order(first, second, a, b, salt_at(seed, i))
     }
   }
 }
@@ -138,8 +143,8 @@ internal spec fn is_arrangement(found: PerfectHash?, keys: [u64], seed: u64) -> 
   opaque
 
   if quick_runs_out(keys, seed) { return found is none }
-  if found is some(function) and function.layout is :quick(tables) {
-    return keys.size >= min_quick_size and is_plain_quick(tables, keys, salt_at(seed, 0) | 1)
+  if found is some(function) and function.layout is :quick(layout) {
+    return keys.size >= min_quick_size and is_plain_quick(layout, keys, salt_at(seed, 0) | 1)
   }
 
   falls_back(keys, seed)
@@ -200,5 +205,5 @@ internal proof fn arrange_ignores_order(
 }
 
 spec fn quick_of(found: PerfectHash?) -> Quick? {
-  if found is some(function) and function.layout is :quick(tables) { tables } else { none }
+  if found is some(function) and function.layout is :quick(layout) { layout } else { none }
 }

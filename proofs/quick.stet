@@ -153,30 +153,30 @@ proof fn blocks_keep_the_items<T: Plain>(
 }
 
 proof fn item_is_in_its_slot<T: Plain>(
-  tables: Quick,
+  layout: Quick,
   deck: Deck<T>,
   p: Int,
   items: [T],
   key_of: fn(T) -> u64,
   i: Int,
 ) {
-  require 0 <= p < tables.blocks.size
-  require is_finished(deck, p, tables.blocks[p], items, key_of, tables.salt, tables.blocks.size)
+  require 0 <= p < layout.blocks.size
+  require is_finished(deck, p, layout.blocks[p], items, key_of, layout.salt, layout.blocks.size)
   require deck.starts[p] <= i < deck.starts[p + 1]
   require every item in deck.part(p) {
-    block_of(hash_of(key_of(item), tables.salt), tables.blocks.size) == p
+    block_of(hash_of(key_of(item), layout.salt), layout.blocks.size) == p
   }
 
-  claim tables.slot(key_of(items[i])) == i
+  claim layout.slot(key_of(items[i])) == i
 
-  (block, place) = (tables.blocks[p], items[deck.starts[p]..deck.starts[p + 1]])
+  (block, place) = (layout.blocks[p], items[deck.starts[p]..deck.starts[p + 1]])
   prove identical(place[i - deck.starts[p]], items[i])
   permutation_has_same_items(place, deck.part(p))
-  prove block_of(hash_of(key_of(items[i]), tables.salt), tables.blocks.size) == p
+  prove block_of(hash_of(key_of(items[i]), layout.salt), layout.blocks.size) == p
   prove block.first_slot + slot_by(
     block.pilots,
     block.size,
-    rest_for(key_of(items[i]), tables.salt, tables.blocks.size),
+    rest_for(key_of(items[i]), layout.salt, layout.blocks.size),
   ) == i
 }
 
@@ -185,13 +185,13 @@ pub spec fn is_plain_quick(found: Quick?, keys: [u64], salt: u64) -> Bool {
   opaque
 
   count = blocks_for(keys)
-  tables = found
+  layout = found
     else return any p in 0..count { are_plain_pilots(none, rests_in(p, keys, salt, count)) }
-  tables.size == keys.size
-    and tables.salt == salt
-    and tables.blocks.size == count
+  layout.size == keys.size
+    and layout.salt == salt
+    and layout.blocks.size == count
     and every p in 0..count {
-      is_plain_block(tables.blocks[p], end_of(tables.blocks, p - 1), rests_in(p, keys, salt, count))
+      is_plain_block(layout.blocks[p], end_of(layout.blocks, p - 1), rests_in(p, keys, salt, count))
     }
 }
 
@@ -306,11 +306,11 @@ proof fn plain_blocks_make_it(
 ) {
   require are_plain_blocks(found, starts, keys, salt, blocks_for(keys))
   require is_settled(found, keys, salt, blocks_for(keys))
-  require if made is some(tables) {
-    tables.size == keys.size
-      and tables.salt == salt
-      and tables.blocks.size == found.size
-      and every p in 0..found.size { found[p] == tables.blocks[p] }
+  require if made is some(layout) {
+    layout.size == keys.size
+      and layout.salt == salt
+      and layout.blocks.size == found.size
+      and every p in 0..found.size { found[p] == layout.blocks[p] }
   } else {
     any each in found { each is none }
   }
@@ -323,8 +323,8 @@ pub proof fn quick_ignores_order(of_a: Quick?, of_b: Quick?, a: [u64], b: [u64],
   claim of_a == of_b
 
   count = blocks_for(a)
-  if of_a is some(tables) { no_block_is_stuck(tables, a, b, salt) }
-  if of_b is some(tables) { no_block_is_stuck(tables, b, a, salt) }
+  if of_a is some(layout) { no_block_is_stuck(layout, a, b, salt) }
+  if of_b is some(layout) { no_block_is_stuck(layout, b, a, salt) }
   if of_a is some(first) and of_b is some(second) {
     prove every p in 0..count {
       first.blocks[p].size == second.blocks[p].size
@@ -337,13 +337,13 @@ pub proof fn quick_ignores_order(of_a: Quick?, of_b: Quick?, a: [u64], b: [u64],
   }
 }
 
-proof fn no_block_is_stuck(tables: Quick, a: [u64], b: [u64], salt: u64) {
-  require is_permutation(a, b), is_plain_quick(tables, a, salt)
+proof fn no_block_is_stuck(layout: Quick, a: [u64], b: [u64], salt: u64) {
+  require is_permutation(a, b), is_plain_quick(layout, a, salt)
   claim not is_plain_quick(none, b, salt)
 
   count = blocks_for(a)
   prove every p in 0..count { not are_plain_pilots(none, rests_in(p, b, salt, count)) } by {
-    block_ignores_order(tables.blocks[p].pilots, none, p, a, b, salt, count)
+    block_ignores_order(layout.blocks[p].pilots, none, p, a, b, salt, count)
   }
 }
 

@@ -43,7 +43,7 @@ pub simd fn solve(rests: [u64], size: BlockSize, edit budget: Budget) -> Pilots?
   order = buckets.largest_first()
   prove buckets.lists() == buckets_of(rests)
   for first_round in 0..try_count {
-    invariant is_stuck_until(first_round, buckets.lists(), size)
+    invariant are_tries_stuck(first_round, buckets.lists(), size)
     invariant if first_round == 0 {
       budget.left == old budget.left
     } else {

@@ -1,21 +1,21 @@
 part of pairs
 
 // It's what `PairTable.new` makes of the kerns, where none stands for `:stuck`.
-pub spec fn is_table_of(found: PairTable?, kerns: [Kern], seed: u64) -> Bool {
+pub spec fn are_pairs_of(found: PairTable?, kerns: [Kern], seed: u64) -> Bool {
   opaque
 
   is_arrangement(found?.function, kerns.map(kern => u64(kern.pair.key)), seed)
     and if found is some(table) { is_permutation(table.kerns, kerns) }
 }
 
-pub proof fn table_ignores_order(
+pub proof fn pairs_ignore_order(
   of_a: PairTable?,
   of_b: PairTable?,
   a: [Kern],
   b: [Kern],
   seed: u64,
 ) {
-  require is_permutation(a, b), is_table_of(of_a, a, seed), is_table_of(of_b, b, seed)
+  require is_permutation(a, b), are_pairs_of(of_a, a, seed), are_pairs_of(of_b, b, seed)
   claim of_a == of_b
 
   // Reordering the kerns only reorders their keys.

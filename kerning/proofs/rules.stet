@@ -4,7 +4,7 @@ proof fn kern_keeps_rule(rule: Rule) {
   claim kind_of(rule.left, rule.right).rule(rule.kern()) == rule
 }
 
-spec fn plain_kerns(rules: [Rule], kind: Kind) -> [Kern] {
+spec fn kerns_in(rules: [Rule], kind: Kind) -> [Kern] {
   rules.filter(rule => kind_of(rule.left, rule.right) == kind).map(rule => rule.kern())
 }
 
@@ -13,11 +13,11 @@ pub spec fn are_rules_of(found: Rules?, rules: [Rule], seed: u64) -> Bool {
   opaque
 
   if found is none {
-    return any kind: Kind { is_table_of(none, plain_kerns(rules, kind), seed) }
+    return any kind: Kind { are_pairs_of(none, kerns_in(rules, kind), seed) }
   }
 
   every kind: Kind {
-    is_table_of(table_in(found, kind), plain_kerns(rules, kind), seed)
+    are_pairs_of(pairs_in(found, kind), kerns_in(rules, kind), seed)
   }
 }
 
@@ -26,21 +26,21 @@ pub proof fn rules_ignore_order(of_a: Rules?, of_b: Rules?, a: [Rule], b: [Rule]
   claim of_a == of_b
 
   prove every kind: Kind {
-    if is_table_of(table_in(of_a, kind), plain_kerns(a, kind), seed)
-        and is_table_of(table_in(of_b, kind), plain_kerns(b, kind), seed) {
-      table_in(of_a, kind) == table_in(of_b, kind)
+    if are_pairs_of(pairs_in(of_a, kind), kerns_in(a, kind), seed)
+        and are_pairs_of(pairs_in(of_b, kind), kerns_in(b, kind), seed) {
+      pairs_in(of_a, kind) == pairs_in(of_b, kind)
     }
   } by {
-    table_ignores_order(
-      table_in(of_a, kind),
-      table_in(of_b, kind),
-      plain_kerns(a, kind),
-      plain_kerns(b, kind),
+    pairs_ignore_order(
+      pairs_in(of_a, kind),
+      pairs_in(of_b, kind),
+      kerns_in(a, kind),
+      kerns_in(b, kind),
       seed,
     )
   }
 }
 
-spec fn table_in(found: Rules?, kind: Kind) -> PairTable? {
+spec fn pairs_in(found: Rules?, kind: Kind) -> PairTable? {
   if found is some(placed) { placed.by_kind[Int(kind)] } else { none }
 }

@@ -6,16 +6,17 @@ pub spec fn are_plain_pilots(found: Pilots?, rests: [u64]) -> Bool {
 
   size = BlockSize.of(min(rests.size, 1 << 16)) else return found is none
   if not has_no_duplicate(rests) { return found is none }
-  pilots = found else return is_stuck_until(try_count, buckets_of(rests), size)
+  pilots = found else return are_tries_stuck(try_count, buckets_of(rests), size)
   any first in 0..try_count { is_first_try(first, pilots, buckets_of(rests), size) }
 }
 
-spec fn is_stuck_until(end: Int, buckets: [[u64]], size: BlockSize) -> Bool {
+// Each try before `end` left a bucket without a pilot.
+spec fn are_tries_stuck(end: Int, buckets: [[u64]], size: BlockSize) -> Bool {
   every first: Round { first >= end or plain_try(buckets, first, size) is none }
 }
 
 spec fn is_first_try(first: Round, pilots: Pilots, buckets: [[u64]], size: BlockSize) -> Bool {
-  is_stuck_until(first, buckets, size) and plain_try(buckets, first, size) == pilots[..]
+  are_tries_stuck(first, buckets, size) and plain_try(buckets, first, size) == pilots[..]
 }
 
 // The work of the plain search, which only makes one try if there's a duplicate.
