@@ -3,12 +3,17 @@
 // It counts work and not time, so the keys alone decide whether it runs out. A unit is about what
 // it takes to try one key in one round, which is a few nanoseconds.
 //
-// Each part of the keys, which is a partition or a block, is first searched on any core with an
-// allowance of its own. The parts that this leaves unsolved are then searched again, one at a time,
-// with all that's left. So a part that's hard by chance gets all that it needs.
+// Each part of the keys, which is a partition or a block, gets up to two searches. Both layouts pay
+// for all the allowances, and then take the same steps under the same names:
 //
-// If that runs out, the whole call has to fail. Going on to another salt or layout would give other
-// slots than a full search does, and callers rely on those.
+// `first_searches` gives each part a `first_search`, on any core, with an allowance of its own. A
+// part that gets none there is only unsolved, since it may be stuck or just over its allowance.
+//
+// `second_searches` takes the unsolved parts one at a time, with all that's left, so a part that's
+// hard by chance gets all that it needs. A part that gets none there is stuck, which ends the step.
+//
+// If the budget runs out, the whole call has to fail. Going on to another salt or layout would give
+// other slots than a full search does, and callers rely on those.
 
 must not panic
 

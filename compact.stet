@@ -41,7 +41,8 @@ pub Compact is Bytes { is_saved = true }
 
 data Partition { first_slot: Size, size: PartitionSize, retry: u8 }
 
-// Returns none if a partition is stuck. Another salt would deal all the keys out afresh.
+// Returns none if a partition is stuck, and another salt would then deal all the keys out afresh.
+// Fails if the searches take more work than the budget has.
 pub fn build(keys: [u64], salt: u64, edit budget: Budget) -> Compact? fails OverBudget {
   claim if succeeds and result is some(layout) {
     layout.size == keys.size and every j in 0..keys.size {
@@ -55,7 +56,10 @@ pub fn build(keys: [u64], salt: u64, edit budget: Budget) -> Compact? fails Over
 
   partition_count: Size = keys.size.ceil_div(mean_partition_size)
   bucket_count = buckets_for(keys.size / max(partition_count, 1))
-  solutions = solve_all(keys, salt, partition_count, bucket_count, edit budget)
+  budget.spend(partition_count * allowance)
+  split = Partitions.new(keys, salt, partition_count)
+  var solutions = first_searches(split, bucket_count)
+  second_searches(split, edit solutions, salt, bucket_count, edit budget, proof_only(keys))
 
   spec hashes = keys.map(key => hash_of(key, salt))
   spec bounds = bounds_of(hashes, hash => partition_of(hash, partition_count), partition_count)
@@ -85,54 +89,68 @@ pub fn build(keys: [u64], salt: u64, edit budget: Budget) -> Compact? fails Over
   layout
 }
 
-fn solve_all(
-  keys: [u64],
+// Gives each partition its first search, on all cores.
+fn first_searches(split: Partitions, bucket_count: Size) -> List<Solution?> {
+  require bucket_count > 0
+  claim result.size == split.count and every p in 0..split.count {
+    is_first_result(result[p], split.held_at(p), split.count, bucket_count)
+  }
+
+  parallel.filled_by(split.count, p => first_search(split, p, bucket_count))
+}
+
+// Returns none if the partition is left for a second search, so that needn't mean that it's stuck.
+fn first_search(split: Partitions, p: Int, bucket_count: Size) -> Solution? {
+  require 0 <= p < split.count, bucket_count > 0
+  claim is_first_result(result, split.held_at(p), split.count, bucket_count)
+
+  // A lone partition gains nothing from a first search, and a small one would often outrun it.
+  if split.count == 1 { return none }
+
+  var own = Budget.for_first_search()
+  search.solve(split.hashes_at(p), split.count, bucket_count, edit own) catch _ { none }
+}
+
+// Searches again for each partition that's unsolved, until one is stuck. So if any is still none
+// afterward, the first of those is stuck.
+fn second_searches(
+  split: Partitions,
+  edit solutions: [Solution?],
   salt: u64,
-  partition_count: Size,
   bucket_count: Size,
   edit budget: Budget,
-) -> List<Solution?> fails OverBudget {
-  spec efforts = efforts_of(keys, salt, partition_count, bucket_count)
+  keys: ProofOnly<List<u64>>,
+) fails OverBudget {
+  spec efforts = efforts_of(keys, salt, split.count, bucket_count)
 
-  require partition_count > 0 or keys.is_empty(), partition_count <= 1 << 44, bucket_count > 0
-  claim if succeeds { result.size == partition_count }
-  claim fails or every number in 0..partition_count {
-    hashes = members(
-      keys.map(key => hash_of(key, salt)),
-      hash => partition_of(hash, partition_count),
-      number,
-    )
-    if result[number] is some(solution) { solution.solves(hashes, partition_count, bucket_count) }
+  require solutions.size == split.count, bucket_count > 0
+  proved require every p in 0..split.count {
+    split.held_at(p) == hashes_in(p, keys, salt, split.count)
+      and is_first_result(solutions[p], split.held_at(p), split.count, bucket_count)
+  }
+
+  claim fails or every p in 0..split.count {
+    if solutions[p] is some(solution) {
+      solution.solves(hashes_in(p, keys, salt, split.count), split.count, bucket_count)
+    }
   }
 
   claim if succeeds {
-    are_plain_solutions(result, keys, salt, partition_count, bucket_count)
+    are_plain_solutions(solutions, keys, salt, split.count, bucket_count)
   }
 
-  claim budget.has_paid(total_work(efforts), old budget, fails)
+  claim budget.has_paid(second_work(efforts, 0), old budget, fails)
 
-  budget.spend(partition_count * allowance)
-  split = Partitions.new(keys, salt, partition_count)
-  var solutions = parallel.filled_by(partition_count, number => {
-    // A lone partition gains nothing from a first search, and a small one would often outrun it.
-    if partition_count == 1 { return none }
-
-    var own = Budget.for_first_search()
-    search.solve(split.hashes_at(number), partition_count, bucket_count, edit own) catch _ { none }
-  })
-
-  for number in 0..partition_count {
+  for p in 0..split.count {
     // A stuck partition ends the loop, so all those before this one are solved.
-    invariant every done in 0..number { solutions[done] is not none }
-    invariant budget.left - second_work(efforts, number) == old budget.left - total_work(efforts)
+    invariant every done in 0..p { solutions[done] is not none }
+    invariant every later in p..split.count { solutions[later] == (old solutions)[later] }
+    invariant budget.left - second_work(efforts, p) == old budget.left - second_work(efforts, 0)
 
-    if solutions[number] is not none { continue }
-    solutions[number] =
-      search.solve(split.hashes_at(number), partition_count, bucket_count, edit budget)
-    if solutions[number] is none { break }
+    if solutions[p] is not none { continue }
+    solutions[p] = search.solve(split.hashes_at(p), split.count, bucket_count, edit budget)
+    if solutions[p] is none { return }
   }
-
-  solutions
 }
 
 // `bounds` has each partition's first slot.

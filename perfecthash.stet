@@ -155,10 +155,9 @@ pub inline fn arrange<T: Plain>(
   claim never panics
   claim terminates
 
-  var state = seed
   if items.size >= min_quick_size {
     var budget = Budget.for_keys(items.size)
-    found = quick.arrange(edit items, key_of, splitmix.next(edit state), edit budget) catch _ {
+    found = quick.arrange(edit items, key_of, quick_salt(seed), edit budget) catch _ {
       proof order_keeps_duplicates(items, old items, key_of)
       fail refusal(items.map(key_of))
     }
@@ -180,6 +179,13 @@ pub inline fn arrange<T: Plain>(
   function = build(keys, seed)
   move_to_slots(edit items, function.slots(keys))
   function
+}
+
+// The quick layout only tries the seed's first salt. It's made odd, since multiplying by an even
+// one would lose a key's top bits.
+fn quick_salt(seed: u64) -> u64 {
+  var state = seed
+  splitmix.next(edit state) | 1
 }
 
 // A duplicate is reported ahead of a search that took too much work.

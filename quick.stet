@@ -33,11 +33,12 @@ pub Quick is Bytes { is_saved = true }
 data Block { first_slot: Size, size: BlockSize, pilots: Pilots }
 
 // Moves each item to its key's slot. Returns none if a block is stuck, or too large or too small,
-// and fails if the search takes too much work. The items are then in no useful order.
+// and fails if the searches take more work than the budget has. The items are then in no useful
+// order.
 pub inline fn arrange<T: Plain>(
   edit items: [T],
   key_of: pure fn(T) -> u64,
-  seed: u64,
+  salt: u64,
   edit budget: Budget,
 ) -> Quick? fails OverBudget {
   require items.size > 0
@@ -46,13 +47,45 @@ pub inline fn arrange<T: Plain>(
     layout.size == items.size and every i in 0..items.size { layout.slot(key_of(items[i])) == i }
   }
 
-  claim if succeeds { is_plain_quick(result, (old items).map(key_of), seed | 1) }
-  claim budget.has_paid(arrange_work((old items).map(key_of), seed | 1), old budget, fails)
+  claim if succeeds { is_plain_quick(result, (old items).map(key_of), salt) }
+  claim budget.has_paid(arrange_work((old items).map(key_of), salt), old budget, fails)
 
-  // Multiplying by an even salt would lose a key's top bits.
-  salt = seed | 1
   block_count: Size = items.size.ceil_div(mean_block_size)
   budget.spend(block_count * allowance)
+  deck = split_into_blocks(edit items, key_of, salt, block_count)
+  var found = first_searches(deck, edit items, key_of, salt, block_count)
+  proof blocks_keep_the_items(deck, found, items, old items, key_of, salt, block_count)
+  second_searches(
+    deck,
+    edit found,
+    edit items,
+    key_of,
+    salt,
+    block_count,
+    edit budget,
+    proof_only(old items),
+  )
+  proof blocks_keep_the_items(deck, found, items, old items, key_of, salt, block_count)
+  made = of_blocks(found, items.size, salt)
+  proof finished_blocks_make_it(made, deck, found, items, old items, key_of, salt, block_count)
+  made
+}
+
+inline fn split_into_blocks<T: Plain>(
+  edit items: [T],
+  key_of: pure fn(T) -> u64,
+  salt: u64,
+  block_count: Size,
+) -> Deck<T> {
+  require block_count > 0
+  claim identical(result.sorted, items) and is_split(result, old items, key_of, salt, block_count)
+  claim every p in 0..block_count {
+    rests_of(result.part(p), key_of, salt, block_count)
+      == rests_in(p, (old items).map(key_of), salt, block_count)
+  } by {
+    rests_go_by_keys(p, old items, key_of, salt, block_count)
+  }
+
   deck =
     Deck.new(edit items, block_count, item => block_of(hash_of(key_of(item), salt), block_count))
   prove every p in 0..block_count {
@@ -68,22 +101,37 @@ pub inline fn arrange<T: Plain>(
     )
   }
 
+  deck
+}
+
+// Gives each block its first search, on all cores. That goes a wave at a time, since the items are
+// sorted in place.
+inline fn first_searches<T: Plain>(
+  deck: Deck<T>,
+  edit items: [T],
+  key_of: pure fn(T) -> u64,
+  salt: u64,
+  block_count: Size,
+) -> List<Block?> {
+  proved require identical(deck.sorted, items) and deck.starts.size == block_count + 1
+  claim result.size == block_count and are_finished(deck, result, items, key_of, salt, block_count)
+  claim every p in 0..block_count {
+    (result[p] is not none) == is_easy(rests_of(deck.part(p), key_of, salt, block_count))
+  }
+
   var found = List<Block?>(), moved = Moved<T>()
   found.reserve_exact(block_count)
   for wave in 0..wave_count {
     invariant deck.keeps_the_rest(wave, deck.wave_start(wave), items, moved)
     invariant found.size == deck.waves[wave]
-    invariant every p in 0..found.size {
-      is_finished(deck, p, found[p], items, key_of, salt, block_count)
-    }
-
+    invariant are_finished(deck, found, items, key_of, salt, block_count)
     invariant every p in 0..found.size {
       (found[p] is not none) == is_easy(rests_of(deck.part(p), key_of, salt, block_count))
     }
 
     deck.make_room(wave, items, edit moved)
     spec before = items
-    filled = fill_wave(deck, wave, edit items, moved, key_of, salt, block_count)
+    filled = search_wave(deck, wave, edit items, moved, key_of, salt, block_count)
     prove every p in 0..found.size {
       is_finished(deck, p, found[p], items, key_of, salt, block_count)
     } by {
@@ -96,37 +144,96 @@ pub inline fn arrange<T: Plain>(
     found.append(filled)
   }
 
-  prove every p in 0..block_count {
+  found
+}
+
+inline fn search_wave<T: Plain>(
+  deck: Deck<T>,
+  wave: Int,
+  edit items: [T],
+  moved: Moved<T>,
+  key_of: pure fn(T) -> u64,
+  salt: u64,
+  block_count: Size,
+) -> List<Block?> {
+  proved require 0 <= wave < wave_count
+    and deck.keeps_the_rest(wave, deck.wave_start(wave + 1), items, moved)
+  claim result.size == deck.waves[wave + 1] - deck.waves[wave]
+  claim every k in 0..result.size {
+    is_finished(deck, deck.waves[wave] + k, result[k], items, key_of, salt, block_count)
+  }
+
+  claim every k in 0..result.size {
+    (result[k] is not none)
+      == is_easy(rests_of(deck.part(deck.waves[wave] + k), key_of, salt, block_count))
+  }
+
+  claim identical(items[..deck.wave_start(wave)], (old items)[..deck.wave_start(wave)])
+  claim identical(items[deck.wave_start(wave + 1)..], (old items)[deck.wave_start(wave + 1)..])
+
+  deck.deal(wave, edit items, moved, (first_slot, dealt, edit place) => {
+    first_search(first_slot, dealt, edit place, key_of, salt, block_count)
+  })
+}
+
+// Returns none if the block is left for a second search, so that needn't mean that it's stuck.
+fn first_search<T: Plain>(
+  first_slot: Size,
+  items: [T],
+  edit slots: [T],
+  key_of: pure fn(T) -> u64,
+  salt: u64,
+  block_count: Size,
+) -> Block? {
+  require slots.size == items.size
+  claim is_filled(result, first_slot, items, slots, key_of, salt, block_count)
+  claim (result is not none) == is_easy(rests_of(items, key_of, salt, block_count))
+
+  var own = Budget.for_first_search()
+  fill_block(first_slot, items, edit slots, key_of, salt, block_count, edit own) catch _ { none }
+}
+
+// Searches again for each block that's unsolved, until one is stuck. So if any is still none
+// afterward, the first of those is stuck.
+inline fn second_searches<T: Plain>(
+  deck: Deck<T>,
+  edit found: [Block?],
+  edit items: [T],
+  key_of: pure fn(T) -> u64,
+  salt: u64,
+  block_count: Size,
+  edit budget: Budget,
+  given: ProofOnly<List<T>>,
+) fails OverBudget {
+  spec efforts = efforts_of(given.map(key_of), salt, block_count)
+
+  proved require found.size == block_count and deck.starts.size == block_count + 1
+  proved require are_finished(deck, found, items, key_of, salt, block_count)
+  proved require every p in 0..block_count {
     rests_of(deck.part(p), key_of, salt, block_count)
-      == rests_in(p, (old items).map(key_of), salt, block_count)
-  } by {
-    rests_go_by_keys(p, old items, key_of, salt, block_count)
+        == rests_in(p, given.map(key_of), salt, block_count)
+      and (found[p] is not none) == is_easy(rests_in(p, given.map(key_of), salt, block_count))
   }
 
-  proof blocks_keep_the_items(deck, found, items, old items, key_of, salt, block_count)
-  finish_blocks(
-    deck,
-    edit found,
-    edit items,
-    key_of,
-    salt,
-    block_count,
-    edit budget,
-    proof_only(old items),
-  )
+  claim is_permutation(items, old items)
+  claim if succeeds { are_finished(deck, found, items, key_of, salt, block_count) }
+  claim if succeeds { is_settled(found, given.map(key_of), salt, block_count) }
+  claim budget.has_paid(second_work(efforts, 0), old budget, fails)
 
-  proof blocks_keep_the_items(deck, found, items, old items, key_of, salt, block_count)
-  proof blocks_are_plain(deck, found, items, old items, key_of, salt, block_count)
-  made = of_blocks(found, items.size, salt)
-  proof plain_blocks_make_it(made, found, deck.starts, (old items).map(key_of), salt)
-  layout = try made
-  prove every i in 0..items.size { layout.slot(key_of(items[i])) == i } by {
-    p = part_holding(deck.starts, i, block_count)
-    prove is_finished(deck, p, found[p], items, key_of, salt, block_count)
-    item_is_in_its_slot(layout, deck, p, items, key_of, i)
+  for p in 0..block_count {
+    invariant are_finished(deck, found, items, key_of, salt, block_count)
+    invariant every later in p..block_count { found[later] == (old found)[later] }
+    invariant budget.left - second_work(efforts, p) == old budget.left - second_work(efforts, 0)
+
+    if found[p] is not none { continue }
+    (start, end) = (deck.starts[p], deck.starts[p + 1])
+    dealt = copy items[start..end]
+    prove identical(dealt, deck.part(p))
+    found[p] =
+      fill_block(start, dealt, edit items[start..end], key_of, salt, block_count, edit budget)
+
+    if found[p] is none { return }
   }
-
-  layout
 }
 
 pub fn Quick.slot(self, key: u64) -> Size {
@@ -153,107 +260,6 @@ pub fn Quick.find_slots(self, keys: [u64], edit slots: [Size]) {
     }
 
     for i in start..end { slots[i] = @slot(keys[i]) }
-  }
-}
-
-inline fn fill_wave<T: Plain>(
-  deck: Deck<T>,
-  wave: Int,
-  edit items: [T],
-  moved: Moved<T>,
-  key_of: pure fn(T) -> u64,
-  salt: u64,
-  block_count: Size,
-) -> List<Block?> {
-  proved require 0 <= wave < wave_count
-    and deck.keeps_the_rest(wave, deck.wave_start(wave + 1), items, moved)
-  claim result.size == deck.waves[wave + 1] - deck.waves[wave]
-  claim every k in 0..result.size {
-    is_finished(deck, deck.waves[wave] + k, result[k], items, key_of, salt, block_count)
-  }
-
-  claim every k in 0..result.size {
-    (result[k] is not none)
-      == is_easy(rests_of(deck.part(deck.waves[wave] + k), key_of, salt, block_count))
-  }
-
-  claim identical(items[..deck.wave_start(wave)], (old items)[..deck.wave_start(wave)])
-  claim identical(items[deck.wave_start(wave + 1)..], (old items)[deck.wave_start(wave + 1)..])
-
-  deck.deal(wave, edit items, moved, (first_slot, dealt, edit place) => {
-    fill_if_easy(first_slot, dealt, edit place, key_of, salt, block_count)
-  })
-}
-
-fn fill_if_easy<T: Plain>(
-  first_slot: Size,
-  items: [T],
-  edit slots: [T],
-  key_of: pure fn(T) -> u64,
-  salt: u64,
-  block_count: Size,
-) -> Block? {
-  require slots.size == items.size
-  claim is_filled(result, first_slot, items, slots, key_of, salt, block_count)
-  claim (result is not none) == is_easy(rests_of(items, key_of, salt, block_count))
-
-  var budget = Budget.for_first_search()
-  fill_block(first_slot, items, edit slots, key_of, salt, block_count, edit budget) catch _ { none }
-}
-
-// Searches again for each block that isn't solved, until one is stuck.
-inline fn finish_blocks<T: Plain>(
-  deck: Deck<T>,
-  edit found: [Block?],
-  edit items: [T],
-  key_of: pure fn(T) -> u64,
-  salt: u64,
-  block_count: Size,
-  edit budget: Budget,
-  given: ProofOnly<List<T>>,
-) fails OverBudget {
-  proved require found.size == block_count and deck.starts.size == block_count + 1
-  proved require every p in 0..block_count {
-    is_finished(deck, p, found[p], items, key_of, salt, block_count)
-  }
-
-  proved require every p in 0..block_count {
-    rests_of(deck.part(p), key_of, salt, block_count)
-        == rests_in(p, given.map(key_of), salt, block_count)
-      and (found[p] is not none) == is_easy(rests_in(p, given.map(key_of), salt, block_count))
-  }
-
-  claim is_permutation(items, old items)
-  claim if succeeds {
-    every p in 0..block_count {
-      is_finished(deck, p, found[p], items, key_of, salt, block_count)
-    }
-  }
-
-  claim if succeeds { is_settled(found, given.map(key_of), salt, block_count) }
-  claim budget.has_paid(
-    second_work(efforts_of(given.map(key_of), salt, block_count), 0),
-    old budget,
-    fails,
-  )
-
-  for p in 0..block_count {
-    invariant every q in 0..block_count {
-      is_finished(deck, q, found[q], items, key_of, salt, block_count)
-    }
-
-    invariant every later in p..block_count { found[later] == (old found)[later] }
-    invariant budget.left - second_work(efforts_of(given.map(key_of), salt, block_count), p)
-      == old budget.left - second_work(efforts_of(given.map(key_of), salt, block_count), 0)
-
-    if found[p] is not none { continue }
-    (start, end) = (deck.starts[p], deck.starts[p + 1])
-    dealt = copy items[start..end]
-    prove identical(dealt, deck.part(p))
-    found[p] =
-      fill_block(start, dealt, edit items[start..end], key_of, salt, block_count, edit budget)
-
-    if found[p] is none { return }
   }
 }
 
@@ -331,17 +337,7 @@ fn of_blocks(found: [Block?], size: Size, salt: u64) -> Quick? {
     if each is some(block) { block.first_slot + block.size <= size }
   }
 
-  claim if result is some(layout) {
-    layout.size == size
-      and layout.salt == salt
-      and layout.blocks.size == found.size
-      and every p in 0..found.size { found[p] == layout.blocks[p] }
-  }
-
-  claim if result is none {
-    any each in found { each is none }
-  }
-
+  claim is_made_of(result, found, size, salt)
   claim never panics
 
   var blocks = List<Block>()

@@ -6,11 +6,11 @@ fn keys_by(count: Size, key_at: fn(Int) -> Int) -> List<u64> {
   List.filled_by(count, i => u64.wrap(key_at(i)))
 }
 
-const some_seed: u64 = 0x9e37_79b9_7f4a_7c15
+const some_salt: u64 = 0x9e37_79b9_7f4a_7c15
 
 fn arranged(edit keys: [u64]) -> Quick {
   var budget = Budget.for_keys(keys.size)
-  arrange(edit keys, key => key, some_seed, edit budget) else panic("a block is stuck")
+  arrange(edit keys, key => key, some_salt, edit budget) else panic("a block is stuck")
 }
 
 test "every key ends up in its own slot, whatever their pattern" {
@@ -48,7 +48,7 @@ test "looking up many keys gives the same slots as looking up each" {
 test "no item is lost when a block is stuck, too small or too large" {
   keys = each(keys_by(7000, i => i % 6999), keys_by(100, i => i), keys_by(7000, _ => 7))
   var items = copy keys, budget = Budget.for_keys(keys.size)
-  expect arrange(edit items, key => key, some_seed, edit budget) is none
+  expect arrange(edit items, key => key, some_salt, edit budget) is none
   expect items.sorted() == keys.sorted()
 }
 

@@ -19,7 +19,7 @@ pub spec fn Partitions.held_at(self, partition: Int) -> [u64] {
 }
 
 spec fn piece_of(batch: Groups<u64>, partition: Int) -> [u64] {
-  if 0 <= partition < batch.starts.size - 1 { batch.at(partition) } else { [] }
+  if 0 <= partition < batch.starts.size - 1 { batch.lists()[partition] } else { [] }
 }
 
 pub fn Partitions.new(keys: [u64], salt: u64, partition_count: Size) -> Partitions {

@@ -113,6 +113,22 @@ spec fn hashes_in(number: Int, keys: [u64], salt: u64, partition_count: Size) ->
   members(keys.map(key => hash_of(key, salt)), hash => partition_of(hash, partition_count), number)
 }
 
+// A first search finds the plain search's solution, just if there's one within the allowance.
+spec fn is_first_result(
+  found: Solution?,
+  hashes: [u64],
+  partition_count: Size,
+  bucket_count: Size,
+) -> Bool {
+  is_easy = partition_count != 1
+    and plain_work(hashes, partition_count, bucket_count) <= allowance
+    and not is_plain_solution(none, hashes, partition_count, bucket_count)
+  solution = found else return not is_easy
+  is_easy
+    and solution.solves(hashes, partition_count, bucket_count)
+    and is_plain_solution(solution, hashes, partition_count, bucket_count)
+}
+
 spec fn effort_in(
   number: Int,
   keys: [u64],

@@ -36,6 +36,8 @@ spec fn salt_at(seed: u64, attempt: Int) -> u64 {
   draw(state_at(seed, attempt)).1
 }
 
+spec fn quick_salt_of(seed: u64) -> u64 { salt_at(seed, 0) | 1 }
+
 // Each salt before `end` was searched within the budget, and left a partition stuck.
 spec fn are_salts_stuck(end: Int, keys: [u64], seed: u64) -> Bool {
   every attempt in 0..end {
@@ -144,7 +146,7 @@ internal spec fn is_arrangement(found: PerfectHash?, keys: [u64], seed: u64) -> 
 
   if quick_runs_out(keys, seed) { return found is none }
   if found is some(function) and function.layout is :quick(layout) {
-    return keys.size >= min_quick_size and is_plain_quick(layout, keys, salt_at(seed, 0) | 1)
+    return keys.size >= min_quick_size and is_plain_quick(layout, keys, quick_salt_of(seed))
   }
 
   falls_back(keys, seed)
@@ -152,11 +154,11 @@ internal spec fn is_arrangement(found: PerfectHash?, keys: [u64], seed: u64) -> 
 }
 
 spec fn quick_runs_out(keys: [u64], seed: u64) -> Bool {
-  keys.size >= min_quick_size and arrange_work(keys, salt_at(seed, 0) | 1) > budget_of(keys)
+  keys.size >= min_quick_size and arrange_work(keys, quick_salt_of(seed)) > budget_of(keys)
 }
 
 spec fn falls_back(keys: [u64], seed: u64) -> Bool {
-  keys.size < min_quick_size or is_plain_quick(none, keys, salt_at(seed, 0) | 1)
+  keys.size < min_quick_size or is_plain_quick(none, keys, quick_salt_of(seed))
 }
 
 spec fn is_build(found: PerfectHash?, keys: [u64], seed: u64) -> Bool {
@@ -184,9 +186,9 @@ internal proof fn arrange_ignores_order(
   require is_permutation(a, b), is_arrangement(of_a, a, seed)
   claim if is_arrangement(of_b, b, seed) { of_a == of_b }
 
-  arrange_work_ignores_order(a, b, salt_at(seed, 0) | 1)
+  arrange_work_ignores_order(a, b, quick_salt_of(seed))
   if a.size >= min_quick_size and not quick_runs_out(a, seed) and is_arrangement(of_b, b, seed) {
-    quick_ignores_order(quick_of(of_a), quick_of(of_b), a, b, salt_at(seed, 0) | 1)
+    quick_ignores_order(quick_of(of_a), quick_of(of_b), a, b, quick_salt_of(seed))
   }
 
   prove every c: List<u64> {

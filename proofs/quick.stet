@@ -107,6 +107,45 @@ spec fn is_finished<T: Plain>(
     )
 }
 
+// That goes for each of the first parts, whose results are `found`.
+spec fn are_finished<T: Plain>(
+  deck: Deck<T>,
+  found: [Block?],
+  items: [T],
+  key_of: fn(T) -> u64,
+  salt: u64,
+  block_count: Size,
+) -> Bool {
+  every p in 0..found.size {
+    is_finished(deck, p, found[p], items, key_of, salt, block_count)
+  }
+}
+
+// Each of the deck's parts has the given items of one block.
+spec fn is_split<T: Plain>(
+  deck: Deck<T>,
+  given: [T],
+  key_of: fn(T) -> u64,
+  salt: u64,
+  block_count: Size,
+) -> Bool {
+  deck.starts.size == block_count + 1 and every p in 0..block_count {
+    identical(
+      deck.part(p),
+      members(given, item => block_of(hash_of(key_of(item), salt), block_count), p),
+    )
+  }
+}
+
+// The layout has the blocks that were found, or it's none if one is missing.
+spec fn is_made_of(made: Quick?, found: [Block?], size: Int, salt: u64) -> Bool {
+  layout = made else return any each in found { each is none }
+  layout.size == size
+    and layout.salt == salt
+    and layout.blocks.size == found.size
+    and every p in 0..found.size { found[p] == layout.blocks[p] }
+}
+
 // Which of the first `end` parts has position i.
 spec fn part_holding(starts: [Int], i: Int, end: Int) -> Int {
   require 0 <= end < starts.size, starts[0] <= i < starts[end]
@@ -125,20 +164,9 @@ proof fn blocks_keep_the_items<T: Plain>(
   salt: u64,
   block_count: Size,
 ) {
-  require found.size == block_count > 0,
-    deck.starts.size == block_count + 1,
-    items.size == deck.sorted.size
-  require every p in 0..block_count {
-    is_finished(deck, p, found[p], items, key_of, salt, block_count)
-  }
-
-  require every p in 0..block_count {
-    identical(
-      deck.part(p),
-      members(given, item => block_of(hash_of(key_of(item), salt), block_count), p),
-    )
-  }
-
+  require found.size == block_count > 0, items.size == deck.sorted.size
+  require is_split(deck, given, key_of, salt, block_count)
+  require are_finished(deck, found, items, key_of, salt, block_count)
   claim is_permutation(items, given)
   claim every each in found {
     if each is some(block) { block.first_slot + block.size <= items.size }
@@ -279,12 +307,8 @@ proof fn blocks_are_plain<T: Plain>(
   salt: u64,
   count: Size,
 ) {
-  require found.size == count, deck.starts.size == count + 1
-  require every p in 0..count { is_finished(deck, p, found[p], items, key_of, salt, count) }
-  require every p in 0..count {
-    identical(deck.part(p), members(given, item => block_of(hash_of(key_of(item), salt), count), p))
-  }
-
+  require found.size == count, is_split(deck, given, key_of, salt, count)
+  require are_finished(deck, found, items, key_of, salt, count)
   claim are_plain_blocks(found, deck.starts, given.map(key_of), salt, count)
 
   prove every p in 0..count {
@@ -305,17 +329,40 @@ proof fn plain_blocks_make_it(
   salt: u64,
 ) {
   require are_plain_blocks(found, starts, keys, salt, blocks_for(keys))
-  require is_settled(found, keys, salt, blocks_for(keys))
-  require if made is some(layout) {
-    layout.size == keys.size
-      and layout.salt == salt
-      and layout.blocks.size == found.size
-      and every p in 0..found.size { found[p] == layout.blocks[p] }
-  } else {
-    any each in found { each is none }
+  require is_settled(found, keys, salt, blocks_for(keys)), is_made_of(made, found, keys.size, salt)
+  claim is_plain_quick(made, keys, salt)
+}
+
+// Once the searches are over, their blocks make the layout that `arrange` claims.
+proof fn finished_blocks_make_it<T: Plain>(
+  made: Quick?,
+  deck: Deck<T>,
+  found: [Block?],
+  items: [T],
+  given: [T],
+  key_of: fn(T) -> u64,
+  salt: u64,
+  count: Size,
+) {
+  require found.size == count == blocks_for(given.map(key_of)), items.size == given.size
+  require is_split(deck, given, key_of, salt, count)
+  require are_finished(deck, found, items, key_of, salt, count)
+  require is_settled(found, given.map(key_of), salt, count),
+    is_made_of(made, found, items.size, salt)
+  claim is_plain_quick(made, given.map(key_of), salt)
+  claim if made is some(layout) {
+    every i in 0..items.size { layout.slot(key_of(items[i])) == i }
   }
 
-  claim is_plain_quick(made, keys, salt)
+  blocks_are_plain(deck, found, items, given, key_of, salt, count)
+  plain_blocks_make_it(made, found, deck.starts, given.map(key_of), salt)
+  if made is some(layout) {
+    prove every i in 0..items.size { layout.slot(key_of(items[i])) == i } by {
+      p = part_holding(deck.starts, i, count)
+      prove is_finished(deck, p, found[p], items, key_of, salt, count)
+      item_is_in_its_slot(layout, deck, p, items, key_of, i)
+    }
+  }
 }
 
 pub proof fn quick_ignores_order(of_a: Quick?, of_b: Quick?, a: [u64], b: [u64], salt: u64) {
