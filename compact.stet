@@ -8,9 +8,7 @@ import parallel
 import ./budget { Budget, Effort, OverBudget, allowance, effort_of, second_work, total_work }
 import ./compact/hashing { PartitionSize, bucket_of, hash_of, partition_of, slot_of }
 import ./compact/partitions { Partitions }
-import ./compact/search {
-  Solution, is_plain_solution, plain_work, solution_ignores_order, work_ignores_order,
-}
+import ./compact/search { Solution, is_plain_solution, plain_work, search_ignores_order }
 import ./groups {
   are_bounds, bounds_fit, bounds_ignore_order, bounds_of, distinct_in_group, members,
   members_ignore_order,

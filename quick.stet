@@ -10,9 +10,7 @@ import ./groups {
   groups_make_the_whole, members, members_ignore_order, members_join, members_of_one,
 }
 import ./quick/hashing { BlockSize, Pilots, block_of, bucket_of, hash_of, rest_of, slot_of }
-import ./quick/search {
-  are_plain_pilots, plain_work, slot_by, solution_ignores_order, work_ignores_order,
-}
+import ./quick/search { are_plain_pilots, plain_work, slot_by, search_ignores_order }
 import ./reordering { only_reordered }
 
 part proofs/quick

@@ -188,30 +188,6 @@ pub proof fn try_ignores_order(a: [[u64]], b: [[u64]], retry: u8, size: Partitio
     retry,
     size,
   )
-  work_from_ignores_order(0, a, b, order, range_list(0, size).map(_ => false), retry, size)
-}
-
-proof fn work_from_ignores_order(
-  done: Int,
-  a: [[u64]],
-  b: [[u64]],
-  order: [Int],
-  taken: [Bool],
-  retry: u8,
-  size: PartitionSize,
-) {
-  require a.size == b.size, every g in 0..a.size { is_permutation(a[g], b[g]) }
-  decreases order.size - done
-  claim work_from(done, a, order, taken, retry, size)
-    == work_from(done, b, order, taken, retry, size)
-
-  if order.get(done) is some(g) and 0 <= g < a.size {
-    pilot_ignores_order(taken, a[g], b[g], retry, size, 0)
-    if plain_pilot(taken, a[g], retry, size, 0) is some(pilot) {
-      now_taken = taken_after(taken, a[g], pilot, retry, size)
-      work_from_ignores_order(done + 1, a, b, order, now_taken, retry, size)
-    }
-  }
 }
 
 proof fn pilots_ignore_order(
@@ -228,23 +204,17 @@ proof fn pilots_ignore_order(
   decreases order.size - done
   claim pilots_from(done, a, order, taken, pilots, retry, size)
     == pilots_from(done, b, order, taken, pilots, retry, size)
+  claim work_from(done, a, order, taken, retry, size)
+    == work_from(done, b, order, taken, retry, size)
 
-  if order.get(done) is some(g) and 0 <= g < min(a.size, pilots.size) {
+  if order.get(done) is some(g) and 0 <= g < a.size {
     pilot_ignores_order(taken, a[g], b[g], retry, size, 0)
     if plain_pilot(taken, a[g], retry, size, 0) is some(pilot) {
       now_taken = taken_after(taken, a[g], pilot, retry, size)
       prove now_taken == taken_after(taken, b[g], pilot, retry, size)
 
-      pilots_ignore_order(
-        done + 1,
-        a,
-        b,
-        order,
-        now_taken,
-        pilots.with_item_at(g, pilot),
-        retry,
-        size,
-      )
+      now_pilots = if g < pilots.size { pilots.with_item_at(g, pilot) } else { pilots }
+      pilots_ignore_order(done + 1, a, b, order, now_taken, now_pilots, retry, size)
     }
   }
 }

@@ -48,6 +48,15 @@ proof fn slot_is_the_solutions(layout: Compact, solutions: [Solution?], bounds: 
       == bounds[number] + solution.slot(hash, layout.partitions.size, layout.bucket_count)
 }
 
+// These are the counts that `build` chooses.
+spec fn partition_count_for(keys: [u64]) -> Size {
+  min(keys.size, 1 << 56).ceil_div(mean_partition_size)
+}
+
+spec fn bucket_count_for(keys: [u64]) -> Size {
+  buckets_for(min(keys.size, 1 << 56) / max(partition_count_for(keys), 1))
+}
+
 // It's put together from the plain search's solutions.
 pub spec fn is_plain_build(found: Compact?, keys: [u64], salt: u64) -> Bool {
   opaque
@@ -58,9 +67,7 @@ pub spec fn is_plain_build(found: Compact?, keys: [u64], salt: u64) -> Bool {
 spec fn is_built_by(found: Compact?, solutions: [Solution?], keys: [u64], salt: u64) -> Bool {
   opaque
 
-  if keys.size > 1 << 56 { return false }
-  partition_count: Size = keys.size.ceil_div(mean_partition_size)
-  bucket_count = buckets_for(keys.size / max(partition_count, 1))
+  (partition_count, bucket_count) = (partition_count_for(keys), bucket_count_for(keys))
   if not are_plain_solutions(solutions, keys, salt, partition_count, bucket_count) { return false }
   layout = found else return any each in solutions { each is none }
   layout.size == keys.size
@@ -160,23 +167,19 @@ spec fn efforts_of(keys: [u64], salt: u64, partition_count: Size, bucket_count: 
 pub spec fn build_work(keys: [u64], salt: u64) -> Int {
   opaque
 
-  size: Size = min(keys.size, 1 << 56)
-  partition_count: Size = size.ceil_div(mean_partition_size)
-  total_work(efforts_of(keys, salt, partition_count, buckets_for(size / max(partition_count, 1))))
+  total_work(efforts_of(keys, salt, partition_count_for(keys), bucket_count_for(keys)))
 }
 
 pub proof fn build_work_ignores_order(a: [u64], b: [u64], salt: u64) {
   require is_permutation(a, b)
   claim build_work(a, salt) == build_work(b, salt)
 
-  size: Size = min(a.size, 1 << 56)
-  count: Size = size.ceil_div(mean_partition_size)
-  bucket_count = buckets_for(size / max(count, 1))
+  (count, bucket_count) = (partition_count_for(a), bucket_count_for(a))
   prove every p in 0..count {
     effort_in(p, a, salt, count, bucket_count) == effort_in(p, b, salt, count, bucket_count)
   } by {
     partition_ignores_order(p, a, b, salt, count)
-    work_ignores_order(
+    search_ignores_order(
       hashes_in(p, a, salt, count),
       hashes_in(p, b, salt, count),
       count,
@@ -222,8 +225,7 @@ proof fn builds_agree(
   require is_permutation(a, b), is_built_by(of_a, for_a, a, salt), is_built_by(of_b, for_b, b, salt)
   claim of_a == of_b
 
-  count: Size = a.size.ceil_div(mean_partition_size)
-  bucket_count = buckets_for(a.size / max(count, 1))
+  (count, bucket_count) = (partition_count_for(a), bucket_count_for(a))
   in_a = a.map(key => hash_of(key, salt))
   in_b = b.map(key => hash_of(key, salt))
   if of_a is not none { nothing_is_stuck(for_a, a, b, salt, count, bucket_count) }
@@ -231,9 +233,7 @@ proof fn builds_agree(
   if of_a is some(first) and of_b is some(second) {
     prove every p in 0..count { for_a[p] == for_b[p] } by {
       partition_ignores_order(p, a, b, salt, count)
-      solution_ignores_order(
-        for_a[p],
-        for_b[p],
+      search_ignores_order(
         hashes_in(p, a, salt, count),
         hashes_in(p, b, salt, count),
         count,
@@ -260,9 +260,11 @@ proof fn nothing_is_stuck(
     not is_plain_solution(none, hashes_in(p, b, salt, count), count, bucket_count)
   } by {
     partition_ignores_order(p, a, b, salt, count)
-    (in_a, in_b) = (hashes_in(p, a, salt, count), hashes_in(p, b, salt, count))
-    if is_plain_solution(none, in_b, count, bucket_count) {
-      solution_ignores_order(solutions[p], none, in_a, in_b, count, bucket_count)
-    }
+    search_ignores_order(
+      hashes_in(p, a, salt, count),
+      hashes_in(p, b, salt, count),
+      count,
+      bucket_count,
+    )
   }
 }

@@ -73,8 +73,8 @@ pub proof fn arrange_work_ignores_order(a: [u64], b: [u64], salt: u64) {
 
   count = blocks_for(a)
   prove every p in 0..count { effort_in(p, a, salt, count) == effort_in(p, b, salt, count) } by {
-    members_ignore_order(a, b, key => block_of(hash_of(key, salt), count), p)
-    work_ignores_order(rests_in(p, a, salt, count), rests_in(p, b, salt, count))
+    block_ignores_order(p, a, b, salt, count)
+    search_ignores_order(rests_in(p, a, salt, count), rests_in(p, b, salt, count))
   }
 }
 
@@ -377,7 +377,8 @@ pub proof fn quick_ignores_order(of_a: Quick?, of_b: Quick?, a: [u64], b: [u64],
       first.blocks[p].size == second.blocks[p].size
         and first.blocks[p].pilots == second.blocks[p].pilots
     } by {
-      block_ignores_order(first.blocks[p].pilots, second.blocks[p].pilots, p, a, b, salt, count)
+      block_ignores_order(p, a, b, salt, count)
+      search_ignores_order(rests_in(p, a, salt, count), rests_in(p, b, salt, count))
     }
 
     prove every p in 0..count { first.blocks[p].first_slot == second.blocks[p].first_slot }
@@ -390,27 +391,14 @@ proof fn no_block_is_stuck(layout: Quick, a: [u64], b: [u64], salt: u64) {
 
   count = blocks_for(a)
   prove every p in 0..count { not are_plain_pilots(none, rests_in(p, b, salt, count)) } by {
-    block_ignores_order(layout.blocks[p].pilots, none, p, a, b, salt, count)
+    block_ignores_order(p, a, b, salt, count)
+    search_ignores_order(rests_in(p, a, salt, count), rests_in(p, b, salt, count))
   }
 }
 
-proof fn block_ignores_order(
-  of_a: Pilots?,
-  of_b: Pilots?,
-  p: Int,
-  a: [u64],
-  b: [u64],
-  salt: u64,
-  count: Size,
-) {
-  spec in_a = rests_in(p, a, salt, count)
-  spec in_b = rests_in(p, b, salt, count)
-
+proof fn block_ignores_order(p: Int, a: [u64], b: [u64], salt: u64, count: Size) {
   require is_permutation(a, b)
-
-  claim in_a.size == in_b.size
-  claim if are_plain_pilots(of_a, in_a) and are_plain_pilots(of_b, in_b) { of_a == of_b }
+  claim is_permutation(rests_in(p, a, salt, count), rests_in(p, b, salt, count))
 
   members_ignore_order(a, b, key => block_of(hash_of(key, salt), count), p)
-  solution_ignores_order(of_a, of_b, in_a, in_b)
 }

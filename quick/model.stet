@@ -165,30 +165,6 @@ pub proof fn try_ignores_order(a: [[u64]], b: [[u64]], first: Round, size: Block
   order = by_size(a.map(bucket => bucket.size))
   none_taken = range_list(0, size).map(_ => false)
   pilots_ignore_order(0, a, b, order, none_taken, order.map(_ => u16(0)), first, size)
-  work_from_ignores_order(0, a, b, order, none_taken, first, size)
-}
-
-proof fn work_from_ignores_order(
-  done: Int,
-  a: [[u64]],
-  b: [[u64]],
-  order: [Int],
-  taken: [Bool],
-  first: Round,
-  size: BlockSize,
-) {
-  require a.size == b.size, every g in 0..a.size { is_permutation(a[g], b[g]) }
-  decreases order.size - done
-  claim work_from(done, a, order, taken, first, size)
-    == work_from(done, b, order, taken, first, size)
-
-  if order.get(done) is some(g) and 0 <= g < a.size {
-    pilot_ignores_order(taken, a[g], b[g], first, size, first)
-    if plain_pilot(taken, a[g], first, size, first) is some(pilot) {
-      now = taken_after(taken, a[g], pilot, size)
-      work_from_ignores_order(done + 1, a, b, order, now, first, size)
-    }
-  }
 }
 
 proof fn pilots_ignore_order(
@@ -205,14 +181,17 @@ proof fn pilots_ignore_order(
   decreases order.size - done
   claim pilots_from(done, a, order, taken, pilots, first, size)
     == pilots_from(done, b, order, taken, pilots, first, size)
+  claim work_from(done, a, order, taken, first, size)
+    == work_from(done, b, order, taken, first, size)
 
-  if order.get(done) is some(g) and 0 <= g < min(a.size, pilots.size) {
+  if order.get(done) is some(g) and 0 <= g < a.size {
     pilot_ignores_order(taken, a[g], b[g], first, size, first)
     if plain_pilot(taken, a[g], first, size, first) is some(pilot) {
       now = taken_after(taken, a[g], pilot, size)
       prove now == taken_after(taken, b[g], pilot, size)
 
-      pilots_ignore_order(done + 1, a, b, order, now, pilots.with_item_at(g, pilot), first, size)
+      now_pilots = if g < pilots.size { pilots.with_item_at(g, pilot) } else { pilots }
+      pilots_ignore_order(done + 1, a, b, order, now, now_pilots, first, size)
     }
   }
 }

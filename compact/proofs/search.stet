@@ -49,28 +49,6 @@ spec fn work_of_tries(retry: Int, buckets: [[u64]], size: PartitionSize) -> Int 
   work + work_of_tries(retry + 1, buckets, size)
 }
 
-pub proof fn work_ignores_order(a: [u64], b: [u64], partition_count: Size, bucket_count: Size) {
-  require is_permutation(a, b)
-  claim plain_work(a, partition_count, bucket_count) == plain_work(b, partition_count, bucket_count)
-  claim is_plain_solution(none, a, partition_count, bucket_count)
-    == is_plain_solution(none, b, partition_count, bucket_count)
-
-  in_a = buckets_of(a, partition_count, bucket_count)
-  in_b = buckets_of(b, partition_count, bucket_count)
-  prove every g in 0..bucket_count { is_permutation(in_a[g], in_b[g]) } by {
-    members_ignore_order(a, b, hash => bucket_of(hash, partition_count, bucket_count), g)
-  }
-
-  if PartitionSize.of(min(a.size, 1 << 16)) is some(size) {
-    prove every retry: u8 {
-      plain_try(in_a, retry, size) == plain_try(in_b, retry, size)
-        and try_work(in_a, retry, size) == try_work(in_b, retry, size)
-    } by {
-      try_ignores_order(in_a, in_b, retry, size)
-    }
-  }
-}
-
 spec fn buckets_of(hashes: [u64], partition_count: Size, bucket_count: Size) -> [[u64]] {
   opaque
 
@@ -83,18 +61,20 @@ spec fn buckets_of(hashes: [u64], partition_count: Size, bucket_count: Size) -> 
     .map(g => members(hashes, hash => bucket_of(hash, partition_count, bucket_count), g))
 }
 
-pub proof fn solution_ignores_order(
-  of_a: Solution?,
-  of_b: Solution?,
-  a: [u64],
-  b: [u64],
-  partition_count: Size,
-  bucket_count: Size,
-) {
+// The plain search takes the same work in any order, and ends the same way.
+pub proof fn search_ignores_order(a: [u64], b: [u64], partition_count: Size, bucket_count: Size) {
   require is_permutation(a, b)
-  require is_plain_solution(of_a, a, partition_count, bucket_count)
-  require is_plain_solution(of_b, b, partition_count, bucket_count)
-  claim of_a == of_b
+  claim plain_work(a, partition_count, bucket_count) == plain_work(b, partition_count, bucket_count)
+  claim is_plain_solution(none, a, partition_count, bucket_count)
+    == is_plain_solution(none, b, partition_count, bucket_count)
+  claim every of_a: Solution? {
+    every of_b: Solution? {
+      if is_plain_solution(of_a, a, partition_count, bucket_count)
+          and is_plain_solution(of_b, b, partition_count, bucket_count) {
+        of_a == of_b
+      }
+    }
+  }
 
   in_a = buckets_of(a, partition_count, bucket_count)
   in_b = buckets_of(b, partition_count, bucket_count)
@@ -103,7 +83,10 @@ pub proof fn solution_ignores_order(
   }
 
   if PartitionSize.of(min(a.size, 1 << 16)) is some(size) {
-    prove every retry: u8 { plain_try(in_a, retry, size) == plain_try(in_b, retry, size) } by {
+    prove every retry: u8 {
+      plain_try(in_a, retry, size) == plain_try(in_b, retry, size)
+        and try_work(in_a, retry, size) == try_work(in_b, retry, size)
+    } by {
       try_ignores_order(in_a, in_b, retry, size)
     }
   }

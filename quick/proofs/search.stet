@@ -40,10 +40,16 @@ spec fn work_of_tries(first: Int, buckets: [[u64]], size: BlockSize) -> Int {
   work + work_of_tries(first + 1, buckets, size)
 }
 
-pub proof fn work_ignores_order(a: [u64], b: [u64]) {
+// The plain search takes the same work in any order, and ends the same way.
+pub proof fn search_ignores_order(a: [u64], b: [u64]) {
   require is_permutation(a, b)
   claim plain_work(a) == plain_work(b)
   claim are_plain_pilots(none, a) == are_plain_pilots(none, b)
+  claim every of_a: Pilots? {
+    every of_b: Pilots? {
+      if are_plain_pilots(of_a, a) and are_plain_pilots(of_b, b) { of_a == of_b }
+    }
+  }
 
   prove every g in 0..bucket_count { is_permutation(buckets_of(a)[g], buckets_of(b)[g]) } by {
     members_ignore_order(a, b, rest => bucket_of(rest), g)
@@ -78,21 +84,4 @@ spec fn buckets_of(rests: [u64]) -> [[u64]] {
   claim every g in 0..bucket_count { result[g] == members(rests, rest => bucket_of(rest), g) }
 
   range_list(0, bucket_count).map(g => members(rests, rest => bucket_of(rest), g))
-}
-
-pub proof fn solution_ignores_order(of_a: Pilots?, of_b: Pilots?, a: [u64], b: [u64]) {
-  require is_permutation(a, b)
-  claim if are_plain_pilots(of_a, a) and are_plain_pilots(of_b, b) { of_a == of_b }
-
-  prove every g in 0..bucket_count { is_permutation(buckets_of(a)[g], buckets_of(b)[g]) } by {
-    members_ignore_order(a, b, rest => bucket_of(rest), g)
-  }
-
-  if BlockSize.of(min(a.size, 1 << 16)) is some(size) {
-    prove every first: Round {
-      plain_try(buckets_of(a), first, size) == plain_try(buckets_of(b), first, size)
-    } by {
-      try_ignores_order(buckets_of(a), buckets_of(b), first, size)
-    }
-  }
 }
