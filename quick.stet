@@ -281,6 +281,8 @@ simd fn fill_block<T: Plain>(
     salt,
     block_count,
   )
+
+  // `is_filled` allows none for any block, as a first search needs. Here it has to be a stuck one.
   claim if succeeds {
     (result is none) == are_plain_pilots(none, rests_of(items, key_of, salt, block_count))
   }

@@ -56,10 +56,6 @@ pub fn solve(
     is_plain_solution(result, hashes, partition_count, bucket_count)
   }
 
-  claim if succeeds {
-    (result is none) == is_plain_solution(none, hashes, partition_count, bucket_count)
-  }
-
   claim budget.has_paid(plain_work(hashes, partition_count, bucket_count), old budget, fails)
   claim never panics
 

@@ -70,9 +70,6 @@ pub PairTable is StandIn {
 pub fn PairTable.new(take kerns: List<Kern>, seed: u64 = 0) -> PairTable
     fails perfecthash.BuildError {
   claim if succeeds { is_permutation(result.kerns, old kerns) }
-  claim if succeeds {
-    every kern in result.kerns { (old kerns).has(kern) }
-  }
 
   // Each pair that was given gets its own adjustment, and no pair gets any other.
   claim if succeeds {
@@ -93,7 +90,6 @@ pub fn PairTable.new(take kerns: List<Kern>, seed: u64 = 0) -> PairTable
     }
   }
 
-  claim if succeeds or fails :stuck { (old kerns).all_distinct(kern => kern.pair) }
   claim if succeeds or fails :stuck {
     every pair: Pair { (old kerns).count(kern => kern.pair == pair) < 2 }
   }

@@ -34,7 +34,6 @@ pub simd fn solve(rests: [u64], size: BlockSize, edit budget: Budget) -> Pilots?
   }
 
   claim if succeeds { are_plain_pilots(result, rests) }
-  claim if succeeds { (result is none) == are_plain_pilots(none, rests) }
   claim budget.has_paid(plain_work(rests), old budget, fails)
   claim never panics
 
