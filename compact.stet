@@ -13,6 +13,7 @@ import ./groups {
   are_bounds, bounds_fit, bounds_ignore_order, bounds_of, distinct_in_group, members,
   members_ignore_order,
 }
+import ./sizes { real_size }
 
 part proofs/compact
 
@@ -160,7 +161,9 @@ fn of_solutions(
   bounds: ProofOnly<List<Int>>,
 ) -> Compact? {
   proved require bounds.size == solutions.size + 1 and are_bounds(bounds, size)
-  proved require bucket_count > 0 and solutions.size * bucket_count <= 1 << 56
+
+  // The number of pilots has to be a Size, so that room can be made for them.
+  proved require bucket_count > 0 and solutions.size * bucket_count <= Size.largest()
   proved require every number in 0..solutions.size {
     if solutions[number] is some(solution) {
       solution.pilots.size == bucket_count and solution.size == bounds[number + 1] - bounds[number]

@@ -245,7 +245,8 @@ fn part_size<T: Plain>(batches: [Batch], sorted: ProofOnly<List<T>>, part: Size)
 
   var size = 0
   for b, batch in batches {
-    invariant size == column(batches[..b], sorted, part).size and size <= b << 56
+    // Each batch adds at most a Size, so the sum can't overflow.
+    invariant size == column(batches[..b], sorted, part).size and size <= b * Size.largest()
 
     size += batch.starts[part + 1] - batch.starts[part]
   }

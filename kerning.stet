@@ -108,6 +108,8 @@ pub fn KerningTable.new(
 
   claim never panics
 
+  // These are slices so that, without merging, the caller's lists are only borrowed. As Lists, they
+  // would be copied.
   kept_left: [Member] = if merge_repeats { merge_members(left_members) } else { left_members }
   kept_right: [Member] = if merge_repeats { merge_members(right_members) } else { right_members }
   kept_rules: [Rule] = if merge_repeats { merge_rules(rules) } else { rules }

@@ -20,6 +20,7 @@ import ./quick {
   Quick, arrange_work, arrange_work_ignores_order, is_plain_quick, quick_ignores_order,
 }
 import ./reordering { only_reordered }
+import ./sizes { real_size }
 
 part proofs/perfecthash
 

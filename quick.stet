@@ -12,6 +12,7 @@ import ./groups {
 import ./quick/hashing { BlockSize, Pilots, block_of, bucket_of, hash_of, rest_of, slot_of }
 import ./quick/search { are_plain_pilots, plain_work, slot_by, search_ignores_order }
 import ./reordering { only_reordered }
+import ./sizes { real_size }
 
 part proofs/quick
 

@@ -1,9 +1,9 @@
 // Times five million keys or rules that were chosen against the seed, and prints what came of each
 // call. It panics if a call gives a wrong answer, or takes ten seconds when there's one core.
 //
-// `hostile known` tries the attacks that a review found, and `hostile reversed` gives their lists
-// backward. `hostile slow` tries keys that are never stuck, and `hostile drawn COUNT` makes up that
-// many attacks.
+// `hostile known` tries fixed attacks that crowd the first bucket of every partition, and `hostile
+// reversed` gives their lists backward. `hostile
+// slow` tries keys that are never stuck, and `hostile drawn COUNT` makes up that many attacks.
 
 import cores
 import kerning { KerningTable, Rule }

@@ -6,7 +6,8 @@
 // low byte is a shift, which moves them all along by that many slots. The search can then try all
 // the shifts of a round at once.
 //
-// Saved functions depend on every formula here, so changing one needs a new saved version.
+// Saved functions depend on every formula here but `work_of_round`, so changing one needs a new
+// saved version. That one changes no slot, and only decides which keys are refused.
 
 import splitmix
 import ../budget { round_work }
@@ -93,7 +94,8 @@ pub fn slot_of(hash: u64, pilot: u16, retry: u8, size: PartitionSize) -> Size {
 // Returns what a round costs for a bucket of `key_count` keys. A partition with fewer slots than
 // shifts has to mark each slot several times.
 pub inline fn work_of_round(key_count: Size, size: PartitionSize) -> Int {
-  require key_count <= 1 << 48
+  // Any real bucket is within this, but the product below could overflow for the largest Size.
+  require key_count <= Size.max_items()
   claim result > 0
 
   round_work + key_count * (1 + shift_count / size)

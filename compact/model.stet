@@ -2,6 +2,7 @@
 // only for proofs, which show that the real search agrees, and that the keys' order doesn't matter.
 
 import ../groups { by_size }
+import ../sizes { real_size }
 import ./hashing {
   PartitionSize, landing, multiplier_of, pilot_of, round_count, sent_to, shift_count, work_of_round,
 }
@@ -132,7 +133,7 @@ pub spec fn bucket_work(
   claim result >= 0
 
   if not (0 <= round < round_count) { return 0 }
-  work = work_of_round(min(hashes.size, 1 << 48), size)
+  work = work_of_round(real_size(hashes), size)
   if plain_shift(taken, hashes, multiplier_of(retry, u8(round)), size) is not none { return work }
   work + bucket_work(taken, hashes, retry, size, round + 1)
 }

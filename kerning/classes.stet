@@ -5,6 +5,10 @@ part proofs/classes
 pub type Glyph = u16
 pub type Class = u16
 
+// There are this many glyphs, and as many classes. So `a * number_count + b` packs two numbers into
+// one that sorts by a, and then by b.
+pub const number_count = 1 << 16
+
 pub data Member { glyph: Glyph, class: Class }
 
 // A glyph's number is its slot, so there's no hashing to do, and none to get stuck. The list ends

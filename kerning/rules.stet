@@ -1,7 +1,7 @@
 // Holds a font's rules, with a perfect hash for each kind, and finds one by its ends.
 
 import bytes { Bytes }
-import ./classes { Class, Glyph }
+import ./classes { Class, Glyph, number_count }
 import ./pairs { Kern, Pair, PairTable, are_pairs_of, pairs_ignore_order }
 
 part proofs/rules
@@ -41,7 +41,8 @@ pub spec fn kind_number(left: End, right: End) -> Int {
   (if left is :class(_) { 2 } else { 0 }) + (if right is :class(_) { 1 } else { 0 })
 }
 
-// Ends are ordered by kind, then by left number, and then by right number.
+// Ends are ordered by kind, then by left number, and then by right number. Each number is below
+// 65,536, so it never carries into the one before.
 pub spec fn ends_rank(left: End, right: End) -> Int {
   (kind_number(left, right) * 65_536 + left.number()) * 65_536 + right.number()
 }
@@ -236,9 +237,10 @@ fn End.number(self) -> u16 {
   }
 }
 
-// Two rules have the same key just if they have the same ends.
+// Packs the kind and the two numbers, so two rules have the same key just if they have the same
+// ends.
 internal fn Rule.ends_key(self) -> Int {
-  (Int(kind_of(@left, @right)) * 65_536 + @left.number()) * 65_536 + @right.number()
+  (Int(kind_of(@left, @right)) * number_count + @left.number()) * number_count + @right.number()
 }
 
 fn Rule.kern(self) -> Kern {

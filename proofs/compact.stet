@@ -49,12 +49,10 @@ proof fn slot_is_the_solutions(layout: Compact, solutions: [Solution?], bounds: 
 }
 
 // These are the counts that `build` chooses.
-spec fn partition_count_for(keys: [u64]) -> Size {
-  min(keys.size, 1 << 56).ceil_div(mean_partition_size)
-}
+spec fn partition_count_for(keys: [u64]) -> Size { real_size(keys).ceil_div(mean_partition_size) }
 
 spec fn bucket_count_for(keys: [u64]) -> Size {
-  buckets_for(min(keys.size, 1 << 56) / max(partition_count_for(keys), 1))
+  buckets_for(real_size(keys) / max(partition_count_for(keys), 1))
 }
 
 // It's put together from the plain search's solutions.

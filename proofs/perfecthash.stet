@@ -53,7 +53,7 @@ spec fn work_until(end: Int, keys: [u64], seed: u64) -> Int {
   work_until(end - 1, keys, seed) + build_work(keys, salt_at(seed, end - 1))
 }
 
-spec fn budget_of(keys: [u64]) -> Int { Budget.for_keys(min(keys.size, 1 << 56)).left }
+spec fn budget_of(keys: [u64]) -> Int { Budget.for_keys(real_size(keys)).left }
 
 spec fn is_affordable(attempt: Int, keys: [u64], seed: u64) -> Bool {
   work_until(attempt + 1, keys, seed) <= budget_of(keys)
@@ -167,7 +167,8 @@ spec fn is_build(found: PerfectHash?, keys: [u64], seed: u64) -> Bool {
 }
 
 proof fn falling_back_arranges(order: [u64], keys: [u64], seed: u64) {
-  require order.size <= 1 << 48, is_permutation(order, keys), falls_back(keys, seed)
+  // Only a real list can be the `order` that `is_arrangement` asks for.
+  require order.size <= Size.max_items(), is_permutation(order, keys), falls_back(keys, seed)
   require not quick_runs_out(keys, seed)
   claim if is_refused(order, seed) { is_arrangement(none, keys, seed) }
   claim every function: PerfectHash {

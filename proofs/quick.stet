@@ -223,7 +223,7 @@ pub spec fn is_plain_quick(found: Quick?, keys: [u64], salt: u64) -> Bool {
     }
 }
 
-spec fn blocks_for(keys: [u64]) -> Size { min(keys.size, 1 << 56).ceil_div(mean_block_size) }
+spec fn blocks_for(keys: [u64]) -> Size { real_size(keys).ceil_div(mean_block_size) }
 
 spec fn end_of(blocks: [Block], p: Int) -> Int {
   if blocks.get(p) is some(block) { block.first_slot + block.size } else { 0 }

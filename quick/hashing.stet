@@ -9,7 +9,8 @@
 // A pilot is 16 bits. Its low six are a round, which picks the bits of the hash that give a key its
 // cell, and its high ten are a shift, which moves all the bucket's keys along by that many cells.
 //
-// Saved functions depend on every formula here, so changing one needs a new saved version.
+// Saved functions depend on every formula here but `work_of_round`, so changing one needs a new
+// saved version. That one changes no slot, and only decides which keys are refused.
 
 import ../budget { round_work }
 

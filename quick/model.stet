@@ -2,6 +2,7 @@
 // only for proofs, which show that the real search agrees, and that the keys' order doesn't matter.
 
 import ../groups { by_size }
+import ../sizes { real_size }
 import ./hashing { BlockSize, Round, pilot_of, round_count, sent_to, shift_count, work_of_round }
 
 pub spec fn is_free(taken: [Bool], rests: [u64], pilot: u16, size: BlockSize) -> Bool {
@@ -123,7 +124,7 @@ pub spec fn bucket_work(
   decreases (first - round - 1).floor_mod(round_count)
   claim result >= 0
 
-  work = work_of_round(min(rests.size, 1 << 56))
+  work = work_of_round(real_size(rests))
   next = (round + 1) % round_count
   if pilot_in_round(taken, rests, round, size) is not none or next == first { return work }
   work + bucket_work(taken, rests, first, size, next)

@@ -9,7 +9,7 @@ pub spec fn is_plain_solution(
 ) -> Bool {
   opaque
 
-  size = PartitionSize.of(min(hashes.size, 1 << 16)) else return found is none
+  size = PartitionSize.of(real_size(hashes)) else return found is none
   if not has_no_duplicate(hashes) { return found is none }
   buckets = buckets_of(hashes, partition_count, bucket_count)
   solution = found else return every retry: u8 {
@@ -30,7 +30,7 @@ pub spec fn plain_work(hashes: [u64], partition_count: Size, bucket_count: Size)
 
   claim result >= 0
 
-  size = PartitionSize.of(min(hashes.size, 1 << 16)) else return 0
+  size = PartitionSize.of(real_size(hashes)) else return 0
   buckets = buckets_of(hashes, partition_count, bucket_count)
   if has_no_duplicate(hashes) {
     work_of_tries(0, buckets, size)
@@ -82,7 +82,7 @@ pub proof fn search_ignores_order(a: [u64], b: [u64], partition_count: Size, buc
     members_ignore_order(a, b, hash => bucket_of(hash, partition_count, bucket_count), g)
   }
 
-  if PartitionSize.of(min(a.size, 1 << 16)) is some(size) {
+  if PartitionSize.of(real_size(a)) is some(size) {
     prove every retry: u8 {
       plain_try(in_a, retry, size) == plain_try(in_b, retry, size)
         and try_work(in_a, retry, size) == try_work(in_b, retry, size)

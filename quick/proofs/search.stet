@@ -4,7 +4,7 @@ part of search
 pub spec fn are_plain_pilots(found: Pilots?, rests: [u64]) -> Bool {
   opaque
 
-  size = BlockSize.of(min(rests.size, 1 << 16)) else return found is none
+  size = BlockSize.of(real_size(rests)) else return found is none
   if not has_no_duplicate(rests) { return found is none }
   pilots = found else return are_tries_stuck(try_count, buckets_of(rests), size)
   any first in 0..try_count { is_first_try(first, pilots, buckets_of(rests), size) }
@@ -25,7 +25,7 @@ pub spec fn plain_work(rests: [u64]) -> Int {
 
   claim result >= 0
 
-  size = BlockSize.of(min(rests.size, 1 << 16)) else return 0
+  size = BlockSize.of(real_size(rests)) else return 0
   buckets = buckets_of(rests)
   if has_no_duplicate(rests) { work_of_tries(0, buckets, size) } else { try_work(buckets, 0, size) }
 }
@@ -55,7 +55,7 @@ pub proof fn search_ignores_order(a: [u64], b: [u64]) {
     members_ignore_order(a, b, rest => bucket_of(rest), g)
   }
 
-  if BlockSize.of(min(a.size, 1 << 16)) is some(size) {
+  if BlockSize.of(real_size(a)) is some(size) {
     prove every first: Round {
       plain_try(buckets_of(a), first, size) == plain_try(buckets_of(b), first, size)
     } by {
