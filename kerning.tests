@@ -1,8 +1,7 @@
 import codec
 import random
 import sha256
-import splitmix
-import ./compact/hashing { hash_of }
+import ./bench/attacker { keys_against_every_salt }
 import ./kerning/pairs { SavedPairs }
 import ./perfecthash
 
@@ -155,23 +154,9 @@ test "so it does for any glyph in two classes, on either side" (glyph: Glyph, cl
 expect "{FontError.duplicate_rule(:glyph(193), :class(1))}"
   == "there's more than one rule for left glyph 193 with right class 1"
 
-// For each of the seed's 16 salts, these have 500 pairs that crowd one bucket.
 fn hostile_rules(seed: u64 = 0) -> List<Rule> {
-  var keys = Set<u64>(), state = seed
-  for _ in 0..16 {
-    salt = splitmix.next(edit state)
-    var found = 0, key = u64(0)
-    while found < 500 {
-      if hash_of(key, salt) < 1 << 56 {
-        keys.add(key)
-        found += 1
-      }
-
-      key += 1
-    }
-  }
-
-  keys.keys().map(key => rule(:glyph(u16(key >> 16)), :glyph(u16(key & 0xffff)), 1))
+  keys_against_every_salt(seed)
+    .map(key => rule(:glyph(u16(key >> 16)), :glyph(u16(key & 0xffff)), 1))
 }
 
 test "a font that was chosen against the seed is refused, and another seed takes it" {

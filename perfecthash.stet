@@ -25,7 +25,7 @@ import ./sizes { real_size }
 part proofs/perfecthash
 
 // A salt fails by chance for about one small set in a hundred, and hardly ever for a large set.
-const salt_count = 16
+internal const salt_count = 16
 
 // The quick layout grows by a block of 1.2 KB at a time, so for fewer keys it would take over three
 // bits each.

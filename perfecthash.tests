@@ -2,12 +2,10 @@ import bytes { Bytes }
 import codec
 import crc
 import random
-import ./compact/hashing { hash_of, partition_of }
+import ./bench/attacker { keys_against, keys_against_every_salt, salts_of }
+import ./compact/hashing { partition_of }
+import ./helpers { budget_with, keys_by, measure_work }
 import ./quick/hashing as quick_hashing
-
-fn keys_by(count: Size, key_at: fn(Int) -> Int) -> List<u64> {
-  List.filled_by(count, i => u64.wrap(key_at(i)))
-}
 
 fn is_perfect(function: PerfectHash, keys: [u64]) -> Bool {
   var is_used = List.filled(function.size, false)
@@ -16,22 +14,6 @@ fn is_perfect(function: PerfectHash, keys: [u64]) -> Bool {
   }
 
   is_used.all(used => used)
-}
-
-// Returns keys whose hashes under the salt are the first that pass a test, as an attacker might.
-fn keys_against(salt: u64, count: Size, is_wanted: fn(u64) -> Bool) -> List<u64> {
-  var keys = List<u64>(), key = u64(0)
-  while keys.size < count {
-    if is_wanted(hash_of(key, salt)) { keys.push(key) }
-    key += 1
-  }
-
-  keys
-}
-
-fn salts_of(seed: u64) -> List<u64> {
-  var state = seed
-  List.filled_by(salt_count, _ => splitmix.next(edit state))
 }
 
 test "every key gets its own slot, and none is left empty" (keys: Set<u64>, seed: u64) {
@@ -97,9 +79,7 @@ test "keys that crowd one bucket or leave a partition empty get another salt" {
 test "keys that defeat every salt are refused, and another seed takes them" {
   set_time_limit(120s)
 
-  // No round can give 500 keys of one bucket different homes among some 4,000 slots.
-  crowds = salts_of(0).flat_map(salt => keys_against(salt, 500, hash => hash < 1 << 56))
-  keys = Set.of(crowds).keys()
+  keys = keys_against_every_salt(0)
   expect build(keys, 0) fails :stuck
   expect is_perfect(build(keys, 1), keys)
 }
@@ -121,15 +101,10 @@ test "partitions that outrun their allowance are finished, with the first versio
 
 test "a salt whose search runs out of work isn't taken to be stuck" {
   (keys, salt) = (slow_keys(), salts_of(0)[0])
-  var ample = Budget.for_keys(keys.size)
-  found = compact.build(keys, salt, edit ample)
+  (found, work) = measure_work((edit ample) => compact.build(keys, salt, edit ample))
+  expect work > 6 * budget.allowance
 
-  var exact = Budget.for_keys(keys.size)
-  exact.spend(ample.left)
-  expect exact.left > 6 * budget.allowance
-
-  var short = copy exact
-  short.spend(1)
+  var exact = budget_with(work), short = budget_with(work - 1)
   expect compact.build(keys.reversed(), salt, edit exact) == found and exact.left == 0
   expect compact.build(keys, salt, edit short) fails budget.OverBudget {}
 }
@@ -296,7 +271,7 @@ test "keys that were chosen against the quick layout are still arranged" {
   set_time_limit(120s)
 
   // They leave the last block nearly empty.
-  salt = salts_of(0)[0] | 1
+  salt = quick_salt(0)
   keys =
     keys_by(2 * min_quick_size, i => i).filter(key => quick_hashing.hash_of(key, salt) >> 61 < 7)
   var in_slots = copy keys[..min_quick_size]

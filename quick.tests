@@ -1,10 +1,7 @@
 import crc
 import random
 import splitmix
-
-fn keys_by(count: Size, key_at: fn(Int) -> Int) -> List<u64> {
-  List.filled_by(count, i => u64.wrap(key_at(i)))
-}
+import ./helpers { budget_with, keys_by, measure_work }
 
 const some_salt: u64 = 0x9e37_79b9_7f4a_7c15
 
@@ -65,16 +62,13 @@ test "blocks that outrun their allowance are finished, with the first version's 
 }
 
 test "a search that runs out of work isn't taken to be stuck, and loses no item" {
-  var keys = slow_keys(), ample = Budget.for_keys(7000)
-  found = arrange(edit keys, key => key, 1, edit ample)
-
-  var exact = Budget.for_keys(7000)
-  exact.spend(ample.left)
-  var short = copy exact
+  var keys = slow_keys()
+  (found, work) = measure_work((edit ample) => arrange(edit keys, key => key, 1, edit ample))
+  var exact = budget_with(work)
   expect arrange(edit keys, key => key, 1, edit exact) == found and exact.left == 0
 
   // It may run out in the second block, in the first, or before it starts.
-  short.spend(each(1, short.left - 2 * allowance, short.left))
+  var short = budget_with(each(work - 1, 2 * allowance, 0))
   expect arrange(edit keys, key => key, 1, edit short) fails OverBudget {}
   expect keys.sorted() == slow_keys().sorted()
 }

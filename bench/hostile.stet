@@ -14,11 +14,11 @@ import tasks
 import xxh
 import ../compact/hashing as compact_hashing
 import ../quick/hashing as quick_hashing
+import ./attacker { first_keys, salts_of }
 
 const key_count = 5_000_000
 const partition_count = 1221  // in the compact layout of that many keys
 const block_count = 1389      // in the quick layout
-const salt_count = 16
 
 // A bucket of this size takes about four tries.
 const slow_crowd_size = 237
@@ -50,7 +50,7 @@ fn try_known_attacks(is_reversed: Bool) {
   repeating[key_count - 2] = repeating[key_count - 1]
   var one_salt = first_keys(key_count, (_, key) => is_crowded(key, salts[0]))
   var all_salts = first_keys(key_count, (found, key) => {
-    is_crowded(key, salts[found / (key_count / salt_count)])
+    is_crowded(key, salts[found / (key_count / salts.size)])
   })
 
   if is_reversed {
@@ -136,22 +136,6 @@ fn Attack.keys(self, salts: [u64]) -> List<u64> {
 
     true
   })
-}
-
-fn salts_of(seed: u64) -> List<u64> {
-  var state = seed
-  List.filled_by(salt_count, _ => splitmix.next(edit state))
-}
-
-// Counts up from 0. `is_wanted` is also told how many keys have been found.
-fn first_keys(count: Size, is_wanted: fn(Size, u64) -> Bool) -> List<u64> {
-  var keys = List<u64>(), key = u64(0)
-  while keys.size < count {
-    if is_wanted(keys.size, key) { keys.push(key) }
-    key += 1
-  }
-
-  keys
 }
 
 // The first hundredth of a partition all goes in its first bucket.

@@ -1,3 +1,4 @@
+import ../helpers { budget_with, measure_work }
 import ./hashing { hash_of, max_partition_size, slot_of }
 
 fn made_up_hashes(count: Size, salt: u64) -> List<u64> {
@@ -67,13 +68,8 @@ expect solved([5, 9, 5], 4) is none
 
 test "a search takes the same work in any order, and fails with any less" (extra: u8, salt: u64) {
   hashes = made_up_hashes(1 + Int(extra), salt)
-  var ample = Budget.for_keys(0)
-  found = solve(hashes, 1, 2 + extra / 3, edit ample)
-
-  var exact = Budget.for_keys(0)
-  exact.spend(ample.left)
-  var short = copy exact
-  short.spend(1)
+  (found, work) = measure_work((edit ample) => solve(hashes, 1, 2 + extra / 3, edit ample))
+  var exact = budget_with(work), short = budget_with(work - 1)
   expect solve(hashes.reversed(), 1, 2 + extra / 3, edit exact) == found and exact.left == 0
   expect solve(hashes, 1, 2 + extra / 3, edit short) fails OverBudget {}
 }

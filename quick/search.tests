@@ -1,4 +1,5 @@
 import splitmix
+import ../helpers { budget_with, measure_work }
 import ./hashing { slot_of }
 import ./plain { plain_place }
 
@@ -68,13 +69,8 @@ test "nor is one whose keys crowd a bucket" {
 
 test "a search takes the same work in any order, and fails with any less" {
   rests = made_up_rests(each(2049, 4096), 1)
-  var ample = Budget.for_keys(0)
-  found = solve(rests, rests.size, edit ample)
-
-  var exact = Budget.for_keys(0)
-  exact.spend(ample.left)
-  var short = copy exact
-  short.spend(1)
+  (found, work) = measure_work((edit ample) => solve(rests, rests.size, edit ample))
+  var exact = budget_with(work), short = budget_with(work - 1)
   expect solve(rests.reversed(), rests.size, edit exact) == found and exact.left == 0
   expect solve(rests, rests.size, edit short) fails OverBudget {}
 }
