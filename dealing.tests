@@ -26,7 +26,7 @@ test "each part gets exactly its own items, in its own place" (items: List<u16>,
   expect_plain_deal(items, part_count, item => item % part_count)
 }
 
-test "so it does when batches hold many parts, however the items lie" {
+test "each part gets its own items when batches hold many parts, however the items lie" {
   items = List.filled_by(each(63, 64, 65, 1000), i => u16(i))
   match each(0..5) {
     0 => expect_plain_deal(items, 21, item => item % 21)

@@ -142,7 +142,10 @@ test "a repeated member's message says that a glyph has one class, with merging 
   expect twice.merged().members(:right) == in_class(0, [65_535])
 }
 
-test "so it does for any glyph in two classes, on either side" (glyph: Glyph, class: Class) {
+test "any glyph in two classes, on either side, is named in the message" (
+  glyph: Glyph,
+  class: Class,
+) {
   members = in_class(class, [glyph]) + in_class(class +% 1, [glyph])
   (font, side) = each((Font { left: members }, "left"), (Font { right: members }, "right"))
   merge_repeats = each(false, true)
@@ -181,7 +184,7 @@ test "one font can defeat several fixed seeds, but a random one takes it" {
   expect font.table(seed).save() == font.table(seed).save()
 }
 
-test "a repeated rule of a later kind is still reported first" {
+test "a repeated rule is reported even if an earlier kind was chosen against the seed" {
   set_time_limit(120s)
 
   font = Font { rules: hostile_rules() + List.filled(2, rule(:class(1), :class(2), 0)) }
@@ -344,7 +347,7 @@ test "a class number means one class across the sources" {
   }
 }
 
-test "merging still refuses a glyph that's in two classes" {
+test "merging refuses a glyph that's in two classes" {
   var font = font_f()
   font.left += in_class(1, [65])
   font.right += in_class(2, [86])
@@ -551,7 +554,7 @@ test "with any byte forged, a table is refused or its answers follow from what i
   expect accepted > 100
 }
 
-test "a forged function with a good checksum of its own can't break that either" (
+test "with its function forged, a table is refused or its answers follow from what it lists" (
   at: u8,
   change: u8,
   keys: (u8, u8),

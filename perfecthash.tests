@@ -20,14 +20,14 @@ test "every key gets its own slot, and none is left empty" (keys: Set<u64>, seed
   expect is_perfect(build(keys.keys(), seed), keys.keys())
 }
 
-test "so it is for every small size" {
+test "a set of any size up to 300 gets a perfect function" {
   for count in 0..=300 {
     keys = keys_by(count, i => i)
     expect is_perfect(build(keys, u64(count)), keys)
   }
 }
 
-test "so it is at the edges of a partition, and for keys in a pattern" {
+test "keys in a pattern get a perfect function, at the edges of a partition too" {
   count = each(4095, 4096, 4097, 13_000)
   keys = match each(0..4) {
     0 => keys_by(count, i => i)
@@ -49,7 +49,7 @@ test "the order of the keys makes no difference, but the seed does" {
   expect keys.count(key => first.slot(key) == second.slot(key)) < 10
 }
 
-test "nor does it to `arrange`, for any keys" (keys: Set<u64>, seed: u64, order: u64) {
+test "the items' order makes no difference to `arrange`" (keys: Set<u64>, seed: u64, order: u64) {
   var items = items_of(keys.keys()), rng = random.new(order)
   var shuffled = copy items
   rng.shuffle(edit shuffled)
@@ -125,7 +125,7 @@ test "one duplicate is found among many keys" {
   expect build(keys) fails :duplicate(0xffff_ffff_ffff_ffff)
 }
 
-test "so is a key that overfills its partition" {
+test "a key that overfills its partition is reported as a duplicate" {
   expect build(keys_by(9000, _ => 7)) fails :duplicate(7)
 }
 
@@ -302,7 +302,7 @@ fn load_forged_quick(blocks: [ForgedBlock]) -> PerfectHash {
   load(with_checksum([quick_tag] + bytes.encode(ForgedQuick { blocks })))
 }
 
-test "nor does a good checksum let in a quick function that could point outside the table" {
+test "a good checksum doesn't let in a quick function that could point outside the table" {
   expect load_forged_quick([ForgedBlock {}]).slot(9) < 3000
   expect load_forged_quick([]) fails :not_a_function
 

@@ -45,7 +45,7 @@ test "the pilots are those of a plain search" (extra: u8, salt: u64) {
   expect_plain_pilots(made_up_hashes(1 + Int(extra), salt), 2 + extra / 3)
 }
 
-test "so are those of a partition with more slots than shifts" {
+test "a partition with more slots than shifts gets the pilots of a plain search" {
   expect_plain_pilots(made_up_hashes(700, 1), 120)
 }
 

@@ -8,7 +8,7 @@ test "a small script is built, checked and set" {
   expect printed.contains("  glyph 7, then 31: -78 units\n  glyph 31, then 12: not kerned\n")
 }
 
-test "so is one that's large enough for the quick layout" {
+test "a script that's large enough for the quick layout is built and checked" {
   var stdout = FakeStdout.new()
   with Console = edit stdout { show_script(250) }
   printed = stdout.out.utf8_lossy()

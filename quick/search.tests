@@ -63,7 +63,7 @@ test "a block with a duplicate isn't solved" {
   expect solved(rests) is none
 }
 
-test "nor is one whose keys crowd a bucket" {
+test "a block whose keys crowd a bucket isn't solved" {
   expect solved(made_up_rests(2100, 0).map(rest => rest >> 12)) is none
 }
 
