@@ -19,7 +19,7 @@ import ./kerning/rules {
 part proofs/kerning
 
 // A saved table begins with this byte, which std/bytes reserves, and no saved function begins with.
-const table_tag: u8 = 0xfe
+internal const table_tag: u8 = 0xfe
 
 pub type Glyph = classes.Glyph
 pub type Class = classes.Class
