@@ -207,7 +207,7 @@ That times the function alone.
 
 ## What's only tested
 - An ordinary set or font without a duplicate always builds. This is tested on generated sets, every size up to 300, patterned keys, and five million keys.
-- Five million keys or rules that were chosen against the seed are made or refused within ten seconds on one core (test/hostile.sh, test/attacks.sh and test/budget.sh). The proofs say nothing about time.
+- Five million keys or rules that were chosen against the seed are made or refused within ten seconds on one core (test/hostile_known.sh, test/hostile_slow.sh and test/hostile_drawn.sh). The proofs say nothing about time.
 - Saving a function or a table doesn't panic.
 - Real threads keep Stet's promise: one, two, three and eight give the same bytes (test/threads.sh), and so do one and eight for a table (test/classes.sh), merged or not (test/merging.sh).
 - Another program can add the package, and use `arrange` on its own types (test/user.sh), or load a table under `must not panic` (test/document.sh).

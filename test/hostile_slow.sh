@@ -3,9 +3,7 @@
 # Going on to another salt or layout would give other bytes than before, so they have to be refused.
 set -eu
 
-work=$(mktemp -d)
-trap 'rm -r "$work"' EXIT
-stet build bench/hostile.stet -o "$work/hostile"
+. test/hostile.inc
 
 stuck="these keys can't be placed with this seed, so try another"
 cat > "$work/expected" <<END
@@ -15,8 +13,7 @@ slow blocks: $stuck
 slow blocks with a duplicate: the key 18446743682666201088 is given more than once
 END
 
-for threads in 1 8; do
-  STET_CORES=$threads "$work/hostile" slow > "$work/report"
-  cat "$work/report"
-  sed 's/ ([0-9]* ms)$//' "$work/report" | diff "$work/expected" -
+for count in 1 8; do
+  outcomes $count slow > "$work/found"
+  diff "$work/expected" "$work/found"
 done

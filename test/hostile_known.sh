@@ -1,17 +1,9 @@
 #!/bin/sh
-# Gives five million keys or rules that were chosen against seed 0. The benchmark fails if a call
-# isn't done in time. The fingerprints are of the bytes that the first versions saved.
+# Gives five million keys or rules that were chosen against seed 0, in either order and on one thread
+# or eight. The fingerprints are of the bytes that the first versions saved.
 set -eu
 
-work=$(mktemp -d)
-trap 'rm -r "$work"' EXIT
-stet build bench/hostile.stet -o "$work/hostile"
-
-outcomes() {
-  STET_CORES=$1 "$work/hostile" "$2" > "$work/report"
-  cat "$work/report" >&2
-  sed 's/ ([0-9]* ms)$//' "$work/report"
-}
+. test/hostile.inc
 
 outcomes 1 known > "$work/expected"
 outcomes 8 known > "$work/threads"
