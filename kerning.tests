@@ -1,10 +1,10 @@
-// A table's answers and lists. kerning/tests/ covers refusals, merging, saving and forgery.
+// A table's answers and lists. Its refusals, merging, saving and forgery are tested in kerning/.
 
 import codec
 import random
 import sha256
-import ./kerning/tests/fonts { Drawn, Font, font_f, in_class, listed, numbers, rule }
-import ./kerning/tests/slow { expect_answers_of }
+import ./kerning/fonts { Drawn, Font, font_f, in_class, listed, numbers, rule }
+import ./kerning/slow { expect_answers_of }
 
 test "a pair gets the adjustment of the first kind of rule that matches" {
   kerning = font_f().each_table()

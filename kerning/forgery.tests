@@ -1,10 +1,10 @@
 // What `load` makes of bytes that were forged, and given a good checksum.
 
 import bytes { Bytes }
-import ../../checksum
-import ../../kerning { KerningTable, Member, load, table_tag }
-import ../../perfecthash
-import ../pairs { SavedPairs }
+import ../checksum
+import ../kerning { KerningTable, Member, load, table_tag }
+import ../perfecthash
+import ./pairs { SavedPairs }
 import ./fonts { font_f, in_class, listed }
 import ./slow { expect_answers_of }
 

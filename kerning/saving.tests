@@ -1,8 +1,8 @@
 // A table's saved bytes, and what `load` makes of damaged ones.
 
 import codec
-import ../../kerning { LoadError, Member, load }
-import ../../perfecthash
+import ../kerning { LoadError, Member, load }
+import ../perfecthash
 import ./fonts { Font, font_f, rule }
 
 test "a table takes at most 8 bytes for each rule or member, plus 1 KB" {

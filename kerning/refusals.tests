@@ -1,6 +1,6 @@
 // The fonts that `KerningTable.new` refuses, and its messages.
 
-import ../../kerning { Class, FontError, Glyph, KerningTable }
+import ../kerning { Class, FontError, Glyph, KerningTable }
 import ./fonts { Font, font_f, hostile_rules, in_class, rule }
 
 test "only the first thing that's wrong with a font is reported" {

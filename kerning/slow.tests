@@ -1,6 +1,6 @@
 // The slow models of a table and of merging, which only search a font's lists.
 
-import ../../kerning { End, Glyph, KerningTable, Member, Rule }
+import ../kerning { End, Glyph, KerningTable, Member, Rule }
 import ./fonts { Font }
 
 pub fn slow_adjustment(font: Font, left: Glyph, right: Glyph) -> i16? {

@@ -1,7 +1,7 @@
 // The fonts that the kerning table's tests share.
 
-import ../../bench/attacker { keys_against_every_salt }
-import ../../kerning { Class, End, FontError, Glyph, KerningTable, Member, Rule, load }
+import ../bench/attacker { keys_against_every_salt }
+import ../kerning { Class, End, FontError, Glyph, KerningTable, Member, Rule, load }
 
 pub data Font { left: List<Member> = [], right: List<Member> = [], rules: List<Rule> = [] }
 

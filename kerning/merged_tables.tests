@@ -1,7 +1,7 @@
 // The tables that `merge_repeats` makes.
 
 import random
-import ../../kerning { Rule, load }
+import ../kerning { Rule, load }
 import ./fonts { Drawn, Font, drawn_end, font_f, hostile_rules, in_class, numbers, rule }
 import ./slow { slow_adjustment, weeded }
 
