@@ -221,6 +221,8 @@ inline fn second_searches<T: Plain>(
 
   for p in 0..block_count {
     invariant are_finished(deck, found, items, key_of, salt, block_count)
+
+    // The blocks still to come are as their first searches left them.
     invariant every later in p..block_count { found[later] == (old found)[later] }
     invariant budget.left - second_work(efforts, p) == old budget.left - second_work(efforts, 0)
 

@@ -283,6 +283,8 @@ pub proof fn distinct_in_group<T: Exact>(
   g = group_of(items[i])
   place_in_group(items, group_of, g, i)
   place_in_group(items, group_of, g, j)
+
+  // The two items have different places in the group.
   prove rank(items, group_of, g, i) < rank(items, group_of, g, j)
 }
 

@@ -198,7 +198,6 @@ proof fn item_is_in_its_slot<T: Plain>(
   claim layout.slot(key_of(items[i])) == i
 
   (block, place) = (layout.blocks[p], items[deck.starts[p]..deck.starts[p + 1]])
-  prove identical(place[i - deck.starts[p]], items[i])
   permutation_has_same_items(place, deck.part(p))
   prove block_of(hash_of(key_of(items[i]), layout.salt), layout.blocks.size) == p
   prove block.first_slot + slot_by(
@@ -321,18 +320,6 @@ proof fn blocks_are_plain<T: Plain>(
   }
 }
 
-proof fn plain_blocks_make_it(
-  made: Quick?,
-  found: [Block?],
-  starts: [Int],
-  keys: [u64],
-  salt: u64,
-) {
-  require are_plain_blocks(found, starts, keys, salt, blocks_for(keys))
-  require is_settled(found, keys, salt, blocks_for(keys)), is_made_of(made, found, keys.size, salt)
-  claim is_plain_quick(made, keys, salt)
-}
-
 // Once the searches are over, their blocks make the layout that `arrange` claims.
 proof fn finished_blocks_make_it<T: Plain>(
   made: Quick?,
@@ -355,11 +342,9 @@ proof fn finished_blocks_make_it<T: Plain>(
   }
 
   blocks_are_plain(deck, found, items, given, key_of, salt, count)
-  plain_blocks_make_it(made, found, deck.starts, given.map(key_of), salt)
   if made is some(layout) {
     prove every i in 0..items.size { layout.slot(key_of(items[i])) == i } by {
       p = part_holding(deck.starts, i, count)
-      prove is_finished(deck, p, found[p], items, key_of, salt, count)
       item_is_in_its_slot(layout, deck, p, items, key_of, i)
     }
   }

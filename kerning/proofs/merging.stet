@@ -8,7 +8,7 @@ proof fn repeats_are_conflicts(members: [Member], glyph: Glyph) {
   if members.last() is some(last) {
     before = members[..members.size - 1]
     repeats_are_conflicts(before, glyph)
-    prove not before.has(last)
+    prove not before.has(last)  // So an earlier member with its glyph has another class.
   }
 }
 
