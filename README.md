@@ -168,7 +168,7 @@ The proofs have limits:
 A lookup's time is only measured, and so are the time and memory of loading forged tables.
 
 ## Speed
-These times are from a shared Xeon with four cores, and vary by up to twice from run to run. To repeat one, build its file with `stet build bench/main.stet -o tmp/bench`, and run that with the argument shown.
+These times are from a shared Xeon with four cores, and vary by up to twice from run to run. To repeat one, build its file, as in `stet build bench/main.stet -o tmp/bench`, and run that with the argument shown.
 
 | For five million | Making it | One lookup | Each of many | Benchmark |
 |-|-|-|-|-|
@@ -177,7 +177,7 @@ These times are from a shared Xeon with four cores, and vary by up to twice from
 | Keys, by `build` | 40 ms | 11 ns | 8 ns | bench/main.stet, 5000000 |
 | Keys, by `arrange` | 40 ms | 5 ns | 5 ns | bench/main.stet, 5000000 |
 
-Lookups slow down as a function outgrows the cache, to 30 to 50 ns at 200 million keys. Merging five million rules takes up to 0.35 s. The slowest hostile font that's known takes one core 4.7 s, or 6.4 s without AVX-512.
+Lookups slow down as a function outgrows the cache, to 30 to 50 ns at 200 million keys. Making a table of five million rules with merging takes up to 0.35 s. The slowest hostile font that's known takes one core 4.7 s, or 6.4 s without AVX-512.
 
 A function takes 2.5 to 3 bits a key, plus some 40 bytes, so a small one takes more bits a key. `build` needs about 9 bytes a key while it works. On a large set, `arrange` needs about half the items' size, unless it falls back on `build`.
 

@@ -33,7 +33,7 @@ data Block { first_slot: Size, size: BlockSize, pilots: Pilots }
 
 // Moves each item to its key's slot. Returns none if a block is stuck, or too large or too small,
 // and fails if the searches take more work than the budget has. The items are then in no useful
-// order.
+// order. The salt should be odd, or the hash loses a key's top bits.
 pub inline fn arrange<T: Plain>(
   edit items: [T],
   key_of: pure fn(T) -> u64,
@@ -53,6 +53,8 @@ pub inline fn arrange<T: Plain>(
   budget.spend(block_count * allowance)
   deck = split_into_blocks(edit items, key_of, salt, block_count)
   var found = first_searches(deck, edit items, key_of, salt, block_count)
+
+  // No item may be lost even if the next step fails.
   proof blocks_keep_the_items(deck, found, items, old items, key_of, salt, block_count)
   second_searches(
     deck,

@@ -1,6 +1,6 @@
 #!/bin/sh
-# Gives five million keys or rules that were chosen against seed 0, in either order and on one thread
-# or eight. The fingerprints are of the bytes that the first versions saved.
+# Gives five million keys or rules that were chosen against seed 0, in either order and on one
+# thread or eight. The fingerprints are of the bytes that the first versions saved.
 set -eu
 
 . test/hostile.inc
